@@ -1,0 +1,13 @@
+test "there are forty players, and no two share a name" {
+  expect profiles.size == 40
+  expect Set.of(profiles.map(each => each.name)).size == 40
+}
+
+test "every team has eight players, with a queue jumper and a patient soul among them" {
+  for team in Team.all {
+    squad = profiles.filter(member => member.team == team)
+    expect squad.size == 8
+    expect squad.any(member => member.style == :jumper)
+    expect squad.any(member => member.style == :patient)
+  }
+}
