@@ -1,0 +1,41 @@
+test "a seed always gives the same morning, and another seed gives another" {
+  expect simulate_morning(1) == simulate_morning(1)
+  expect simulate_morning(1) != simulate_morning(2)
+}
+
+test "all forty get into the game, and the line fits the riverbank" (seed: u16) {
+  frames = simulate_morning(seed).frames
+  expect frames.size == full_time + 1
+  expect everyone().all(player => frames[full_time].has_arrived(player))
+  expect frames.all(frame => frame.line.size() <= longest_line)
+}
+
+test "nobody leaves the line except from a drink, and nobody comes back" (seed: u16) {
+  frames = simulate_morning(seed).frames
+  for minute in 1..=full_time {
+    (before, after) = (frames[minute - 1], frames[minute])
+    expect before.line.players.all(player => after.line.has(player) or before.drinker() == player)
+    expect after.line.players.all(
+      player => before.line.has(player) or not before.has_arrived(player)
+    )
+  }
+}
+
+test "every blink reorders the line" (seed: u16) {
+  morning = simulate_morning(seed)
+  blinks = morning.blinks_until(full_time)
+  expect blinks.size >= 6
+  for minute in blinks {
+    after = morning.frames[minute].line
+    expect after.players != morning.frames[minute - 1].line.players.filter(each => after.has(each))
+  }
+}
+
+test "queue jumpers and patient souls end up lopsided in opposite directions" (seed: u16) {
+  tallies = simulate_morning(seed).frames[full_time].tallies
+  (jumpers, patient) = (everyone().filter(is_jumper), everyone().filter(is_patient))
+  expect jumpers.count(player => tallies[player].drank > tallies[player].waited) * 2 > jumpers.size
+  expect patient.count(player => tallies[player].waited > tallies[player].drank) * 2 > patient.size
+}
+
+fn is_patient(player: Player) -> Bool { profile(player).style == :patient }
