@@ -1,0 +1,52 @@
+// Who's winning, as of one frame.
+import ./morning { Frame, Tally }
+import ./roster { Player, Team, everyone, field_size, profile }
+
+// Drinking decides. Between equal drinkers, the longer wait wins as a consolation.
+spec fn is_no_worse(tally: Tally, other: Tally) -> Bool {
+  tally.drank > other.drank or (tally.drank == other.drank and tally.waited >= other.waited)
+}
+
+// Players with the same tally stay in the roster's order.
+pub fn standings(frame: Frame) -> List<Player> {
+  claim is_permutation(result, everyone())
+  claim every i in 1..field_size {
+    is_no_worse(frame.tallies[result[i - 1]], frame.tallies[result[i]])
+  }
+
+  everyone().sorted_by(player => (-frame.tallies[player].drank, -frame.tallies[player].waited))
+}
+
+// The leader's rank is 1.
+pub fn rank_of(frame: Frame, player: Player) -> Int {
+  1 + (standings(frame).find(player) else panic("the standings have every player"))
+}
+
+pub data Squad { key team: Team, players: List<Player>, total: Tally }
+
+fn squad(frame: Frame, team: Team) -> Squad {
+  players = standings(frame).filter(player => profile(player).team == team)
+  waited = players.sum(player => frame.tallies[player].waited)
+  drank = players.sum(player => frame.tallies[player].drank)
+  Squad { team, players, total: Tally { waited, drank } }
+}
+
+// Teams are ranked as players are, and each lists its best player first.
+pub fn team_standings(frame: Frame) -> List<Squad> {
+  claim every i in 1..result.size { is_no_worse(result[i - 1].total, result[i].total) }
+
+  squads = Team.all.map(team => squad(frame, team))
+  squads.sorted_by(each => (-each.total.drank, -each.total.waited))
+}
+
+pub fn ordinal(number: Int) -> Text {
+  suffix = match number % 10 {
+    _ if 11 <= number % 100 <= 13 => "th"
+    1 => "st"
+    2 => "nd"
+    3 => "rd"
+    else => "th"
+  }
+
+  "{number}{suffix}"
+}
