@@ -5,7 +5,7 @@ import ./playhead { Playhead }
 import ./point { mix }
 
 // Both sides use one drawing of a wing. This is how much it's scaled by to show one minute.
-const scale_of_one_minute = 0.046
+const scale_of_one_minute = 0.048
 
 // Both figures are in minutes.
 pub data Wings { waited: F64, drank: F64 }
