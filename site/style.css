@@ -17,3 +17,24 @@
   --font-display: "Avenir Next Condensed", "Roboto Condensed", "Arial Narrow",
     "Liberation Sans Narrow", sans-serif-condensed, sans-serif;
 }
+
+/* The page narrows in a short window, so that the big screen and its controls fit together. */
+.broadcast {
+  display: grid;
+  grid-template-columns: minmax(0, 1fr) 21rem;
+  gap: 12px;
+  max-width: max(70rem, (100dvh - 250px) * 1280 / 760 + 24rem);
+  margin: auto;
+  padding: 12px 16px 32px;
+}
+
+.panel {
+  overflow: hidden;
+  border: 1px solid var(--border);
+  border-radius: 12px;
+  background: var(--card);
+}
+
+@media (width < 62rem) {
+  .broadcast { grid-template-columns: minmax(0, 1fr); padding-inline: 8px }
+}

@@ -1,8 +1,13 @@
+import ./views/controls { Controls }
+import ./views/masthead { Masthead }
 import ./views/stage { Stage }
 
 view Page() {
-  <main>
-    <h1>"Live From the Turtle's Eye"</h1>
-    <Stage/>
+  <main class="broadcast">
+    <Masthead/>
+    <section class="big-screen panel" aria-label="The big screen">
+      <Stage/>
+      <Controls/>
+    </section>
   </main>
 }

@@ -1,5 +1,61 @@
-import test_tabs { css, open_tab }
+import test_tabs { css, open_blank_tab, wait }
+import ./rules/roster { color, name }
+import ./rules/simulation { simulate_morning }
+import ./viewer { paused_at, text_of, tune_in }
 
 with test_tabs
 
-test "all forty butterflies are drawn" { expect open_tab("/").count(css(".butterfly")) == 40 }
+test "the broadcast is under way when the page opens, and Pause holds it" {
+  tab = tune_in()
+  expect tab.count(css(".flier")) == 40
+  expect text_of(tab, ".clock *") == "Live | 7:49"
+  wait(2500ms)
+  tab.click("Pause")
+  wait(5s)
+  expect text_of(tab, ".clock *") == "Paused | 7:52"
+}
+
+test "a higher speed covers more of the morning" {
+  tab = paused_at(7)
+  tab.click("4×")
+  tab.click("Play")
+  wait(1300ms)
+  expect text_of(tab, ".clock dd") == "7:12"
+}
+
+test "someone who prefers less motion gets a still picture" {
+  tab = open_blank_tab()
+  tab.set_reduced_motion(true)
+  tab.visit("/")
+  wait(3s)
+  expect text_of(tab, ".clock *") == "Paused | 7:49"
+}
+
+test "the score bug and the strip over the slider agree with the morning" {
+  frame = simulate_morning(1).frames[60]
+  drinker = frame.line.players[0]
+  tab = paused_at(60)
+  expect text_of(tab, ".score-bug dd") == "8:00 | {name(drinker)} | {frame.line.size()} | 3 | 1"
+  expect tab.count(css(".sip")) == 54 and tab.count(css(".blink-mark")) == 9
+  expect tab.attribute(css(".sip[x='59']"), "fill") == "{color(drinker)}"
+  tab.type("Time of morning", "18")
+  expect text_of(tab, ".score-bug dd") == "7:18 | Nobody | 20 | 1 | 1"
+}
+
+test "Next blink goes to one blink after another, until there are no more" {
+  tab = paused_at(140)
+  tab.click("Next blink")
+  expect text_of(tab, ".clock *") == "Live | 9:34"
+  tab.click("Next blink")
+  expect text_of(tab, ".clock dd") == "9:50" and tab.is_disabled("Next blink")
+}
+
+test "Play at full time starts again, and a new morning starts from its beginning" {
+  tab = paused_at(180)
+  expect text_of(tab, ".clock *") == "Full time | 10:00"
+  tab.click("Play")
+  expect text_of(tab, ".clock *") == "Live | 7:00"
+  wait(2s)
+  tab.click("New morning")
+  expect text_of(tab, ".score-bug dd") == "7:00 | Nobody | 21 | 0 | 2"
+}

@@ -1,0 +1,18 @@
+.controls {
+  display: flex;
+  flex-wrap: wrap;
+  gap: 8px;
+  align-items: center;
+  padding: 8px 12px;
+}
+
+.timeline { display: grid; flex: 1 1 15rem }
+.timeline input { width: 100%; height: 20px; min-height: 0; margin: 0 }
+
+/* The margin is half a thumb, which lines the strip up with the slider. */
+.timeline svg {
+  width: calc(100% - 16px);
+  height: 11px;
+  margin-inline: 8px;
+  shape-rendering: crispEdges;
+}

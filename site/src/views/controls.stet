@@ -1,0 +1,55 @@
+// The playback controls under the big screen.
+import icons { Icon }
+import ../broadcast
+import ../rules/morning { full_time, time_of_day }
+import ../rules/roster { color }
+
+pub view Controls() {
+  <div class="controls">
+    <button
+      class="primary icon"
+      aria-label={if broadcast.is_playing { "Pause" } else { "Play" }}
+      on.click={broadcast.play_or_pause()}
+    >
+      <Icon name={if broadcast.is_playing { icons.pause } else { icons.play }}/>
+    </button>
+    <div class="timeline">
+      <Possession/>
+      <input
+        type="range"
+        aria-label="Time of morning"
+        aria-valuetext={time_of_day(broadcast.minute)}
+        min="0"
+        max={full_time}
+        value={Int(broadcast.minute)}
+        on.input={broadcast.seek(value)}
+      />
+    </div>
+    <div class="segmented" role="group" aria-label="Speed">
+      for speed in broadcast.speeds {
+        <button aria-pressed={broadcast.speed == speed} on.click={broadcast.set_speed(speed)}>
+          "{speed}×"
+        </button>
+      }
+    </div>
+    <button disabled={broadcast.next_blink is none} on.click={broadcast.watch_next_blink()}>
+      <Icon name={icons.eye_closed}/>"Next blink"
+    </button>
+    <button on.click={broadcast.start_next_morning()}>
+      <Icon name={icons.sunrise}/>"New morning"
+    </button>
+  </div>
+}
+
+// A strip above the slider, which shows whose team has had the eye, and marks each blink.
+view Possession() {
+  <svg viewBox="0 0 {full_time} 10" preserveAspectRatio="none" aria-hidden="true">
+    for frame in broadcast.morning.frames[..broadcast.minute + 1] key frame.minute {
+      drinker = frame.drinker() else continue
+      <rect class="sip" x={frame.minute - 1} y="4" width="1" height="6" fill={color(drinker)}/>
+    }
+    for blink in broadcast.all_blinks {
+      <rect class="blink-mark" x={F64(blink) - 0.3} width="0.6" height="10" fill="#fff"/>
+    }
+  </svg>
+}

@@ -1,0 +1,45 @@
+header {
+  display: flex;
+  flex-wrap: wrap;
+  gap: 10px 24px;
+  align-items: center;
+  justify-content: space-between;
+  grid-column: 1 / -1;
+}
+
+h1 {
+  font: italic 700 clamp(1.6rem, 3vw, 2.3rem) / 1 var(--font-display);
+  letter-spacing: 0.01em;
+  text-transform: uppercase;
+  color: var(--chalk);
+}
+
+h1 em { color: var(--gold) }
+p { margin: 2px 0 0; font-size: 0.85rem; color: var(--mist) }
+
+.score-bug {
+  display: flex;
+  flex: 0 1 29rem;
+  gap: 0;
+  margin: 0;
+  overflow: hidden;
+  border-radius: 8px;
+  background: var(--card);
+  white-space: nowrap;
+}
+
+.score-bug div { display: block; padding: 6px 12px }
+.score-bug .clock { width: 5.6rem; background: var(--border) }
+.score-bug .on-air { background: var(--on-air) }
+.score-bug .drinker { flex: 1 }
+
+dt {
+  font-size: 0.66rem;
+  font-weight: 700;
+  letter-spacing: 0.08em;
+  text-transform: uppercase;
+  color: var(--mist);
+}
+
+.clock dt { color: #fff }
+dd { margin: 0; font: 700 1.4rem / 1.1 var(--font-display) }
