@@ -1,5 +1,6 @@
 // Helpers for the page tests.
 import test_tabs { BrowserTab, css, open_tab }
+import ./chart/point { Point }
 
 // The page is slow to run at a screen's rate, and looks the same at this one.
 pub fn tune_in() -> BrowserTab {
@@ -16,3 +17,20 @@ pub fn paused_at(minute: Int) -> BrowserTab {
 }
 
 pub fn text_of(tab: BrowserTab, selector: Str) -> Text { tab.texts(css(selector)).join(" | ") }
+
+// The numbers in a path or a transform.
+pub fn numbers_in(tab: BrowserTab, selector: Str, attribute: Str) -> List<F64> {
+  text = tab.attribute(css(selector), attribute) else panic("{selector} has no {attribute}")
+  text.replace("(", " ").replace(")", " ").words().list().filter_map(word => word.to_float())
+}
+
+pub fn spot_of(tab: BrowserTab, player: Int) -> Point {
+  numbers = numbers_in(tab, "#player-{player}", "transform")
+  Point(numbers[0], numbers[1])
+}
+
+// The area of a wing, counting one minute's as 1. It's negative for a wing on the left.
+pub fn area_of(tab: BrowserTab, selector: Str) -> Int {
+  numbers = numbers_in(tab, selector, "transform")
+  (numbers[2] * numbers[3] / (0.048 * 0.048)).round().to_int_clamped()
+}

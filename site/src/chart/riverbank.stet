@@ -14,15 +14,17 @@ const shell_rows: List<Int> = [4, 6, 7, 7, 8, 8]
 // Each place in line has a lane, and their ends curl away under the turtle's chin. Places near the
 // front get more room, since that's where the game is decided.
 pub fn lane_end(place: Int) -> Point {
-  if place == 0 { return drinking_spot }
+  if place == 0 { return drinking_spot - Point(96.0, 0.0) }
   depth = F64(place - 1) / F64(longest_line - 1)
-  Point(712.0 - 560.0 * depth + 260.0 * depth * depth, 232.0 + 560.0 * depth - 90.0 * depth * depth)
+  Point(700.0 - 500.0 * depth + 240.0 * depth * depth, 232.0 + 560.0 * depth - 90.0 * depth * depth)
 }
 
 // Every other butterfly stands a step past the end of its lane, to make room for the wings.
-pub fn place_spot(place: Int) -> Point { lane_end(place) + Point(60.0 * F64(place % 2), 0.0) }
+pub fn place_spot(place: Int) -> Point {
+  if place == 0 { drinking_spot } else { lane_end(place) + Point(62.0 * F64(place % 2), 0.0) }
+}
 
-pub fn reed_x(reed: Int) -> F64 { 566.0 + 37.0 * F64(reed) }
+pub fn reed_x(reed: Int) -> F64 { 618.0 + 31.0 * F64(reed) }
 
 // Multiplying by a number that has no factor in common with the field's size mixes the teams up,
 // and still gives everyone a perch of their own.

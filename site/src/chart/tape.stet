@@ -25,6 +25,9 @@ pub fn Tape.beat_at(self, now: Playhead) -> F64 {
   @ends[now.minute] - (1.0 - now.progress) * @beats_in(now.minute)
 }
 
+// How many beats ago a minute ended. It's negative for the one that's under way.
+pub fn Tape.age_of(self, minute: Int, now: Playhead) -> F64 { @beat_at(now) - @ends[minute] }
+
 // The playhead stops at the end of the tape.
 pub fn Tape.advanced(self, now: Playhead, beats: F64) -> Playhead {
   beat = @beat_at(now) + beats

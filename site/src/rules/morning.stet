@@ -95,6 +95,14 @@ pub proof fn one_drinks_at_a_time(morning: Morning, minute: Int, one: Player, ot
 // The lineup has no frame before it, and stands in for its own.
 pub fn Morning.frame_before(self, minute: Int) -> read Frame { @frames[max(minute - 1, 0)] }
 
+// The places that a player moved from and to in a minute, if they were in line for it. A newcomer
+// starts from just behind the back.
+pub fn Morning.move_of(self, player: Player, minute: Int) -> (Int, Int)? {
+  to = try @frames[minute].line.place_of(player)
+  before = @frame_before(minute).line
+  (before.place_of(player) else before.size(), to)
+}
+
 pub fn Morning.blink_begins(self, minute: Int) -> Bool {
   @frames[minute].eye == :shut and @frame_before(minute).eye == :open
 }

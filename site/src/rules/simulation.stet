@@ -20,10 +20,10 @@ table appetite(style: Style) -> (Int, Int) {
 
 // In a scramble, each place is pushed back by a random amount up to this.
 table clumsiness(style: Style) -> Int {
-  :jumper    => 5
-  :scrambler => 12
+  :jumper    => 9
+  :scrambler => 16
   :sneak     => 22
-  :patient   => 30
+  :patient   => 26
 }
 
 data Arrival { player: Player, minute: Int }
@@ -122,7 +122,7 @@ fn Riverbank.jostle(edit self) {
 fn Riverbank.scramble(edit self) {
   var landings = List<(Int, Player)>()
   for place, player in @line.players {
-    landings.push((place / 2 + @rng.below(clumsiness(profile(player).style)), player))
+    landings.push((place / 3 + @rng.below(clumsiness(profile(player).style)), player))
   }
 
   landings.sort_by(landing => landing.0)

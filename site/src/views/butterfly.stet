@@ -19,6 +19,7 @@ pub view WingShapes() {
   <defs>
     <path id="wing-outline" d={outline}/>
     <g id="waiting-wing">
+      <path d={outline} stroke="#081b27" stroke-width="16" opacity="0.8"/>
       <path d={outline} fill="#0a1620" stroke="currentColor" stroke-width="3"/>
       <path d={panels} fill="currentColor"/>
       <path d={veins} fill="none" stroke="#0a1620" stroke-width="2.5"/>
@@ -30,6 +31,7 @@ pub view WingShapes() {
       />
     </g>
     <g id="drinking-wing">
+      <path d={outline} stroke="#081b27" stroke-width="16" opacity="0.8"/>
       <path d={outline} fill="#fff" stroke="#fff" stroke-width="3"/>
       <path d={panels} fill="currentColor"/>
       <path

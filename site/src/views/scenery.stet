@@ -15,10 +15,7 @@ pub view Backdrop() {
     d="M 0 560 q 50 -70 110 -30 q 50 -80 130 -20 q 70 -50 120 10 q 60 -60 130 -10 q 50 -70 120 -30 q 70 -70 140 -10 q 80 -60 160 0 H 1280 V 760 H 0 Z"
   />
   <rect class="river" y="668" width="1280" height="92"/>
-  <path
-    class="ripples"
-    d="M 60 700 h 120 M 250 730 h 160 M 330 690 h 70 M 470 716 h 60 M 110 742 h 50"
-  />
+  <path class="ripples" d="M 60 700 h 120 M 400 736 h 120 M 330 690 h 70 M 470 716 h 60"/>
 }
 
 pub view Log() {

@@ -4,16 +4,14 @@ import ../chart/riverbank { riverbank_spot }
 import ../chart/wings { wings_at }
 import ../rules/roster { Player, color, everyone }
 import ./butterfly { Butterfly, WingShapes }
-import ./scenery { Backdrop, Log, Reeds }
-import ./turtle { Turtle }
+import ./queue { Queue }
+import ./scenery { Backdrop }
 
 pub view Stage() {
   <svg class="stage" viewBox="0 0 1280 760" role="group" aria-label="The forty butterflies">
     <WingShapes/>
     <Backdrop/>
-    <Reeds/>
-    <Log/>
-    <Turtle is_blinking={broadcast.frame.eye == :shut}/>
+    <Queue/>
     for player in everyone() { <Flier player={player}/> }
   </svg>
 }

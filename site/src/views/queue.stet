@@ -1,0 +1,81 @@
+// All that's drawn behind the butterflies while they're on the riverbank.
+import ../broadcast
+import ../chart/point { Point }
+import ../chart/ribbons { Ribbon, band_across, first_minute_in_view, lane_point, ribbons }
+import ../chart/riverbank { lane_end, riverbank_spot }
+import ../rules/morning { time_of_day }
+import ../rules/roster { color }
+import ../rules/standings { ordinal }
+import ./scenery { Log, Reeds }
+import ./turtle { Turtle }
+
+const numbered_places: List<Int> = [2, 6, 10, 14, 18, 22]
+
+pub view Queue() {
+  <Reeds/>
+  <Log/>
+  <Turtle is_blinking={broadcast.frame.eye == :shut}/>
+  <g class="chart">
+    <TimeAxis/>
+    for ribbon in ribbons(broadcast.morning, broadcast.tape, broadcast.now) {
+      <Streamer ribbon={ribbon}/>
+    }
+    <Captions/>
+    if broadcast.frame.drinker() is some(drinker) {
+      head = riverbank_spot(broadcast.morning, broadcast.now, drinker) + Point(0.0, -8.0)
+      <path class="proboscis" d="M {head.svg()} Q 872 150 876 218"/>
+    }
+  </g>
+}
+
+view Streamer(ribbon: Ribbon) {
+  live path = ribbon.path()
+
+  <g style.color={color(ribbon.player)}>
+    <path class="hem" d={@path}/>
+    <path id="ribbon-{ribbon.player}" class="ribbon" d={@path}/>
+    if ribbon.is_finished {
+      <circle class="last-drop" cx={ribbon.tip.x} cy={ribbon.tip.y} r="6"/>
+    }
+  </g>
+}
+
+// Times and blinks are marked along the top lane, and slide away with the ribbons.
+view TimeAxis() {
+  live first = max(first_minute_in_view(broadcast.tape, broadcast.now), 1)
+
+  for minute in @first..=broadcast.minute {
+    if broadcast.morning.frames[minute].eye == :shut {
+      <path
+        class="blink-band"
+        d={band_across(broadcast.morning, broadcast.tape, broadcast.now, minute)}
+      />
+    }
+    if broadcast.morning.blink_begins(minute) {
+      <g class="tick blink" transform="translate({on_top_lane(minute).svg()})">
+        <path d="M 0 -8 v -32"/>
+        <text y="-46">"Blink {broadcast.morning.blinks_until(minute).size}"</text>
+      </g>
+    } else if minute % 10 == 0 {
+      <g class="tick" transform="translate({on_top_lane(minute).svg()})">
+        <path d="M 0 -8 v -7"/>
+        <text y="-20">{time_of_day(minute)}</text>
+      </g>
+    }
+  }
+}
+
+fn on_top_lane(minute: Int) -> Point {
+  lane_point(0, max(broadcast.tape.age_of(minute, broadcast.now), 0.0))
+}
+
+view Captions() {
+  for number in numbered_places {
+    if number > broadcast.frame.line.size() { continue }
+    end = lane_end(number - 1)
+    <text class="place" x={end.x + 66.0} y={end.y + 32.0}>{ordinal(number)}</text>
+  }
+  <text class="caption" x="24" y="744">"← Earlier places in line"</text>
+  <text class="caption" x="726" y="744" text-anchor="middle">"Warming up"</text>
+  <text class="caption" x="1150" y="744" text-anchor="middle">"Salted and smug"</text>
+}
