@@ -35,6 +35,19 @@
   background: var(--card);
 }
 
+.channels {
+  display: flex;
+  flex-wrap: wrap;
+  gap: 0 16px;
+  align-items: center;
+  justify-content: space-between;
+  padding-inline: 14px;
+}
+
+.channels [role="tablist"] { margin: 0; border: 0; box-shadow: none }
+.channels [role="tab"] { font: 700 1.05rem var(--font-display); text-transform: uppercase }
+.big-screen [role="tabpanel"] { margin: 0; padding: 0 }
+
 @media (width < 62rem) {
   .broadcast { grid-template-columns: minmax(0, 1fr); padding-inline: 8px }
 }

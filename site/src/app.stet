@@ -1,3 +1,6 @@
+import widgets/tabs
+import ./broadcast
+import ./chart/formations { Formation }
 import ./views/controls { Controls }
 import ./views/masthead { Masthead }
 import ./views/stage { Stage }
@@ -5,9 +8,24 @@ import ./views/stage { Stage }
 view Page() {
   <main class="broadcast">
     <Masthead/>
-    <section class="big-screen panel" aria-label="The big screen">
-      <Stage/>
-      <Controls/>
-    </section>
+    <BigScreen/>
   </main>
+}
+
+view BigScreen() {
+  <section class="big-screen panel" aria-label="The big screen">
+    <div class="channels">
+      <tabs.Tabs
+        id="formations"
+        aria-label="Formation"
+        items={Formation.all}
+        selected={broadcast.formation}
+        on.select={broadcast.switch_to(value)}
+      >
+        view label(formation) { {formation.title} }
+      </tabs.Tabs>
+    </div>
+    <tabs.Panel id="formations"><Stage/></tabs.Panel>
+    <Controls/>
+  </section>
 }

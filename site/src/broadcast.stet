@@ -1,4 +1,5 @@
 // The state of the broadcast: which morning is on, and how far it has got.
+import ./chart/formations { Formation, spots }
 import ./chart/playhead { Playhead }
 import ./chart/tape { Tape }
 import ./rules/morning { full_time }
@@ -13,11 +14,13 @@ pub var morning_number = 1
 pub var now = Playhead { minute: first_minute_on_air }
 pub var is_playing = not prefers_stillness()
 pub var speed = 1
+pub var formation = Formation.queue
 
 pub live morning = simulate_morning(@morning_number)
 pub live tape = Tape(@morning)
 pub live minute = @now.minute
 pub live frame = @morning.frames[@minute]
+pub live positions = spots(@formation, @morning, @now)
 pub live is_over = @now.is_over()
 pub live all_blinks = @morning.blinks_until(full_time)
 
@@ -25,6 +28,8 @@ pub live all_blinks = @morning.blinks_until(full_time)
 pub live next_blink = @all_blinks.first_where(blink => blink - 1 > @minute)
 
 fn prefers_stillness() -> Bool { Window.matches_media("(prefers-reduced-motion: reduce)") }
+
+pub fn switch_to(chosen: Formation) { @formation = chosen }
 
 pub fn seek(to: Int) { @now = Playhead { minute: to.clamp(0, full_time) } }
 

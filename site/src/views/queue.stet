@@ -6,12 +6,13 @@ import ../chart/riverbank { lane_end, riverbank_spot }
 import ../rules/morning { time_of_day }
 import ../rules/roster { color }
 import ../rules/standings { ordinal }
-import ./scenery { Log, Reeds }
+import ./scenery { Log, Reeds, River }
 import ./turtle { Turtle }
 
 const numbered_places: List<Int> = [2, 6, 10, 14, 18, 22]
 
 pub view Queue() {
+  <River/>
   <Reeds/>
   <Log/>
   <Turtle is_blinking={broadcast.frame.eye == :shut}/>

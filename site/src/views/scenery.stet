@@ -10,6 +10,9 @@ pub view Backdrop() {
     </radialGradient>
   </defs>
   <rect width="1280" height="760" fill="url(#sunrise)"/>
+}
+
+pub view River() {
   <path
     class="far-bank"
     d="M 0 560 q 50 -70 110 -30 q 50 -80 130 -20 q 70 -50 120 10 q 60 -60 130 -10 q 50 -70 120 -30 q 70 -70 140 -10 q 80 -60 160 0 H 1280 V 760 H 0 Z"

@@ -1,28 +1,29 @@
 // The big screen.
 import ../broadcast
-import ../chart/riverbank { riverbank_spot }
-import ../chart/wings { wings_at }
-import ../rules/roster { Player, color, everyone }
-import ./butterfly { Butterfly, WingShapes }
+import ../rules/roster { everyone }
+import ./boards { StandingsBoard, TeamsBoard }
+import ./butterfly { WingShapes }
+import ./flier { Flier }
 import ./queue { Queue }
 import ./scenery { Backdrop }
 
 pub view Stage() {
+  // Small butterflies go on top, where they can be seen. Moving an element can lose a click on it,
+  // so the pile is only sorted every ten minutes.
+  live sorted_at = broadcast.minute / 10 * 10
+  live pile =
+    everyone().sorted_by(player => -broadcast.morning.frames[@sorted_at].tallies[player].waited)
+
   <svg class="stage" viewBox="0 0 1280 760" role="group" aria-label="The forty butterflies">
     <WingShapes/>
     <Backdrop/>
-    <Queue/>
-    for player in everyone() { <Flier player={player}/> }
-  </svg>
-}
-
-view Flier(player: Player) {
-  live wings = wings_at(broadcast.morning, broadcast.now, player)
-  live spot = riverbank_spot(broadcast.morning, broadcast.now, player)
-
-  <g id="player-{player}" class="flier" transform="translate({@spot.svg()})">
-    <g class="pose" transform="rotate({@wings.tilt().to_fixed(1)})">
-      <Butterfly wings={@wings} color={color(player)}/>
+    <g class="scene" key={broadcast.formation}>
+      match broadcast.formation {
+        :queue => <Queue/>
+        :standings => <StandingsBoard/>
+        :teams => <TeamsBoard/>
+      }
     </g>
-  </g>
+    for player in @pile { <Flier player={player}/> }
+  </svg>
 }

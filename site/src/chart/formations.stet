@@ -1,0 +1,59 @@
+// Where each formation puts the butterflies. A spot moves smoothly as the morning plays, so only a
+// cut to another formation or another time needs a flight.
+import ../rules/morning { Frame, Morning }
+import ../rules/roster { everyone, field_size }
+import ../rules/standings { standings, team_standings }
+import ./playhead { Playhead }
+import ./point { Point, ease }
+import ./riverbank { riverbank_spot }
+
+pub table Formation | title: Str {
+  queue             | "The queue"
+  standings         | "Standings"
+  teams             | "Teams"
+}
+
+// There's a spot for each player, in the roster's order.
+pub fn spots(formation: Formation, morning: Morning, now: Playhead) -> List<Point> {
+  claim result.size == field_size
+
+  (before, after) = (morning.frame_before(now.minute), morning.frames[now.minute])
+  match formation {
+    :queue => everyone().map(player => riverbank_spot(morning, now, player))
+    :standings => blend(standings_spots(before), standings_spots(after), now.progress)
+    :teams => blend(team_spots(before), team_spots(after), now.progress)
+  }
+}
+
+fn blend(before: [Point], after: [Point], progress: F64) -> List<Point> {
+  everyone().map(player => before[player].toward(after[player], ease(progress)))
+}
+
+fn standings_spots(frame: Frame) -> List<Point> {
+  var found = List.filled(field_size, Point {})
+  for i, player in standings(frame) { found[player] = rank_spot(i + 1) }
+  found
+}
+
+// The first three share a podium, and the rest read like lines of text below it.
+pub fn rank_spot(rank: Int) -> Point {
+  match rank {
+    1 => Point(660.0, 84.0)
+    2 => Point(510.0, 112.0)
+    3 => Point(810.0, 128.0)
+    else => Point(84.0 + 96.0 * F64((rank - 4) % 13), 318.0 + 160.0 * F64((rank - 4) / 13))
+  }
+}
+
+fn team_spots(frame: Frame) -> List<Point> {
+  var found = List.filled(field_size, Point {})
+  for row, squad in team_standings(frame) {
+    for column, player in squad.players {
+      found[player] = Point(440.0 + 110.0 * F64(column), team_row_top(row) + 46.0)
+    }
+  }
+
+  found
+}
+
+pub fn team_row_top(row: Int) -> F64 { 104.0 + 130.0 * F64(row) }
