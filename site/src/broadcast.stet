@@ -1,5 +1,9 @@
 // The state of the broadcast: which morning is on, and how far it has got.
-import ./chart/formations { Formation, spots }
+import ./chart/flight { Flight }
+import ./chart/formations { Formation, kept_on_screen, spots }
+import ./chart/point { Point }
+import ./chart/wings { wings_at }
+import ./rules/roster { everyone, field_size }
 import ./chart/playhead { Playhead }
 import ./chart/tape { Tape }
 import ./rules/morning { full_time }
@@ -15,23 +19,40 @@ pub var now = Playhead { minute: first_minute_on_air }
 pub var is_playing = not prefers_stillness()
 pub var speed = 1
 pub var formation = Formation.queue
+pub var animation_seconds = 0.0
+var flights = List.filled(field_size, Flight())
 
 pub live morning = simulate_morning(@morning_number)
 pub live tape = Tape(@morning)
 pub live minute = @now.minute
 pub live frame = @morning.frames[@minute]
-pub live positions = spots(@formation, @morning, @now)
 pub live is_over = @now.is_over()
 pub live all_blinks = @morning.blinks_until(full_time)
 
 // Skipping stops a minute short of a blink, so from there the next one is the one after.
 pub live next_blink = @all_blinks.first_where(blink => blink - 1 > @minute)
 
+live formation_spots = spots(@formation, @morning, @now)
+
+pub live positions =
+  everyone().map(player => kept_on_screen(@formation_spots[player] + @flights[player].offset()))
+
+// A flight is seen through even while the morning is paused.
+pub live is_moving = @is_playing or not @flights.all(flight => flight.has_landed())
+
 fn prefers_stillness() -> Bool { Window.matches_media("(prefers-reduced-motion: reduce)") }
 
-pub fn switch_to(chosen: Formation) { @formation = chosen }
+pub fn switch_to(chosen: Formation) {
+  old_spots = copy @formation_spots
+  @formation = chosen
+  take_off_from(old_spots)
+}
 
-pub fn seek(to: Int) { @now = Playhead { minute: to.clamp(0, full_time) } }
+pub fn seek(to: Int) {
+  old_spots = copy @formation_spots
+  @now = Playhead { minute: to.clamp(0, full_time) }
+  take_off_from(old_spots)
+}
 
 // Goes to just before a minute, and plays it.
 pub fn watch(chosen: Int) {
@@ -49,12 +70,14 @@ pub fn play_or_pause() {
 pub fn set_speed(chosen: Int) { @speed = chosen }
 
 pub fn start_next_morning() {
+  old_spots = copy @formation_spots
   @morning_number += 1
+  take_off_from(old_spots)
   watch(1)
 }
 
 task roll {
-  run while @is_playing
+  run while @is_moving
 
   var last_frame = await Window.next_frame()
   loop {
@@ -67,5 +90,24 @@ task roll {
 }
 
 fn advance(seconds: F64) {
+  @animation_seconds += seconds
+  if @is_playing { play(seconds) }
+  for player in everyone() {
+    @flights[player].advance(seconds, player, wings_at(@morning, @now, player))
+  }
+}
+
+fn play(seconds: F64) {
+  old_spots = copy @formation_spots
   @now = @tape.advanced(@now, seconds * beats_per_second * F64(@speed))
+
+  // Spots on the riverbank glide with the ribbons, but those on a board jump when a rank changes.
+  if @formation is :standings | :teams { take_off_from(old_spots) }
+}
+
+// Whatever makes the spots jump has to call this, so that the butterflies fly to the new ones.
+fn take_off_from(old_spots: [Point]) {
+  for player in everyone() {
+    @flights[player].redirect(old_spots[player], @formation_spots[player])
+  }
 }

@@ -1,5 +1,5 @@
 // Helpers for the page tests.
-import test_tabs { BrowserTab, css, open_tab }
+import test_tabs { BrowserTab, css, open_tab, wait }
 import ./chart/point { Point }
 
 // The page is slow to run at a screen's rate, and looks the same at this one.
@@ -13,8 +13,11 @@ pub fn paused_at(minute: Int) -> BrowserTab {
   tab = tune_in()
   tab.click("Pause")
   tab.type("Time of morning", "{minute}")
+  let_everyone_land()
   tab
 }
+
+pub fn let_everyone_land() { wait(4s) }
 
 pub fn text_of(tab: BrowserTab, selector: Str) -> Text { tab.texts(css(selector)).join(" | ") }
 

@@ -1,10 +1,9 @@
-// Where each formation puts the butterflies. A spot moves smoothly as the morning plays, so only a
-// cut to another formation or another time needs a flight.
+// Where each formation puts the butterflies, on a screen of 1280 by 760.
 import ../rules/morning { Frame, Morning }
 import ../rules/roster { everyone, field_size }
 import ../rules/standings { standings, team_standings }
 import ./playhead { Playhead }
-import ./point { Point, ease }
+import ./point { Point }
 import ./riverbank { riverbank_spot }
 
 pub table Formation | title: Str {
@@ -17,16 +16,16 @@ pub table Formation | title: Str {
 pub fn spots(formation: Formation, morning: Morning, now: Playhead) -> List<Point> {
   claim result.size == field_size
 
-  (before, after) = (morning.frame_before(now.minute), morning.frames[now.minute])
   match formation {
     :queue => everyone().map(player => riverbank_spot(morning, now, player))
-    :standings => blend(standings_spots(before), standings_spots(after), now.progress)
-    :teams => blend(team_spots(before), team_spots(after), now.progress)
+    :standings => standings_spots(morning.frames[now.minute])
+    :teams => team_spots(morning.frames[now.minute])
   }
 }
 
-fn blend(before: [Point], after: [Point], progress: F64) -> List<Point> {
-  everyone().map(player => before[player].toward(after[player], ease(progress)))
+// A wide swerve could otherwise take a butterfly out of sight.
+pub fn kept_on_screen(point: Point) -> Point {
+  Point(point.x.clamp(16.0, 1264.0), point.y.clamp(16.0, 744.0))
 }
 
 fn standings_spots(frame: Frame) -> List<Point> {

@@ -1,8 +1,8 @@
-import test_tabs { css, wait }
+import test_tabs { css }
 import ../chart/point { Point }
 import ../rules/roster { Team, everyone, name, profile }
 import ../rules/simulation { simulate_morning }
-import ../viewer { numbers_in, paused_at, spot_of, text_of }
+import ../viewer { let_everyone_land, numbers_in, paused_at, spot_of, text_of }
 
 with test_tabs
 
@@ -10,7 +10,7 @@ test "each plate in the standings has one butterfly, and that butterfly's figure
   tallies = simulate_morning(1).frames[130].tallies
   tab = paused_at(130)
   tab.click("Standings")
-  wait(5s)
+  let_everyone_land()
   spots = everyone().map(player => spot_of(tab, player))
   var scores = List<(Int, Int)>()
   for rank in 1..=40 {
@@ -30,7 +30,7 @@ test "each team's row has its own eight players and their totals" {
   tallies = simulate_morning(1).frames[130].tallies
   tab = paused_at(130)
   tab.click("Teams")
-  wait(5s)
+  let_everyone_land()
   var drank_by_rank = List.filled(5, -1)
   for team in Team.all {
     players = everyone().filter(player => profile(player).team == team)

@@ -1,0 +1,37 @@
+import test_tabs { wait }
+import ../rules/roster { everyone }
+import ../rules/simulation { simulate_morning }
+import ../viewer { area_of, numbers_in, paused_at, spot_of }
+
+with test_tabs
+
+test "nobody jumps at a cut, even one that interrupts a flight" {
+  tab = paused_at(90)
+  for cut in ["Standings", "Teams", "The queue", "Next blink", "New morning"] {
+    before = everyone().map(player => spot_of(tab, player))
+    tab.click(cut)
+    expect everyone().all(player => (spot_of(tab, player) - before[player]).length() < 0.2)
+    wait(500ms)
+    expect everyone().count(player => spot_of(tab, player) != before[player]) > 30
+  }
+}
+
+test "wings keep their areas in every formation" {
+  tallies = simulate_morning(1).frames[90].tallies
+  tab = paused_at(90)
+  tab.click(each("Standings", "Teams"))
+  for player in everyone() {
+    expect area_of(tab, "#player-{player} .waiting-wing") == -tallies[player].waited
+    expect area_of(tab, "#player-{player} .drinking-wing") == tallies[player].drank
+  }
+}
+
+test "a paused butterfly holds its wings flat, and tilts toward the larger one" {
+  tallies = simulate_morning(1).frames[170].tallies
+  tab = paused_at(170)
+  for player in everyone() {
+    pose = numbers_in(tab, "#player-{player} .pose", "transform")
+    expect (pose[2] > 0.0) == (tallies[player].drank > tallies[player].waited)
+    expect pose[3..] == [1.0, 1.0]
+  }
+}
