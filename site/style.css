@@ -5,8 +5,10 @@
 /* The broadcast is always dark, since the ribbons need a dark river to shine against. */
 :root {
   color-scheme: dark;
-  --background: #06141a;
-  --card: #0d232b;
+  --background: light-dark(#fff, #06141a);
+  --card: light-dark(#fff, #0d232b);
+  --secondary: light-dark(#eee, #173640);
+  --muted: light-dark(#eee, #122c35);
   --border: #1e3d46;
   --ink: #06141a;
   --chalk: #f6eedb;
@@ -33,6 +35,15 @@
   border: 1px solid var(--border);
   border-radius: 12px;
   background: var(--card);
+}
+
+.report { padding: 14px }
+
+.report h2 {
+  margin: 0 0 8px;
+  font: italic 700 1.3rem var(--font-display);
+  text-transform: uppercase;
+  color: var(--chalk);
 }
 
 .channels {

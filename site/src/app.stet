@@ -1,6 +1,8 @@
 import widgets/tabs
 import ./broadcast
 import ./chart/formations { Formation }
+import ./views/booth { Ticker, Transcript }
+import ./views/cards { Card }
 import ./views/controls { Controls }
 import ./views/masthead { Masthead }
 import ./views/stage { Stage }
@@ -9,11 +11,13 @@ view Page() {
   <main class="broadcast">
     <Masthead/>
     <BigScreen/>
+    <Card/>
+    <Transcript/>
   </main>
 }
 
 view BigScreen() {
-  <section class="big-screen panel" aria-label="The big screen">
+  <section id="big-screen" class="big-screen panel" aria-label="The big screen">
     <div class="channels">
       <tabs.Tabs
         id="formations"
@@ -26,6 +30,7 @@ view BigScreen() {
       </tabs.Tabs>
     </div>
     <tabs.Panel id="formations"><Stage/></tabs.Panel>
+    <Ticker/>
     <Controls/>
   </section>
 }

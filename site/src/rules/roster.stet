@@ -1,6 +1,7 @@
 // The forty players and their five teams. Every name and species is invented.
 
 pub const field_size = 40
+pub const turtle_name = "Dolores"
 
 // A player is known everywhere by their position in the roster.
 pub type Player = Int where 0 <= it < field_size

@@ -1,8 +1,10 @@
-text {
-  font: 700 17px var(--font-display);
-  text-anchor: middle;
-  stroke: var(--ink);
-  stroke-width: 4;
-  stroke-linejoin: round;
-  paint-order: stroke;
-}
+.flier { cursor: pointer }
+.dimmed { fill-opacity: 0.6; stroke-opacity: 0.6 }
+
+text { font: 700 17px var(--font-display); text-anchor: middle }
+.name { stroke: var(--ink); stroke-width: 4; stroke-linejoin: round; paint-order: stroke }
+
+.marker { pointer-events: none }
+.marker circle { fill: none; stroke: #fff; stroke-width: 3 }
+.marker path { stroke: var(--ink); stroke-width: 2 }
+.marker text { font-size: 20px; fill: var(--ink) }

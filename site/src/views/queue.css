@@ -6,6 +6,11 @@
 .proboscis { stroke: var(--tear); stroke-width: 2 }
 .last-drop { fill: #fff; stroke: currentColor; stroke-width: 4 }
 
+.ribbons { transition: opacity 200ms }
+.dimmed { opacity: 0.4 }
+.lit .hem { stroke: #fff; stroke-width: 13 }
+.lit .ribbon { stroke-width: 9 }
+
 .blink-band { fill: var(--tear); opacity: 0.16 }
 
 text { font: 600 18px var(--font-display); fill: var(--mist) }

@@ -6,6 +6,7 @@ import ../chart/riverbank { lane_end, riverbank_spot }
 import ../rules/morning { time_of_day }
 import ../rules/roster { color }
 import ../rules/standings { ordinal }
+import ../spotlight
 import ./scenery { Log, Reeds, River }
 import ./turtle { Turtle }
 
@@ -18,13 +19,27 @@ pub view Queue() {
   <Turtle is_blinking={broadcast.frame.eye == :shut}/>
   <g class="chart">
     <TimeAxis/>
-    for ribbon in ribbons(broadcast.morning, broadcast.tape, broadcast.now) {
-      <Streamer ribbon={ribbon}/>
-    }
+    <Streamers/>
     <Captions/>
     if broadcast.frame.drinker() is some(drinker) {
       head = riverbank_spot(broadcast.morning, broadcast.now, drinker) + Point(0.0, -8.0)
       <path class="proboscis" d="M {head.svg()} Q 872 150 876 218"/>
+    }
+  </g>
+}
+
+// A marked player's ribbon is lifted out of the tangle.
+view Streamers() {
+  live all = ribbons(broadcast.morning, broadcast.tape, broadcast.now)
+
+  <g class="ribbons" class.dimmed={@all.any(ribbon => spotlight.marked_players.has(ribbon.player))}>
+    for ribbon in @all if not spotlight.marked_players.has(ribbon.player) {
+      <Streamer ribbon={ribbon}/>
+    }
+  </g>
+  <g class="lit">
+    for ribbon in @all if spotlight.marked_players.has(ribbon.player) {
+      <Streamer ribbon={ribbon}/>
     }
   </g>
 }

@@ -1,9 +1,10 @@
 // The big screen.
 import ../broadcast
 import ../rules/roster { everyone }
+import ../spotlight
 import ./boards { StandingsBoard, TeamsBoard }
 import ./butterfly { WingShapes }
-import ./flier { Flier }
+import ./flier { Flier, Marker }
 import ./queue { Queue }
 import ./scenery { Backdrop }
 
@@ -14,7 +15,13 @@ pub view Stage() {
   live pile =
     everyone().sorted_by(player => -broadcast.morning.frames[@sorted_at].tallies[player].waited)
 
-  <svg class="stage" viewBox="0 0 1280 760" role="group" aria-label="The forty butterflies">
+  <svg
+    class="stage"
+    viewBox="0 0 1280 760"
+    role="group"
+    aria-label="The forty butterflies"
+    on.pointerleave={spotlight.look_away()}
+  >
     <WingShapes/>
     <Backdrop/>
     <g class="scene" key={broadcast.formation}>
@@ -25,5 +32,6 @@ pub view Stage() {
       }
     </g>
     for player in @pile { <Flier player={player}/> }
+    for player in spotlight.marked_players { <Marker player={player}/> }
   </svg>
 }

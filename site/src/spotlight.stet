@@ -1,0 +1,37 @@
+// Who the viewer is interested in.
+import ./broadcast
+import ./rules/roster { Player, everyone }
+import ./rules/standings { standings }
+
+pub type Subject = butterfly(Player) | turtle
+
+// Pointing lasts until the pointer leaves the big screen, since butterflies don't hold still.
+var pointed: Subject? = none
+pub var followed: Subject? = none
+
+pub live chosen = if @pointed is not none { @pointed } else { @followed }
+
+// The card is never empty. Until the viewer chooses, it's the leader's.
+pub live on_card = @chosen else Subject.butterfly(standings(broadcast.frame)[0])
+
+// Someone who's followed stays marked while the viewer points at someone else.
+pub live marked_players =
+  everyone().filter(player => @pointed == :butterfly(player) or @followed == :butterfly(player))
+
+pub fn point_at(subject: Subject) { @pointed = subject }
+
+pub fn look_away() { @pointed = none }
+
+pub fn follow(subject: Subject) {
+  @followed = subject
+  @pointed = none
+}
+
+pub fn clear() {
+  @followed = none
+  @pointed = none
+}
+
+pub fn toggle(subject: Subject) {
+  if @followed == subject { clear() } else { follow(subject) }
+}

@@ -1,0 +1,34 @@
+import test_tabs { css }
+import ../rules/roster { name }
+import ../rules/simulation { simulate_morning }
+import ../viewer { area_of, paused_at, text_of }
+
+with test_tabs
+
+test "at every first sip, the wait that's called is the one on the drinker's wing" {
+  tab = paused_at(0)
+  for frame in simulate_morning(1).frames[2..] {
+    drinker = frame.drinker() else continue
+    if frame.tallies[drinker].drank > 1 { continue }
+    tab.type("Time of morning", "{frame.minute}")
+    waited = (-area_of(tab, "#player-{drinker} .waiting-wing")).with_noun("minute", "minutes")
+    expect tab.texts(css(".transcript .call"))[..3]
+      .has("{name(drinker)} drinks, after waiting {waited}.")
+  }
+}
+
+test "the commentary never runs ahead of the clock, even after a rewind" {
+  tab = paused_at(39)
+  expect tab.texts(css(".ticker .call"))[0]
+    == "Dolores BLINKS! That's number 2, and the line is in the air!"
+  tab.type("Time of morning", "0")
+  expect text_of(tab, ".transcript .call")
+    == "Good morning from the riverbank, where 21 are in line already."
+  expect text_of(tab, ".ticker time") == "7:00"
+}
+
+test "a time in the transcript plays that minute again" {
+  tab = paused_at(100)
+  tab.click("Watch 7:18: Dolores BLINKS! That's number 1, and the line is in the air!")
+  expect text_of(tab, ".clock *") == "Live | 7:17"
+}

@@ -1,0 +1,71 @@
+import test_tabs { css, wait }
+import ../rules/roster { everyone, name }
+import ../rules/simulation { simulate_morning }
+import ../viewer { area_of, paused_at, text_of }
+
+with test_tabs
+
+test "pointing at anyone shows their own figures" {
+  tallies = simulate_morning(1).frames[120].tallies
+  tab = paused_at(120)
+  tab.click("Standings")
+  for player in everyone() {
+    (waited, drank) = (tallies[player].waited, tallies[player].drank)
+    ahead = everyone().count(
+      other => (tallies[other].drank, tallies[other].waited, -other) > (drank, waited, -player)
+    )
+    tab.hover(css("#player-{player}"))
+    expect text_of(tab, "#card h2") == name(player)
+    expect text_of(tab, "#card dd") == "{waited} min | {drank} min | {ordinal(ahead + 1)}"
+    expect area_of(tab, "#card header .waiting-wing") == -waited
+  }
+}
+
+test "a card says what its player is doing" {
+  tab = paused_at(0)
+  tab.click(css("#player-8"))
+  for (minute, said) in [(0, "1st in line"), (2, "Drinking now"), (9, "Resting on the shell")] {
+    tab.type("Time of morning", "{minute}")
+    expect text_of(tab, ".doing") == said
+  }
+
+  tab.click(css("#player-3"))
+  expect text_of(tab, ".doing") == "Warming up in the reeds"
+}
+
+test "a followed player keeps their ring all through a change of formation" {
+  tab = paused_at(60)
+  tab.click(css("#player-39"))
+  expect tab.attribute(css(".lit .ribbon"), "d") == tab.attribute(css("#ribbon-39"), "d")
+  tab.click("Teams")
+  for _ in 0..10 {
+    wait(200ms)
+    expect tab.attribute(css(".marker"), "transform")
+      == tab.attribute(css("#player-39"), "transform")
+  }
+}
+
+test "pointing borrows the card from a followed player, and a second click lets them go" {
+  tab = paused_at(60)
+  tab.click(css("#player-39"))
+  tab.hover(css("#player-12"))
+  expect text_of(tab, "#card h2") == "Godot" and text_of(tab, ".marker") == "Godot | Just Kevin"
+  tab.hover("Play")
+  expect text_of(tab, "#card h2") == "Just Kevin" and text_of(tab, ".marker") == "Just Kevin"
+  tab.click(css("#player-39"))
+  expect tab.count(css(".marker")) == 0 and tab.texts(css("#card dd"))[2] == "1st"
+}
+
+test "the turtle's card lists the blinks so far, and can show one again" {
+  frames = simulate_morning(1).frames
+  (before, after) = (frames[17].line.players, frames[18].line.players)
+  displaced = after.count(player => before.find(player) != after.find(player))
+  customers = Set.of(frames[..61].filter_map(frame => frame.drinker())).size
+  tab = paused_at(60)
+  tab.click(css(".turtle"))
+  expect text_of(tab, "#card dd") == "3 | 54 min | {customers}"
+  expect tab.texts(css(".blinks span")).map(row => Text(row[..4])) == ["7:18", "7:39", "7:56"]
+  expect tab.texts(css(".blinks span"))[0] == "7:18 · displaced {displaced} of 20"
+  tab.click("Watch blink 1")
+  expect text_of(tab, ".blinks") == "No blinks yet. Tremendous composure."
+}
