@@ -40,7 +40,7 @@ pub live positions =
 // A flight is seen through even while the morning is paused.
 pub live is_moving = @is_playing or not @flights.all(flight => flight.has_landed())
 
-fn prefers_stillness() -> Bool { Window.matches_media("(prefers-reduced-motion: reduce)") }
+pub fn prefers_stillness() -> Bool { Window.matches_media("(prefers-reduced-motion: reduce)") }
 
 pub fn switch_to(chosen: Formation) {
   old_spots = copy @formation_spots

@@ -2,11 +2,13 @@
 import icons { Icon }
 import ../broadcast
 import ../chart/wings { wings_at }
+import ../rules/highlights { big_moment }
 import ../rules/morning { Frame, time_of_day }
 import ../rules/roster { Player, name, profile, turtle_name }
 import ../rules/standings { ordinal, rank_of }
 import ../spotlight { Subject }
 import ./butterfly { Butterfly }
+import ./replay { Replay }
 import ./turtle { Head }
 
 pub view Card() {
@@ -22,6 +24,7 @@ view PlayerCard(player: Player) {
   live team = profile(player).team
   live tally = broadcast.frame.tallies[player]
   live wings = wings_at(broadcast.morning, broadcast.now, player)
+  live moment = big_moment(broadcast.morning, player, broadcast.minute)
 
   <header style.color={@team.color}>
     <div>
@@ -45,6 +48,9 @@ view PlayerCard(player: Player) {
     <div><dt>"Drank"</dt><dd>"{@tally.drank} min"</dd></div>
     <div><dt>"Standing"</dt><dd>{ordinal(rank_of(broadcast.frame, player))}</dd></div>
   </dl>
+  if @moment is some(moment) {
+    <Replay key={(moment.hero, moment.minute)} moment={moment}/>
+  }
 }
 
 fn doing(frame: Frame, player: Player) -> Text {

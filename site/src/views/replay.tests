@@ -1,0 +1,45 @@
+import test_tabs { css, wait }
+import ../rules/simulation { simulate_morning }
+import ../viewer { numbers_in, paused_at, text_of }
+
+with test_tabs
+
+const lucy = 15
+
+test "the replay freezes on the overtaking, circles it, and plays out" {
+  frames = simulate_morning(1).frames
+  entrance = frames.first_where(frame => frame.line.has(lucy)) else panic("she never arrives")
+  passed = entrance.line.players[2..]
+  rival = passed[passed.size / 2]
+  tab = paused_at(entrance.minute)
+  tab.click(css("#player-{lucy}"))
+  expect text_of(tab, ".slate b") == "Slow replay · {time_of_day(entrance.minute)}"
+  expect text_of(tab, ".replay .call")
+    == "Lucy Fur gets past {name(rival)} and {passed.size - 1} others."
+  expect tab.count(css(".scrawl")) == 0
+
+  wait(3s)
+  circled = numbers_in(tab, ".scrawl", "transform")
+  expect numbers_in(tab, "#runner-{lucy}", "transform") == circled
+  expect numbers_in(tab, "#runner-{rival}", "transform") == circled
+
+  wait(3s)
+  expect text_of(tab, ".replay .place") == "New | 2nd"
+  expect numbers_in(tab, "#runner-{lucy}", "transform")[1]
+    < numbers_in(tab, "#runner-{rival}", "transform")[1]
+}
+
+test "the replay starts over on request, and for another player" {
+  tab = paused_at(100)
+  expect tab.count(css(".scrawl")) == 1
+  tab.click(each("Again", css("#player-39")))
+  expect tab.count(css(".scrawl")) == 0
+  wait(3s)
+  expect tab.count(css(".scrawl")) == 1
+}
+
+test "a moment that hasn't happened yet is called a preview" {
+  tab = paused_at(0)
+  tab.hover(css("#player-{lucy}"))
+  expect text_of(tab, ".slate b").starts_with("Sneak preview")
+}
