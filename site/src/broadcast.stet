@@ -20,6 +20,7 @@ pub var is_playing = not prefers_stillness()
 pub var speed = 1
 pub var formation = Formation.queue
 pub var animation_seconds = 0.0
+pub var lap_seconds = 0.0
 var flights = List.filled(field_size, Flight())
 
 pub live morning = simulate_morning(@morning_number)
@@ -32,7 +33,7 @@ pub live all_blinks = @morning.blinks_until(full_time)
 // Skipping stops a minute short of a blink, so from there the next one is the one after.
 pub live next_blink = @all_blinks.first_where(blink => blink - 1 > @minute)
 
-live formation_spots = spots(@formation, @morning, @now)
+live formation_spots = spots(@formation, @morning, @now, @lap_seconds)
 
 pub live positions =
   everyone().map(player => kept_on_screen(@formation_spots[player] + @flights[player].offset()))
@@ -43,14 +44,18 @@ pub live is_moving = @is_playing or not @flights.all(flight => flight.has_landed
 pub fn prefers_stillness() -> Bool { Window.matches_media("(prefers-reduced-motion: reduce)") }
 
 pub fn switch_to(chosen: Formation) {
-  old_spots = copy @formation_spots
-  @formation = chosen
-  take_off_from(old_spots)
+  cut_to(chosen, if chosen == :lap { Playhead { minute: full_time } } else { @now })
 }
 
 pub fn seek(to: Int) {
+  cut_to(@formation, Playhead { minute: to.clamp(0, full_time) })
+}
+
+// There's no lap of honor until the morning is over.
+fn cut_to(take chosen: Formation, take time: Playhead) {
   old_spots = copy @formation_spots
-  @now = Playhead { minute: to.clamp(0, full_time) }
+  @formation = if chosen == :lap and not time.is_over() { :queue } else { chosen }
+  @now = time
   take_off_from(old_spots)
 }
 
@@ -63,7 +68,7 @@ pub fn watch(chosen: Int) {
 pub fn watch_next_blink() { watch(@next_blink else return) }
 
 pub fn play_or_pause() {
-  if not @is_playing and @is_over { seek(0) }
+  if not @is_playing and @is_over and @formation != :lap { seek(0) }
   @is_playing = not @is_playing
 }
 
@@ -91,7 +96,8 @@ task roll {
 
 fn advance(seconds: F64) {
   @animation_seconds += seconds
-  if @is_playing { play(seconds) }
+  if @is_playing and @formation == :lap { @lap_seconds += seconds }
+  if @is_playing and not @is_over { play(seconds) }
   for player in everyone() {
     @flights[player].advance(seconds, player, wings_at(@morning, @now, player))
   }
@@ -103,6 +109,7 @@ fn play(seconds: F64) {
 
   // Spots on the riverbank glide with the ribbons, but those on a board jump when a rank changes.
   if @formation is :standings | :teams { take_off_from(old_spots) }
+  if @is_over { switch_to(:lap) }
 }
 
 // Whatever makes the spots jump has to call this, so that the butterflies fly to the new ones.

@@ -2,6 +2,7 @@
 import ../rules/morning { Frame, Morning }
 import ../rules/roster { everyone, field_size }
 import ../rules/standings { standings, team_standings }
+import ./lap { orbits }
 import ./playhead { Playhead }
 import ./point { Point }
 import ./riverbank { riverbank_spot }
@@ -10,16 +11,23 @@ pub table Formation | title: Str {
   queue             | "The queue"
   standings         | "Standings"
   teams             | "Teams"
+  lap               | "Lap of honor"
 }
 
 // There's a spot for each player, in the roster's order.
-pub fn spots(formation: Formation, morning: Morning, now: Playhead) -> List<Point> {
+pub fn spots(
+  formation: Formation,
+  morning: Morning,
+  now: Playhead,
+  lap_seconds: F64,
+) -> List<Point> {
   claim result.size == field_size
 
   match formation {
     :queue => everyone().map(player => riverbank_spot(morning, now, player))
     :standings => standings_spots(morning.frames[now.minute])
     :teams => team_spots(morning.frames[now.minute])
+    :lap => orbits(morning.frames[now.minute]).map(orbit => orbit.spot_at(lap_seconds))
   }
 }
 

@@ -53,7 +53,7 @@ pub fn plays_in(morning: Morning, minute: Int) -> List<Play> {
     plays.push(play)
   }
 
-  if plays.is_empty() and minute % 15 == 0 and vigil(after) is some(play) { plays.push(play) }
+  if plays.is_empty() and minute % 14 == 0 and vigil(after) is some(play) { plays.push(play) }
   if minute == full_time { plays.push(:final_whistle(standings(after)[0])) }
   plays
 }

@@ -52,7 +52,7 @@ const profiles: List<Profile> = [
   signing("Pardon Mimi", :nudgers, :sneak, "Was standing here before, actually."),
   signing("Inchy", :nudgers, :sneak, "Kept the caterpillar's technique."),
   signing("Fuchsia", :nudgers, :sneak, "The most misspelled name in the game."),
-  signing("Blush", :nudgers, :patient, "Too embarrassed to overtake."),
+  signing("Blush", :nudgers, :patient, "Too embarrassed to complain."),
   signing("Tiptoe", :nudgers, :sneak, "Tastes victory with her feet."),
   signing("Rhubarb", :nudgers, :scrambler, "Inclined to crumble."),
   signing("Wallflower", :nudgers, :patient, "Is often pollinated by mistake."),

@@ -54,7 +54,10 @@ view PlayerCard(player: Player) {
 }
 
 fn doing(frame: Frame, player: Player) -> Text {
-  if frame.drinker() == player { return "Drinking now" }
+  if frame.drinker() == player {
+    return if broadcast.is_over { "Had the last sip" } else { "Drinking now" }
+  }
+
   if frame.line.place_of(player) is some(place) { return "{ordinal(place + 1)} in line" }
   if frame.has_arrived(player) { "Resting on the shell" } else { "Warming up in the reeds" }
 }

@@ -6,8 +6,9 @@ import ../viewer { area_of, numbers_in, paused_at, spot_of }
 with test_tabs
 
 test "nobody jumps at a cut, even one that interrupts a flight" {
+  set_time_limit(120s)
   tab = paused_at(90)
-  for cut in ["Standings", "Teams", "The queue", "Next blink", "New morning"] {
+  for cut in ["Standings", "Teams", "The queue", "Next blink", "Lap of honor", "New morning"] {
     before = everyone().map(player => spot_of(tab, player))
     tab.click(cut)
     expect everyone().all(player => (spot_of(tab, player) - before[player]).length() < 0.2)

@@ -23,7 +23,9 @@ pub view Masthead() {
         <dd>{time_of_day(broadcast.minute)}</dd>
       </div>
       <div class="drinker">
-        <dt>"Drinking"</dt>
+        <dt>
+          if broadcast.is_over { "Last to drink" } else { "Drinking" }
+        </dt>
         if broadcast.frame.drinker() is some(drinker) {
           <dd style.color={color(drinker)}>{name(drinker)}</dd>
         } else {

@@ -4,6 +4,7 @@ import ../rules/roster { everyone }
 import ../spotlight
 import ./boards { StandingsBoard, TeamsBoard }
 import ./butterfly { WingShapes }
+import ./finale { Finale }
 import ./flier { Flier, Marker }
 import ./queue { Queue }
 import ./scenery { Backdrop }
@@ -29,6 +30,7 @@ pub view Stage() {
         :queue => <Queue/>
         :standings => <StandingsBoard/>
         :teams => <TeamsBoard/>
+        :lap => <Finale/>
       }
     </g>
     for player in @pile { <Flier player={player}/> }

@@ -1,0 +1,44 @@
+import test_tabs { css, wait }
+import ../chart/point { Point }
+import ../rules/roster { everyone }
+import ../rules/simulation { simulate_morning }
+import ../viewer { let_everyone_land, paused_at, spot_of, text_of }
+
+with test_tabs
+
+test "the lap begins at full time, and doesn't drag back a viewer who leaves it" {
+  tab = paused_at(178)
+  tab.click("Play")
+  wait(4s)
+  expect text_of(tab, "[role=tab][aria-selected=true]") == "Lap of honor"
+  expect tab.texts(css(".award text"))[..2]
+    == ["The Golden Tear", "Lucy Fur · drank for 17 minutes"]
+  expect tab.attribute(css(".crown"), "transform") == tab.attribute(css("#player-15"), "transform")
+  tab.click("Standings")
+  wait(2s)
+  expect text_of(tab, "[role=tab][aria-selected=true]") == "Standings"
+}
+
+test "choosing the lap skips to full time, and rewinding returns to the queue" {
+  tab = paused_at(30)
+  tab.click("Lap of honor")
+  tab.click("Play")
+  expect text_of(tab, ".clock *") == "Full time | 10:00"
+  tab.type("Time of morning", "90")
+  expect text_of(tab, "[role=tab][aria-selected=true]") == "The queue"
+}
+
+test "everyone laps in the direction of their larger wing" {
+  tallies = simulate_morning(1).frames[180].tallies
+  tab = paused_at(180)
+  tab.click("Lap of honor")
+  let_everyone_land()
+  before = everyone().map(player => spot_of(tab, player) - Point(640.0, 420.0))
+  tab.click("Play")
+  wait(1s)
+  for player, was in before {
+    now = spot_of(tab, player) - Point(640.0, 420.0)
+    is_clockwise = was.x * now.y > was.y * now.x
+    expect is_clockwise == (tallies[player].drank > tallies[player].waited)
+  }
+}
