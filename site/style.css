@@ -37,6 +37,15 @@
   background: var(--card);
 }
 
+.sidebar { display: flex; flex-direction: column; gap: 8px }
+.sidebar input { width: 100% }
+.sidebar .panel { flex: 1 }
+
+.broadcast > footer { grid-column: 1 / -1; font-size: 0.82rem; color: var(--mist) }
+.broadcast > footer p { margin-top: 12px }
+dl.shortcuts { display: flex; flex-wrap: wrap; gap: 6px 8px; align-items: center }
+dl.shortcuts dd { margin-right: 14px }
+
 .report { padding: 14px }
 
 .report h2 {
@@ -57,6 +66,7 @@
 
 .channels [role="tablist"] { margin: 0; border: 0; box-shadow: none }
 .channels [role="tab"] { font: 700 1.05rem var(--font-display); text-transform: uppercase }
+.channels p { margin: 4px 0; font-size: 0.82rem; color: var(--mist) }
 .big-screen [role="tabpanel"] { margin: 0; padding: 0 }
 
 @media (width < 62rem) {

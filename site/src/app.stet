@@ -1,18 +1,33 @@
+import widgets/shortcuts
 import widgets/tabs
 import ./broadcast
 import ./chart/formations { Formation }
+import ./remote
 import ./views/booth { Ticker, Transcript }
 import ./views/cards { Card }
 import ./views/controls { Controls }
+import ./views/finder { Finder }
 import ./views/masthead { Masthead }
 import ./views/stage { Stage }
 
 view Page() {
-  <main class="broadcast">
+  var listener = shortcuts.Listener()
+  live commands = remote.commands()
+
+  <main
+    class="broadcast"
+    on.keydown={if @listener.press(event, @commands) is some(button) { remote.press(button) }}
+  >
     <Masthead/>
     <BigScreen/>
-    <Card/>
+    <div class="sidebar"><Finder/><Card/></div>
     <Transcript/>
+    <footer>
+      <shortcuts.Sheet commands={@commands}/>
+      <p>
+        "Butterflies really do drink turtles' tears, for the salt. The players, their species and the queue are invented."
+      </p>
+    </footer>
   </main>
 }
 
@@ -28,6 +43,7 @@ view BigScreen() {
       >
         view label(formation) { {formation.title} }
       </tabs.Tabs>
+      <p>"Point at anyone for their card. Click or tap to follow them."</p>
     </div>
     <tabs.Panel id="formations"><Stage/></tabs.Panel>
     <Ticker/>

@@ -1,7 +1,7 @@
 import test_tabs { css, open_blank_tab, wait }
 import ./rules/roster { color, name }
 import ./rules/simulation { simulate_morning }
-import ./viewer { paused_at, text_of, tune_in }
+import ./viewer { area_of, paused_at, text_of, tune_in }
 
 with test_tabs
 
@@ -58,4 +58,38 @@ test "Play at full time starts again, and a new morning starts from its beginnin
   wait(2s)
   tab.click("New morning")
   expect text_of(tab, ".score-bug dd") == "7:00 | Nobody | 21 | 0 | 2"
+}
+
+test "the keyboard alone can find a player, change formation and let them go" {
+  tab = paused_at(60)
+  tab.type("Find a player", " kEVin")
+  tab.press("enter")
+  expect text_of(tab, "#card h2") == "Just Kevin" and tab.value("Find a player") == ""
+  tab.focus("Play")
+  tab.press("3")
+  expect tab.is_visible("Species teams") and text_of(tab, ".marker") == "Just Kevin"
+  tab.press("escape")
+  expect tab.count(css(".marker")) == 0
+  tab.press("b")
+  expect text_of(tab, ".clock *") == "Live | 8:10" and tab.is_visible("Warming up")
+  tab.press("p")
+  expect text_of(tab, ".clock dt") == "Paused"
+}
+
+test "a search that finds nobody says so, and its letters aren't shortcuts" {
+  tab = paused_at(60)
+  tab.type("Find a player", "moth")
+  tab.press("p")
+  expect tab.is_visible("Nobody on the riverbank goes by that.")
+  tab.press("enter")
+  expect tab.count(css(".marker")) == 0 and text_of(tab, ".clock dt") == "Paused"
+  tab.type("Find a player", "turtle")
+  tab.press("enter")
+  expect text_of(tab, "#card h2") == "Dolores"
+}
+
+test "the key's wings are the sizes that it says" {
+  tab = tune_in()
+  expect tab.is_visible("waited 60 min") and area_of(tab, ".wing-key .waiting-wing") == -60
+  expect tab.is_visible("drank 15 min") and area_of(tab, ".wing-key .drinking-wing") == 15
 }

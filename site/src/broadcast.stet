@@ -59,8 +59,9 @@ fn cut_to(take chosen: Formation, take time: Playhead) {
   take_off_from(old_spots)
 }
 
-// Goes to just before a minute, and plays it.
+// Goes to the riverbank just before a minute, and plays it.
 pub fn watch(chosen: Int) {
+  switch_to(:queue)
   seek(chosen - 1)
   @is_playing = true
 }

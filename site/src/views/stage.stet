@@ -8,6 +8,7 @@ import ./finale { Finale }
 import ./flier { Flier, Marker }
 import ./queue { Queue }
 import ./scenery { Backdrop }
+import ./wing_key { WingKey }
 
 pub view Stage() {
   // Small butterflies go on top, where they can be seen. Moving an element can lose a click on it,
@@ -33,6 +34,7 @@ pub view Stage() {
         :lap => <Finale/>
       }
     </g>
+    <WingKey/>
     for player in @pile { <Flier player={player}/> }
     for player in spotlight.marked_players { <Marker player={player}/> }
   </svg>
