@@ -48,6 +48,9 @@ dl.shortcuts dd { margin-right: 14px }
 
 .report { padding: 14px }
 
+.box-score { background: none }
+.box-score table { margin-bottom: 8px }
+
 .report h2 {
   margin: 0 0 8px;
   font: italic 700 1.3rem var(--font-display);

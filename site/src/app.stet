@@ -4,6 +4,7 @@ import ./broadcast
 import ./chart/formations { Formation }
 import ./remote
 import ./views/booth { Ticker, Transcript }
+import ./views/box_score { BoxScore }
 import ./views/cards { Card }
 import ./views/controls { Controls }
 import ./views/finder { Finder }
@@ -21,6 +22,7 @@ view Page() {
     <Masthead/>
     <BigScreen/>
     <div class="sidebar"><Finder/><Card/></div>
+    <BoxScore/>
     <Transcript/>
     <footer>
       <shortcuts.Sheet commands={@commands}/>

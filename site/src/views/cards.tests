@@ -1,7 +1,7 @@
 import test_tabs { css, wait }
 import ../rules/roster { everyone, name }
 import ../rules/simulation { simulate_morning }
-import ../viewer { area_of, paused_at, text_of }
+import ../viewer { area_of, let_everyone_land, paused_at, text_of }
 
 with test_tabs
 
@@ -9,6 +9,7 @@ test "pointing at anyone shows their own figures" {
   tallies = simulate_morning(1).frames[120].tallies
   tab = paused_at(120)
   tab.click("Standings")
+  let_everyone_land()
   for player in everyone() {
     (waited, drank) = (tallies[player].waited, tallies[player].drank)
     ahead = everyone().count(
