@@ -1,4 +1,4 @@
-import test_tabs { css, wait }
+import test_tabs { browser_only, css, wait }
 import ../rules/roster { everyone, name }
 import ../rules/simulation { simulate_morning }
 import ../viewer { area_of, let_everyone_land, paused_at, text_of }
@@ -15,7 +15,7 @@ test "pointing at anyone shows their own figures" {
     ahead = everyone().count(
       other => (tallies[other].drank, tallies[other].waited, -other) > (drank, waited, -player)
     )
-    tab.hover(css("#player-{player}"))
+    tab.hover(css("#handle-{player}"))
     expect text_of(tab, "#card h2") == name(player)
     expect text_of(tab, "#card dd") == "{waited} min | {drank} min | {ordinal(ahead + 1)}"
     expect area_of(tab, "#card header .waiting-wing") == -waited
@@ -24,19 +24,19 @@ test "pointing at anyone shows their own figures" {
 
 test "a card says what its player is doing" {
   tab = paused_at(0)
-  tab.click(css("#player-8"))
+  tab.click(css("#handle-8"))
   for (minute, said) in [(0, "1st in line"), (2, "Drinking now"), (9, "Resting on the shell")] {
     tab.type("Time of morning", "{minute}")
     expect text_of(tab, ".doing") == said
   }
 
-  tab.click(css("#player-3"))
+  tab.click(css("#handle-3"))
   expect text_of(tab, ".doing") == "Warming up in the reeds"
 }
 
 test "a followed player keeps their ring all through a change of formation" {
   tab = paused_at(60)
-  tab.click(css("#player-39"))
+  tab.click(css("#handle-39"))
   expect tab.attribute(css(".lit .ribbon"), "d") == tab.attribute(css("#ribbon-39"), "d")
   tab.click("Teams")
   for _ in 0..10 {
@@ -48,12 +48,12 @@ test "a followed player keeps their ring all through a change of formation" {
 
 test "pointing borrows the card from a followed player, and a second click lets them go" {
   tab = paused_at(60)
-  tab.click(css("#player-39"))
-  tab.hover(css("#player-12"))
+  tab.click(css("#handle-39"))
+  tab.hover(css("#handle-12"))
   expect text_of(tab, "#card h2") == "Godot" and text_of(tab, ".marker") == "Godot | Just Kevin"
   tab.hover("Play")
   expect text_of(tab, "#card h2") == "Just Kevin" and text_of(tab, ".marker") == "Just Kevin"
-  tab.click(css("#player-39"))
+  tab.click(css("#handle-39"))
   expect tab.count(css(".marker")) == 0 and tab.texts(css("#card dd"))[2] == "1st"
 }
 
@@ -69,4 +69,20 @@ test "the turtle's card lists the blinks so far, and can show one again" {
   expect tab.texts(css(".blinks span"))[0] == "7:18 · displaced {displaced} of 20"
   tab.click("Watch blink 1")
   expect text_of(tab, ".blinks") == "No blinks yet. Tremendous composure."
+}
+
+test "a real pointer can reach everyone on a crowded riverbank" {
+  set_time_limit(180s)
+  browser_only()
+  tab = paused_at(165)
+  for player in everyone() {
+    tab.hover(css("#handle-{player}"))
+    expect text_of(tab, ".marker") == name(player)
+  }
+}
+
+test "pointing at a ribbon finds its butterfly" {
+  tab = paused_at(12)
+  tab.hover(css("#ribbon-8"))
+  expect text_of(tab, "#card h2") == "Prudence" and text_of(tab, ".marker") == "Prudence"
 }

@@ -1,4 +1,3 @@
-.flier { cursor: pointer }
 .dimmed { fill-opacity: 0.6; stroke-opacity: 0.6 }
 
 text { font: 700 17px var(--font-display); text-anchor: middle }

@@ -5,6 +5,7 @@ import ../chart/wings { wings_at }
 import ../rules/roster { Player, color, name }
 import ../spotlight
 import ./butterfly { Butterfly }
+import ./pointable { Pointable }
 
 pub view Flier(player: Player) {
   live wings = wings_at(broadcast.morning, broadcast.now, player)
@@ -14,25 +15,34 @@ pub view Flier(player: Player) {
     still_pose(@wings)
   }
 
-  // This hears moves and not entries, so that one who flies under the pointer can't take the card.
-  <g
+  <Pointable
+    subject={:butterfly(player)}
     id="player-{player}"
     class="flier"
     class.dimmed={
       not spotlight.marked_players.is_empty() and not spotlight.marked_players.has(player)
     }
     transform="translate({broadcast.positions[player].svg()})"
-    on.pointermove={if not event.touch { spotlight.point_at(:butterfly(player)) }}
-    on.click={spotlight.toggle(:butterfly(player))}
   >
-    <circle r="20" fill="transparent"/>
     <g class="pose" transform={@pose.svg()}>
       <Butterfly wings={@wings} color={color(player)}/>
     </g>
     if broadcast.formation is :standings | :teams {
       <text class="name" x="-20" y="66" fill={color(player)}>{name(player)}</text>
     }
-  </g>
+  </Pointable>
+}
+
+// An unseen disc over a butterfly's body. It's drawn above all of the wings, so that one who's
+// behind a neighbor can still be pointed at.
+pub view Handle(player: Player) {
+  <Pointable
+    subject={:butterfly(player)}
+    id="handle-{player}"
+    transform="translate({broadcast.positions[player].svg()})"
+  >
+    <circle r="15" fill="transparent"/>
+  </Pointable>
 }
 
 // A ring and a name tag, which go wherever the player does.

@@ -1,4 +1,5 @@
 .chart { pointer-events: none }
+.hem, .ribbon, .last-drop { pointer-events: auto }
 
 .hem, .ribbon, .proboscis { fill: none; stroke-linecap: round; stroke-linejoin: round }
 .hem { stroke: #081b27; stroke-width: 11 }

@@ -9,6 +9,7 @@ import ../rules/standings { ordinal }
 import ../spotlight
 import ./scenery { Log, Reeds, River }
 import ./turtle { Turtle }
+import ./pointable { Pointable }
 
 const numbered_places: List<Int> = [2, 6, 10, 14, 18, 22]
 
@@ -47,13 +48,13 @@ view Streamers() {
 view Streamer(ribbon: Ribbon) {
   live path = ribbon.path()
 
-  <g style.color={color(ribbon.player)}>
+  <Pointable subject={:butterfly(ribbon.player)} style.color={color(ribbon.player)}>
     <path class="hem" d={@path}/>
     <path id="ribbon-{ribbon.player}" class="ribbon" d={@path}/>
     if ribbon.is_finished {
       <circle class="last-drop" cx={ribbon.tip.x} cy={ribbon.tip.y} r="6"/>
     }
-  </g>
+  </Pointable>
 }
 
 // Times and blinks are marked along the top lane, and slide away with the ribbons.

@@ -12,7 +12,7 @@ test "the replay freezes on the overtaking, circles it, and plays out" {
   passed = entrance.line.players[2..]
   rival = passed[passed.size / 2]
   tab = paused_at(entrance.minute)
-  tab.click(css("#player-{lucy}"))
+  tab.click(css("#handle-{lucy}"))
   expect text_of(tab, ".slate b") == "Slow replay · {time_of_day(entrance.minute)}"
   expect text_of(tab, ".replay .call")
     == "Lucy Fur gets past {name(rival)} and {passed.size - 1} others."
@@ -32,7 +32,7 @@ test "the replay freezes on the overtaking, circles it, and plays out" {
 test "the replay starts over on request, and for another player" {
   tab = paused_at(100)
   expect tab.count(css(".scrawl")) == 1
-  tab.click(each("Again", css("#player-39")))
+  tab.click(each("Again", css("#handle-39")))
   expect tab.count(css(".scrawl")) == 0
   wait(3s)
   expect tab.count(css(".scrawl")) == 1
@@ -40,6 +40,6 @@ test "the replay starts over on request, and for another player" {
 
 test "a moment that hasn't happened yet is called a preview" {
   tab = paused_at(0)
-  tab.hover(css("#player-{lucy}"))
+  tab.hover(css("#handle-{lucy}"))
   expect text_of(tab, ".slate b").starts_with("Sneak preview")
 }

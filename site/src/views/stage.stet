@@ -5,7 +5,7 @@ import ../spotlight
 import ./boards { StandingsBoard, TeamsBoard }
 import ./butterfly { WingShapes }
 import ./finale { Finale }
-import ./flier { Flier, Marker }
+import ./flier { Flier, Handle, Marker }
 import ./queue { Queue }
 import ./scenery { Backdrop }
 import ./wing_key { WingKey }
@@ -36,6 +36,7 @@ pub view Stage() {
     </g>
     <WingKey/>
     for player in @pile { <Flier player={player}/> }
+    for player in everyone() { <Handle player={player}/> }
     for player in spotlight.marked_players { <Marker player={player}/> }
   </svg>
 }

@@ -1,4 +1,3 @@
-.turtle { cursor: pointer }
 .skin { fill: #4c7058 }
 .head { fill: #587f62 }
 .throat { fill: #84966a; opacity: 0.55 }

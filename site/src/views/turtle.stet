@@ -1,5 +1,5 @@
 // The turtle, who cranes her neck at the right of the riverbank.
-import ../spotlight
+import ./pointable { Pointable }
 
 const shell = "M 862 652 C 880 470 1040 336 1240 336 C 1440 336 1590 470 1610 652"
   + " C 1400 700 1060 700 862 652 Z"
@@ -8,11 +8,7 @@ const head = "M 792 228 C 800 186 846 138 916 132 C 990 126 1046 168 1052 240"
   + " C 1054 290 1000 316 936 306 C 880 298 826 282 806 258 C 794 250 789 240 792 228 Z"
 
 pub view Turtle(is_blinking: Bool) {
-  <g
-    class="turtle"
-    on.pointermove={if not event.touch { spotlight.point_at(:turtle) }}
-    on.click={spotlight.toggle(:turtle)}
-  >
+  <Pointable subject={:turtle} class="turtle">
     <path
       class="skin"
       d="M 905 280 C 945 360 900 440 880 520 C 868 580 880 640 930 660 L 1080 600 C 1040 480 1066 340 1052 236 Z"
@@ -27,7 +23,7 @@ pub view Turtle(is_blinking: Bool) {
     />
     <Shell/>
     <Head is_blinking={is_blinking}/>
-  </g>
+  </Pointable>
 }
 
 view Shell() {

@@ -1,0 +1,14 @@
+import ../spotlight { Subject }
+
+// A part of the picture that brings up someone's card. It hears moves and not entries, so that a
+// butterfly who flies under a resting pointer can't take the card.
+pub view Pointable(subject: Subject, children: view(), ...g) {
+  <g
+    style.cursor="pointer"
+    on.pointermove={if not event.touch { spotlight.point_at(subject) }}
+    on.click={spotlight.toggle(subject)}
+    ...
+  >
+    children()
+  </g>
+}
