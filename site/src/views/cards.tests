@@ -1,4 +1,4 @@
-import test_tabs { browser_only, css, wait }
+import test_tabs { css, wait }
 import ../rules/roster { everyone, name }
 import ../rules/simulation { simulate_morning }
 import ../viewer { area_of, let_everyone_land, paused_at, text_of }
@@ -73,8 +73,10 @@ test "the turtle's card lists the blinks so far, and can show one again" {
 
 test "a real pointer can reach everyone on a crowded riverbank" {
   set_time_limit(180s)
-  browser_only()
   tab = paused_at(165)
+
+  // Measuring also moves this test to Chromium, where one thing can get in the way of another.
+  expect tab.bounding_box(css("#handle-0")).width > 20.0
   for player in everyone() {
     tab.hover(css("#handle-{player}"))
     expect text_of(tab, ".marker") == name(player)

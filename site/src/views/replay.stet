@@ -49,8 +49,9 @@ view Footage(moment: Highlight, seconds: F64) {
   live now = Playhead { minute: moment.minute, progress: @shot.progress_at(seconds) }
   live path = @shot.hero.curve
 
-  // Each name goes on the side away from the other player, where they end up.
-  live is_hero_higher = @shot.rival is not some(rival) or @path.end.y < rival.curve.end.y
+  // Each name goes on the side away from the other player, so the two swap as the ribbons cross.
+  live is_hero_higher =
+    @shot.rival is not some(rival) or (@path.end.y < rival.curve.end.y) == (ink_at(seconds) > 0.0)
 
   <svg viewBox="0 0 480 300" role="img" aria-label="Replay: {moment.call()}">
     for run in @shot.extras {
