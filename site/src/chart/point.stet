@@ -4,7 +4,7 @@ pub Point is vector
 
 pub fn Point.new(x: F64, y: F64) -> Point { Point { x, y } }
 
-pub fn Point.length(self) -> F64 { @x.hypot(@y) }
+pub fn Point.length(self) -> F64 { (@x * @x + @y * @y).sqrt() }
 
 pub fn Point.toward(self, other: Point, share: F64) -> Point { self + (other - self) * share }
 

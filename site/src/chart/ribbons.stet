@@ -27,7 +27,11 @@ pub fn Curve.until(self, progress: F64) -> Curve {
   Curve { start: @start, leaving, arriving, end: arriving.toward(beyond, progress) }
 }
 
-pub fn Curve.svg(self) -> Text { "C {@leaving.svg()} {@arriving.svg()} {@end.svg()}" }
+// Most minutes are spent in one lane, and a plain line is quicker both to write and to paint.
+pub fn Curve.svg(self) -> Text {
+  is_straight = (@start.toward(@end, 1.0 / 3.0) - @leaving).length() < 0.01
+  if is_straight { "L {@end.svg()}" } else { "C {@leaving.svg()} {@arriving.svg()} {@end.svg()}" }
+}
 
 // The tip is at the butterfly while it's in line, and afterward where its drink ended.
 pub data Ribbon { key player: Player, curves: List<Curve>, tip: Point, is_finished: Bool }

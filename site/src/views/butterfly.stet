@@ -11,7 +11,7 @@ const panels = "M 5 -7 C 18 -40 48 -64 76 -68 C 84 -54 80 -30 70 -13 C 52 -3 26 
 const veins =
   "M 4 -4 Q 40 -36 80 -54 M 4 -4 Q 44 -22 79 -32 M 4 3 Q 36 12 67 30 M 4 3 Q 26 24 44 52"
 
-// Every wing has a faint outline of this size, so that one with no area still has a place.
+// A small wing has a faint outline of this size, so that one with no area still has a place.
 pub const outline_minutes = 10
 
 // These are drawn once, and every butterfly on the page refers to them.
@@ -51,8 +51,12 @@ pub view WingShapes() {
 pub view Butterfly(wings: Wings, color: Literal) {
   <g class="butterfly" style.color={color}>
     <g fill="none" stroke="currentColor" stroke-width="5" opacity="0.55">
-      <use href="#wing-outline" transform={sized(F64(outline_minutes), -1.0)}/>
-      <use href="#wing-outline" transform={sized(F64(outline_minutes), 1.0)}/>
+      if wings.waited < F64(outline_minutes) {
+        <use href="#wing-outline" transform={sized(F64(outline_minutes), -1.0)}/>
+      }
+      if wings.drank < F64(outline_minutes) {
+        <use href="#wing-outline" transform={sized(F64(outline_minutes), 1.0)}/>
+      }
     </g>
     <use class="waiting-wing" href="#waiting-wing" transform={sized(wings.waited, -1.0)}/>
     <use class="drinking-wing" href="#drinking-wing" transform={sized(wings.drank, 1.0)}/>

@@ -1,4 +1,4 @@
-import test_tabs { css }
+import test_tabs { BrowserTab, css }
 import ../rules/roster { everyone }
 import ../rules/simulation { simulate_morning }
 import ../viewer { area_of, numbers_in, paused_at, spot_of, text_of }
@@ -17,13 +17,22 @@ test "each wing's area is the minutes that were spent in line or at the open eye
   }
 }
 
+// The height at which a ribbon starts, and then at which each of its minutes ends.
+fn heights_along(tab: BrowserTab, player: Int) -> List<F64> {
+  path = tab.attribute(css("#ribbon-{player}"), "d") else panic("there's no ribbon")
+  path.replace("L", "C")
+    .split('C')
+    .list()
+    .filter_map(piece => piece.trim().cut_last(' ').1?.to_float())
+}
+
 test "the ribbons are stacked in the order of the line in every minute, blink and all" {
   frames = simulate_morning(1).frames
   tab = paused_at(24)
   for minute in 1..=24 {
     heights = frames[minute].line.players.map(player => {
       curves = frames[1..minute + 1].count(frame => frame.line.has(player))
-      numbers_in(tab, "#ribbon-{player}", "d")[6 * curves + 1]
+      heights_along(tab, player)[curves]
     })
 
     expect every i in 1..heights.size { heights[i] > heights[i - 1] + 10.0 }
