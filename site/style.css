@@ -7,7 +7,7 @@
   color-scheme: dark;
   --background: light-dark(#fff, #06141a);
   --card: light-dark(#fff, #0d232b);
-  --secondary: light-dark(#eee, #173640);
+  --secondary: light-dark(#eee, #15313a);
   --muted: light-dark(#eee, #122c35);
   --border: #1e3d46;
   --ink: #06141a;
@@ -16,16 +16,16 @@
   --gold: #ffd45e;
   --tear: #b8f4ff;
   --on-air: #d92f45;
-  --font-display: "Avenir Next Condensed", "Roboto Condensed", "Arial Narrow",
-    "Liberation Sans Narrow", sans-serif-condensed, sans-serif;
+  --font-display: "Avenir Next Condensed", "Roboto Condensed", "Bahnschrift SemiCondensed",
+    "Arial Narrow", "Liberation Sans Narrow", sans-serif-condensed, sans-serif;
 }
 
 /* The page narrows in a short window, so that the big screen and its controls fit together. */
 .broadcast {
   display: grid;
-  grid-template-columns: minmax(0, 1fr) 21rem;
+  grid-template-columns: minmax(0, 1fr) max(21rem, 27%);
   gap: 12px;
-  max-width: max(70rem, (100dvh - 250px) * 1280 / 760 + 24rem);
+  max-width: max(70rem, (100dvh - 250px) * 2.3 + 3rem);
   margin: auto;
   padding: 12px 16px 32px;
 }
@@ -49,6 +49,7 @@ dl.shortcuts dd { margin-right: 14px }
 .report { padding: 14px }
 
 .box-score { background: none }
+.box-score button { white-space: nowrap }
 .box-score table { margin-bottom: 8px }
 
 .report h2 {
@@ -74,4 +75,15 @@ dl.shortcuts dd { margin-right: 14px }
 
 @media (width < 62rem) {
   .broadcast { grid-template-columns: minmax(0, 1fr); padding-inline: 8px }
+}
+
+@media (48rem <= width < 62rem) {
+  .sidebar { width: 28rem; margin-inline: auto }
+}
+
+@media (width < 48rem) {
+  .channels [role="tablist"] { gap: 14px }
+  .channels [role="tab"] { font-size: 0.85rem }
+  .box-score :is(th, td) { padding-inline: 6px }
+  .box-score :is(th, td, col):nth-child(3) { display: none }
 }

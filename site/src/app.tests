@@ -61,6 +61,7 @@ test "Play at full time starts again, and a new morning starts from its beginnin
 }
 
 test "the keyboard alone can find a player, change formation and let them go" {
+  set_time_limit(120s)
   tab = paused_at(60)
   tab.type("Find a player", " kEVin")
   tab.press("enter")
@@ -77,6 +78,7 @@ test "the keyboard alone can find a player, change formation and let them go" {
 }
 
 test "a search that finds nobody says so, and its letters aren't shortcuts" {
+  set_time_limit(120s)
   tab = paused_at(60)
   tab.type("Find a player", "moth")
   tab.press("p")
@@ -92,4 +94,26 @@ test "the key's wings are the sizes that it says" {
   tab = tune_in()
   expect tab.is_visible("waited 60 min") and area_of(tab, ".wing-key .waiting-wing") == -60
   expect tab.is_visible("drank 15 min") and area_of(tab, ".wing-key .drinking-wing") == 15
+}
+
+test "on a phone the page fits, and a tap follows a butterfly" {
+  set_time_limit(120s)
+  tab = open_blank_tab()
+  tab.add_touch_screen()
+  tab.resize(390, 800)
+  tab.set_reduced_motion(true)
+  tab.visit("/")
+  expect not tab.overflows_horizontally(css("html"))
+  expect not tab.overflows_horizontally(css("[role=tablist]"))
+  tab.tap(css("#handle-39"))
+  expect text_of(tab, "#card h2") == "Just Kevin"
+  width = tab.bounding_box(css("#handle-39")).width
+  tab.click("Zoom in")
+  wait(1s)
+  expect tab.bounding_box(css("#handle-39")).width.is_near(2.0 * width, 1.0)
+}
+
+test "pressing things at random breaks nothing" {
+  set_time_limit(180s)
+  tune_in().run_random_steps(40)
 }

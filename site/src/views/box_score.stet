@@ -32,7 +32,7 @@ pub view BoxScore() {
   live columns = [
     data_table.column("rank", "Rank", width: 80, numeric: true),
     data_table.column("name", "Player"),
-    data_table.column("team", "Team", cell_class: "wide-only"),
+    data_table.column("team", "Team"),
     data_table.column("waited", "Waited", numeric: true),
     data_table.column("drank", "Drank", numeric: true),
   ]

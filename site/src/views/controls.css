@@ -16,3 +16,8 @@
   margin-inline: 8px;
   shape-rendering: crispEdges;
 }
+
+@media (width < 48rem) {
+  .controls { justify-content: space-between }
+  .controls > button:not(.icon) :global(svg) { display: none }
+}

@@ -3,6 +3,11 @@
 text { font: 700 17px var(--font-display); text-anchor: middle }
 .name { stroke: var(--ink); stroke-width: 4; stroke-linejoin: round; paint-order: stroke }
 
+/* The names wait for the field to spread out. */
+.name { animation: appear 500ms 600ms backwards }
+
+@keyframes appear { from { opacity: 0 } }
+
 .marker { pointer-events: none }
 .marker circle { fill: none; stroke: #fff; stroke-width: 3 }
 .marker path { stroke: var(--ink); stroke-width: 2 }

@@ -28,10 +28,10 @@ p { margin: 2px 0 0; font-size: 0.85rem; color: var(--mist) }
   white-space: nowrap;
 }
 
-.score-bug div { display: block; padding: 6px 12px }
+.score-bug div { padding: 6px 12px }
 .score-bug .clock { width: 5.6rem; background: var(--border) }
 .score-bug .on-air { background: var(--on-air) }
-.score-bug .drinker { flex: 1 }
+.score-bug .drinker { flex: 1; min-width: 7.6rem }
 
 dt {
   font-size: 0.66rem;

@@ -1,4 +1,5 @@
 // The big screen.
+import extra/zoomable { Zoomable }
 import ../broadcast
 import ../rules/roster { everyone }
 import ../spotlight
@@ -10,7 +11,25 @@ import ./queue { Queue }
 import ./scenery { Backdrop }
 import ./wing_key { WingKey }
 
+// On a phone the butterflies are smaller than a fingertip, so there the picture can be zoomed.
 pub view Stage() {
+  var window_width = Window.size().0
+
+  task measure {
+    loop {
+      await Window.wait_for(["resize"])
+      @window_width = Window.size().0
+    }
+  }
+
+  if @window_width < 768 {
+    <Zoomable label="The big screen" most={4.0}><Picture/></Zoomable>
+  } else {
+    <Picture/>
+  }
+}
+
+view Picture() {
   // Small butterflies go on top, where they can be seen. Moving an element can lose a click on it,
   // so the pile is only sorted every ten minutes.
   live sorted_at = broadcast.minute / 10 * 10
@@ -20,8 +39,8 @@ pub view Stage() {
   <svg
     class="stage"
     viewBox="0 0 1280 760"
-    role="group"
-    aria-label="The forty butterflies"
+    role="img"
+    aria-label="{broadcast.formation.title}: forty butterflies, whose figures are in the box score"
     on.pointerleave={spotlight.look_away()}
   >
     <WingShapes/>
