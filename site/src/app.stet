@@ -45,7 +45,7 @@ view BigScreen() {
       >
         view label(formation) { {formation.title} }
       </tabs.Tabs>
-      <p>"Point at anyone for their card. Click or tap to follow them."</p>
+      <p>"Point at anyone for a card. Click to follow."</p>
     </div>
     <tabs.Panel id="formations"><Stage/></tabs.Panel>
     <Ticker/>

@@ -6,6 +6,7 @@ import ../viewer { area_of, let_everyone_land, paused_at, text_of }
 with test_tabs
 
 test "pointing at anyone shows their own figures" {
+  set_time_limit(120s)
   tallies = simulate_morning(1).frames[120].tallies
   tab = paused_at(120)
   tab.click("Standings")

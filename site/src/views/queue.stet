@@ -2,7 +2,7 @@
 import ../broadcast
 import ../chart/point { Point }
 import ../chart/ribbons { Ribbon, band_across, first_minute_in_view, lane_point, ribbons }
-import ../chart/riverbank { lane_end, riverbank_spot }
+import ../chart/riverbank { lane_end }
 import ../rules/morning { time_of_day }
 import ../rules/roster { color }
 import ../rules/standings { ordinal }
@@ -23,7 +23,7 @@ pub view Queue() {
     <Streamers/>
     <Captions/>
     if broadcast.frame.drinker() is some(drinker) {
-      head = riverbank_spot(broadcast.morning, broadcast.now, drinker) + Point(0.0, -8.0)
+      head = broadcast.positions[drinker] + Point(0.0, -8.0)
       <path class="proboscis" d="M {head.svg()} Q 872 150 876 218"/>
     }
   </g>
@@ -90,7 +90,7 @@ view Captions() {
   for number in numbered_places {
     if number > broadcast.frame.line.size() { continue }
     end = lane_end(number - 1)
-    <text class="place" x={end.x + 66.0} y={end.y + 32.0}>{ordinal(number)}</text>
+    <text class="place" x={end.x + 76.0} y={end.y + 32.0}>{ordinal(number)}</text>
   }
   <text class="caption" x="24" y="744">"← Earlier places in line"</text>
   <text class="caption" x="726" y="744" text-anchor="middle">"Warming up"</text>

@@ -111,7 +111,7 @@ view Scrawl(spot: Point, ink: F64, word: Str) {
   <g class="scrawl" transform="translate({spot.svg()})">
     <path d={scribbled_circle()} pathLength="1" stroke-dasharray="{ink} 1"/>
     if ink == 1.0 {
-      <text y={if spot.y > 110.0 { -68 } else { 90 }} transform="rotate(-9)">
+      <text x="-60" y={if spot.y > 110.0 { -68 } else { 90 }} transform="rotate(-9)">
         {word}
       </text>
     }
