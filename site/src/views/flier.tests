@@ -1,7 +1,7 @@
 import test_tabs { wait }
 import ../rules/roster { everyone }
 import ../rules/simulation { simulate_morning }
-import ../viewer { area_of, numbers_in, paused_at, spot_of }
+import ../viewer { area_of, let_everyone_land, numbers_in, paused_at, spot_of }
 
 with test_tabs
 
@@ -35,4 +35,23 @@ test "a paused butterfly holds its wings flat, and tilts toward the larger one" 
     expect (pose[2] > 0.0) == (tallies[player].drank > tallies[player].waited)
     expect pose[3..] == [1.0, 1.0]
   }
+}
+
+test "a change of rank in the standings is flown too" {
+  climber = simulate_morning(1).frames[52].line.players[0]
+  tab = paused_at(51)
+  tab.click("Standings")
+  let_everyone_land()
+  start = spot_of(tab, climber)
+  tab.set_frame_rate(30)
+  tab.click("Play")
+  var last = start, longest_step = 0.0
+  for _ in 0..20 {
+    wait(33ms)
+    longest_step = max(longest_step, (spot_of(tab, climber) - last).length())
+    last = spot_of(tab, climber)
+  }
+
+  trip = (last - start).length()
+  expect trip > 100.0 and longest_step < trip / 5.0
 }

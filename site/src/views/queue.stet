@@ -11,7 +11,7 @@ import ./scenery { Log, Reeds, River }
 import ./turtle { Turtle }
 import ./pointable { Pointable }
 
-const numbered_places: List<Int> = [2, 6, 10, 14, 18, 22]
+const numbered_places: List<Int> = [4, 8, 12, 16, 20]
 
 pub view Queue() {
   <River/>
@@ -90,7 +90,7 @@ view Captions() {
   for number in numbered_places {
     if number > broadcast.frame.line.size() { continue }
     end = lane_end(number - 1)
-    <text class="place" x={end.x + 76.0} y={end.y + 32.0}>{ordinal(number)}</text>
+    <text class="place" x={end.x + 90.0} y={end.y + 8.0}>{ordinal(number)}</text>
   }
   <text class="caption" x="24" y="744">"← Earlier places in line"</text>
   <text class="caption" x="726" y="744" text-anchor="middle">"Warming up"</text>

@@ -1,6 +1,6 @@
 import test_tabs { css, wait }
 import ../rules/simulation { simulate_morning }
-import ../viewer { numbers_in, paused_at, text_of }
+import ../viewer { area_of, numbers_in, paused_at, text_of }
 
 with test_tabs
 
@@ -42,4 +42,15 @@ test "a moment that hasn't happened yet is called a preview" {
   tab = paused_at(0)
   tab.hover(css("#handle-{lucy}"))
   expect text_of(tab, ".slate b").starts_with("Sneak preview")
+}
+
+test "a replay has the places and the wings of its own minute" {
+  frames = simulate_morning(1).frames
+  tab = paused_at(98)
+  tab.click(css("#handle-39"))
+  wait(6s)
+  expect text_of(tab, ".slate b") == "Slow replay · 8:12"
+  expect frames[71].line.players[11] == 39 and frames[72].line.players[2] == 39
+  expect text_of(tab, ".replay .place") == "12th | 3rd"
+  expect area_of(tab, "#runner-39 .waiting-wing") == -72
 }
