@@ -1,12 +1,12 @@
 // The state of the broadcast: which morning is on, and how far it has got.
 import ./chart/flight { Flight }
 import ./chart/formations { Formation, kept_on_screen, spots }
-import ./chart/point { Point }
-import ./chart/wings { wings_at }
-import ./rules/roster { everyone, field_size }
 import ./chart/playhead { Playhead }
+import ./chart/point { Point }
 import ./chart/tape { Tape }
+import ./chart/wings { wings_at }
 import ./rules/morning { full_time }
+import ./rules/roster { everyone, field_size }
 import ./rules/simulation { simulate_morning }
 
 // Coverage begins once there are wings and ribbons to look at. The slider goes back to the start.

@@ -59,7 +59,7 @@ test "in a blink the eye is shut and nobody drinks" {
   expect tab.count(css(".stage .shut")) == 0 and tab.count(css(".proboscis")) == 1
 }
 
-test "each place's label is nearest to the butterfly who holds it" {
+test "each place's label is beside the butterfly who holds it" {
   line = simulate_morning(1).frames[100].line.players
   tab = paused_at(100)
   for (label, place) in [("4th", 3), ("8th", 7), ("12th", 11), ("16th", 15)] {
@@ -67,5 +67,6 @@ test "each place's label is nearest to the butterfly who holds it" {
       axis => tab.attribute(css(".stage .place", text: label), axis)?.to_float()
     ) else panic("{label} has no position")
     expect everyone().min_by(player => (spot_of(tab, player) - Point(x, y)).length()) == line[place]
+    expect spot_of(tab, line[place]).y.is_near(y, 10.0)
   }
 }
