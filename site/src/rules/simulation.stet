@@ -1,7 +1,7 @@
 // Makes up a morning from a seed. This only decides who stands where and when the turtle blinks.
 // The Morning does the scoring.
 import random { Rng }
-import ./line { Line }
+import ./line { Line, overtaken_by }
 import ./morning { Morning, full_time }
 import ./roster { Player, Style, everyone, profile }
 
@@ -30,24 +30,49 @@ data Arrival { player: Player, minute: Int }
 
 type Riverbank { rng: Rng, line: Line, arrivals: List<Arrival>, thirst: List<Int> }
 
+// About one morning in five thousand is a dud, and another is played in its place.
 pub fn simulate_morning(seed: Int) -> Morning {
-  var bank = Riverbank(seed)
-  var morning = Morning(bank.line)
-  blinks = plan_blinks(edit bank.rng)
+  var rng = random.new(seed)
+  loop {
+    var bank = Riverbank(rng)
+    morning = bank.play_morning()
+    if is_lopsided_both_ways(morning) and every_blink_tangles(morning) { return morning }
+    rng = bank.rng
+  }
+}
+
+fn is_lopsided_both_ways(morning: Morning) -> Bool {
+  tallies = morning.frames[full_time].tallies
+  jumpers = everyone().filter(is_jumper)
+  patient = everyone().filter(player => profile(player).style == :patient)
+  2 * jumpers.count(player => tallies[player].drank > tallies[player].waited) > jumpers.size
+    and 2 * patient.count(player => tallies[player].waited > tallies[player].drank) > patient.size
+}
+
+fn every_blink_tangles(morning: Morning) -> Bool {
+  morning.blinks_until(full_time).all(minute => {
+    (before, after) = (morning.frame_before(minute).line, morning.frames[minute].line)
+    after.players.any(player => not overtaken_by(player, before, after).is_empty())
+  })
+}
+
+fn Riverbank.play_morning(edit self) -> Morning {
+  var morning = Morning(@line)
+  blinks = plan_blinks(edit @rng)
   for minute in 1..=full_time {
     is_blinking = blinks.any(start => start <= minute < start + blink_minutes)
-    bank.dismiss_if_satisfied()
-    if is_blinking { bank.scramble() } else if not bank.admit(minute) { bank.jostle() }
+    @dismiss_if_satisfied()
+    if is_blinking { @scramble() } else if not @admit(minute) { @jostle() }
 
-    morning.record(bank.line, if is_blinking { :shut } else { :open })
-    if morning.frames[minute].drinker() is some(drinker) { bank.thirst[drinker] -= 1 }
+    morning.record(@line, if is_blinking { :shut } else { :open })
+    if morning.frames[minute].drinker() is some(drinker) { @thirst[drinker] -= 1 }
   }
 
   morning
 }
 
-fn Riverbank.new(seed: Int) -> Riverbank {
-  var rng = random.new(seed), players = everyone(), thirst = List<Int>()
+fn Riverbank.new(take rng: Rng) -> Riverbank {
+  var players = everyone(), thirst = List<Int>()
   for player in players {
     (least, most) = appetite(profile(player).style)
     thirst.push(least + rng.below(most - least + 1))

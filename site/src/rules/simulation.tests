@@ -21,8 +21,19 @@ test "nobody leaves the line except from a drink, and nobody comes back" (seed: 
   }
 }
 
-test "every blink reorders the line" (seed: u16) {
-  morning = simulate_morning(seed)
+test "every blink reorders the line" (seed: u16) { expect_tangles(simulate_morning(seed)) }
+
+test "queue jumpers and patient souls end up lopsided in opposite directions" (seed: u16) {
+  expect_opposite_leans(simulate_morning(seed))
+}
+
+test "the rare seeds whose first morning is a dud keep those two rules as well" {
+  morning = simulate_morning(each(5129, 59591, 82351, 448163))
+  expect_tangles(morning)
+  expect_opposite_leans(morning)
+}
+
+fn expect_tangles(morning: Morning) {
   blinks = morning.blinks_until(full_time)
   expect blinks.size >= 6
   for minute in blinks {
@@ -31,8 +42,8 @@ test "every blink reorders the line" (seed: u16) {
   }
 }
 
-test "queue jumpers and patient souls end up lopsided in opposite directions" (seed: u16) {
-  tallies = simulate_morning(seed).frames[full_time].tallies
+fn expect_opposite_leans(morning: Morning) {
+  tallies = morning.frames[full_time].tallies
   (jumpers, patient) = (everyone().filter(is_jumper), everyone().filter(is_patient))
   expect jumpers.count(player => tallies[player].drank > tallies[player].waited) * 2 > jumpers.size
   expect patient.count(player => tallies[player].waited > tallies[player].drank) * 2 > patient.size
