@@ -1,6 +1,9 @@
 import ./morning { full_time }
 import ./roster { everyone }
-import ./samples { short_morning }
+import ./samples {
+  Regular, Scene, counted_blinks, counted_tally, is_drinking, left_behind, odd_morning,
+  short_morning,
+}
 import ./simulation { simulate_morning }
 
 test "the short morning is called as it happened" {
@@ -31,4 +34,78 @@ test "every arrival, first sip and blink is called exactly once" {
     expect about.count(said => said.starts_with("joins") or said.starts_with("arrives"))
       == (if morning.frames[0].line.has(player) { 0 } else { 1 })
   }
+}
+
+fn spelled(count: Int) -> Text {
+  if count == 1 { "1 minute" } else { "{count} minutes" }
+}
+
+// All that could truthfully be said about a player in a minute.
+fn truths(morning: Morning, minute: Int, player: Player) -> List<Text> {
+  (who, tally) = (name(player), counted_tally(morning, minute, player))
+  (waited, drank) = (spelled(tally.waited), spelled(tally.drank))
+  var said = List<Text>()
+  if minute == full_time
+      and everyone().all(other => counted_tally(morning, minute, other).drank <= tally.drank) {
+    said.push("Full time! {who} wins, with {drank} of salt.")
+  }
+
+  was_drinking = is_drinking(morning, minute - 1, player)
+  place = morning.frames[minute].line.players.find(player) else {
+    if was_drinking { said.push("{who} leaves after {drank} of salt.") }
+    return said
+  }
+
+  if tally.drank == 0 { said.push("{who} has waited {waited} without a drop.") }
+  if is_drinking(morning, minute, player) and not was_drinking {
+    if tally.drank > 1 { said.push("{who} is drinking again.") }
+    if tally.drank == 1 { said.push("{who} drinks, after waiting {waited}.") }
+    if tally.waited == 0 { said.push("{who} drinks without waiting at all.") }
+  }
+
+  passed = left_behind(morning, minute, player)
+  match (morning.frames[minute - 1].line.players.has(player), passed.size) {
+    (false, 0) => said.push("{who} joins the line in {ordinal(place + 1)}.")
+    (false, count) => said.push("{who} arrives and cuts in ahead of {count}!")
+    (true, 0) => {}
+    (true, 1) => said.push("{who} gets past {name(passed[0])}.")
+    (true, 2) => said.push("{who} gets past {name(passed[0])} and 1 other.")
+    (true, count) => said.push("{who} gets past {name(passed[0])} and {count - 1} others.")
+  }
+
+  said
+}
+
+fn expect_nothing_but_the_truth(morning: Morning) {
+  remarks = commentary(morning)
+  expect remarks[0].call.contains("where {morning.frames[0].line.players.size} are in line")
+  for remark in remarks[1..] {
+    if remark.subject is some(player) {
+      expect truths(morning, remark.minute, player).has(remark.call)
+    } else {
+      blinks = counted_blinks(morning, remark.minute)
+      expect blinks.last() == remark.minute
+      expect remark.call.starts_with("Dolores BLINKS! That's number {blinks.size},")
+    }
+  }
+}
+
+test "every name and figure that's called in a morning is true" (seed: u16) {
+  expect_nothing_but_the_truth(simulate_morning(seed))
+}
+
+test "the calls are true even of a morning that makes no sense" (scenes: [Scene]) {
+  expect_nothing_but_the_truth(odd_morning(scenes))
+}
+
+test "a lull goes to the longest wait, which for a latecomer isn't the time on the clock" {
+  lines: List<List<Regular>> =
+    List.filled(4, [0]) + List.filled(5, [0, 1]) + List.filled(5, [0, 2, 1])
+  morning = odd_morning(lines.map(regulars => Scene { regulars, eye: :open }))
+  expect commentary(morning).last()?.call == "Honest Ed has waited 10 minutes without a drop."
+}
+
+test "the last word is the winner" {
+  expect commentary(simulate_morning(1)).last()?.call
+    == "Full time! Lucy Fur wins, with 17 minutes of salt."
 }

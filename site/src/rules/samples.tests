@@ -1,5 +1,6 @@
 import ./line { Line }
-import ./morning { Morning }
+import ./morning { Eye, Morning, Tally }
+import ./roster { Player }
 
 pub const zip = 0
 pub const cinders = 3
@@ -19,4 +20,53 @@ pub fn short_morning() -> Morning {
   morning.record(Line.of([zip, cinders, godot]), :open)
   morning.record(Line.of([cinders, godot, kevin]), :open)  // Zip leaves, and Kevin joins.
   morning
+}
+
+// With so few players, generated lines often share them.
+pub type Regular = Int where 0 <= it < 6
+pub data Scene { regulars: List<Regular>, eye: Eye }
+
+// A morning that the simulation would never make, with empty lines, crowds that arrive at once and
+// players who come back. Its players are spread over all five teams.
+pub fn odd_morning(scenes: [Scene]) -> Morning {
+  var morning = Morning(Line.of([zip]))
+  for scene in scenes {
+    morning.record(Line.of(scene.regulars.map(regular => Player(7 * regular))), scene.eye)
+  }
+
+  morning
+}
+
+// The rest of this file is a plain model, which reads only who stood where and the eye.
+
+pub fn is_drinking(morning: Morning, minute: Int, player: Player) -> Bool {
+  frame = morning.frames[minute]
+  frame.eye == :open and frame.line.players.first() == player
+}
+
+pub fn counted_tally(morning: Morning, minute: Int, player: Player) -> Tally {
+  var tally = Tally {}
+  for past in 1..=minute {
+    if is_drinking(morning, past, player) {
+      tally.drank += 1
+    } else if morning.frames[past].line.players.has(player) {
+      tally.waited += 1
+    }
+  }
+
+  tally
+}
+
+pub fn counted_blinks(morning: Morning, minute: Int) -> List<Int> {
+  morning.frames[1..minute + 1]
+    .filter(frame => frame.eye == :shut and morning.frames[frame.minute - 1].eye == :open)
+    .map(frame => frame.minute)
+}
+
+// Those who were in front of a player a minute ago, and are now behind.
+pub fn left_behind(morning: Morning, minute: Int, player: Player) -> List<Player> {
+  (before, after) = (morning.frames[minute - 1].line.players, morning.frames[minute].line.players)
+  place = after.find(player) else return []
+  in_front = before[..(before.find(player) else before.size)]
+  after[place + 1..].filter(other => in_front.has(other))
 }
