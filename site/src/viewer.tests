@@ -37,3 +37,10 @@ pub fn area_of(tab: BrowserTab, selector: Str) -> Int {
   numbers = numbers_in(tab, selector, "transform")
   (numbers[2] * numbers[3] / (0.048 * 0.048)).round().to_int_clamped()
 }
+
+// How far an element is turned, in degrees clockwise.
+pub fn tilt_of(tab: BrowserTab, selector: Str) -> F64 {
+  transform = tab.attribute(css(selector), "transform") else panic("{selector} has no transform")
+  rest = transform.cut_text("rotate(").1 else panic("{selector} isn't turned")
+  rest.cut(')').0.to_float() else panic("{selector} has no angle")
+}
