@@ -35,3 +35,25 @@ fn loops_clockwise(wings: Wings) -> Bool {
 }
 
 expect loops_clockwise(jumper) and not loops_clockwise(loser)
+
+test "a hovering butterfly leans toward its larger wing all through a wingbeat" (
+  player: Player,
+  waited: u8,
+  drank: u8,
+) {
+  for tenths in 0..30 {
+    pose =
+      hovering_pose(player, Wings { waited: F64(waited), drank: F64(drank) }, F64(tenths) / 10.0)
+    expect (pose.tilt > 0.0) == (drank > waited) and (pose.tilt < 0.0) == (waited > drank)
+
+    // Much further, and nobody could tell which wing is the left.
+    expect pose.tilt.abs() < 45.0
+  }
+}
+
+test "a wingbeat only narrows the wings, and leaves them flat for most of the time" {
+  player = each(0..40)
+  spreads = List.filled_by(1000, step => hovering_pose(player, loser, F64(step) / 100.0).spread)
+  expect spreads.all(spread => 0.5 < spread <= 1.0) and spreads.any(spread => spread < 0.8)
+  expect spreads.count(spread => spread > 0.95) > 500
+}

@@ -1,7 +1,8 @@
-import test_tabs { wait }
+import test_tabs { BrowserTab, css, wait }
+import ../chart/formations { Formation }
 import ../rules/roster { everyone }
 import ../rules/simulation { simulate_morning }
-import ../viewer { area_of, let_everyone_land, numbers_in, paused_at, spot_of }
+import ../viewer { area_of, let_everyone_land, numbers_in, paused_at, spot_of, tilt_of }
 
 with test_tabs
 
@@ -54,4 +55,52 @@ test "a change of rank in the standings is flown too" {
 
   trip = (last - start).length()
   expect trip > 100.0 and longest_step < trip / 5.0
+}
+
+// `group` is the element that tilts the butterfly. Wings that round to the same area may go either
+// way.
+fn expect_lean_to_larger_wing(tab: BrowserTab, group: Str) {
+  excess = area_of(tab, "{group} .drinking-wing") + area_of(tab, "{group} .waiting-wing")
+  expect excess == 0 or F64(excess) * tilt_of(tab, group) > 0.0
+}
+
+test "in play, everyone hovers and leans toward their larger wing, in every formation" {
+  set_time_limit(120s)
+  tab = paused_at(120)
+  tab.click("Play")
+  for formation in Formation.all {
+    tab.click(formation.title)
+    poses = everyone().map(player => numbers_in(tab, "#player-{player} .pose", "transform"))
+    wait(600ms)
+    for player in everyone() {
+      expect numbers_in(tab, "#player-{player} .pose", "transform") != poses[player]
+      expect_lean_to_larger_wing(tab, "#player-{player} .pose")
+    }
+  }
+}
+
+test "everyone leans toward their larger wing on their card and in their replay" {
+  set_time_limit(120s)
+  tab = paused_at(120)
+  for player in everyone() {
+    tab.hover(css("#handle-{player}"))
+    expect_lean_to_larger_wing(tab, "#card header svg > g")
+    expect_lean_to_larger_wing(tab, "#runner-{player} > g")
+  }
+}
+
+test "each flight to a new formation curves toward that butterfly's own larger wing" {
+  tallies = simulate_morning(1).frames[170].tallies
+  tab = paused_at(170)
+  starts = everyone().map(player => spot_of(tab, player))
+  tab.click("Standings")
+  wait(600ms)
+  midway = everyone().map(player => spot_of(tab, player))
+  let_everyone_land()
+  for player, tally in tallies {
+    if tally.drank == tally.waited { continue }
+    (first, second) = (midway[player] - starts[player], spot_of(tab, player) - midway[player])
+    is_clockwise = first.x * second.y > first.y * second.x
+    expect is_clockwise == (tally.drank > tally.waited)
+  }
 }
