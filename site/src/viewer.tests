@@ -1,6 +1,7 @@
 // Helpers for the page tests.
 import test_tabs { BrowserTab, css, open_tab, wait }
 import ./chart/point { Point }
+import ./rules/roster { Player, color }
 
 // The page is slow to run at a screen's rate, and looks the same at this one.
 pub fn tune_in() -> BrowserTab {
@@ -43,4 +44,12 @@ pub fn tilt_of(tab: BrowserTab, selector: Str) -> F64 {
   transform = tab.attribute(css(selector), "transform") else panic("{selector} has no transform")
   rest = transform.cut_text("rotate(").1 else panic("{selector} isn't turned")
   rest.cut(')').0.to_float() else panic("{selector} has no angle")
+}
+
+// Whether an element's style gives a player's color. This needs Chromium, which respells it.
+pub fn wears_color(tab: BrowserTab, selector: Str, player: Player) -> Bool {
+  style = tab.attribute(css(selector), "style") else panic("{selector} has no style")
+  hex = "{color(player)}"
+  channels = [1, 3, 5].filter_map(at => hex[at..at + 2].parse_digits(16)).map(level => "{level}")
+  style.contains("rgb({channels.join(", ")})")
 }

@@ -1,5 +1,6 @@
 import ../rules/roster { everyone }
 import ../rules/samples { short_morning, zip }
+import ../rules/simulation { simulate_morning }
 
 test "a player goes from the reeds to the back of the line, the eye and then the shell" {
   morning = short_morning()
@@ -20,5 +21,16 @@ test "no two places or perches are on top of each other" {
   for place in 0..=longest_line { spots.push(place_spot(place)) }
   for i, spot in spots {
     expect spots[..i].all(other => (other - spot).length() > 15.0)
+  }
+}
+
+test "everyone starts each minute just where they ended the last" {
+  morning = simulate_morning(each(1..=5))
+  for minute in 1..=180 {
+    for player in everyone() {
+      ended = riverbank_spot(morning, Playhead { minute: minute - 1 }, player)
+      started = riverbank_spot(morning, Playhead { minute, progress: 0.0 }, player)
+      expect (started - ended).length() < 0.001
+    }
   }
 }

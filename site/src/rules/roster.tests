@@ -11,3 +11,11 @@ test "every team has eight players, with a queue jumper and a patient soul among
     expect squad.any(member => member.style == :patient)
   }
 }
+
+test "two players share a color only if they share a team" {
+  for player in everyone() {
+    expect everyone().all(
+      other => (color(other) == color(player)) == (profile(other).team == profile(player).team)
+    )
+  }
+}

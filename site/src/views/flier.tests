@@ -38,10 +38,10 @@ test "a paused butterfly holds its wings flat, and tilts toward the larger one" 
   }
 }
 
-test "a change of rank in the standings is flown too" {
+test "a change of rank on either board is flown too" {
   climber = simulate_morning(1).frames[52].line.players[0]
   tab = paused_at(51)
-  tab.click("Standings")
+  tab.click(each("Standings", "Teams"))
   let_everyone_land()
   start = spot_of(tab, climber)
   tab.set_frame_rate(30)

@@ -1,0 +1,18 @@
+import ../rules/simulation { simulate_morning }
+import ./playhead { Minute }
+
+test "every formation gives each player a spot of their own, on the screen" (
+  seed: u16,
+  minute: Minute,
+  lap_seconds: u8,
+) {
+  morning = simulate_morning(seed)
+  for formation in Formation.all {
+    now = Playhead { minute: if formation == :lap { 180 } else { minute } }
+    found = spots(formation, morning, now, F64(lap_seconds))
+    for player, spot in found {
+      expect 16.0 < spot.x < 1264.0 and 16.0 < spot.y < 744.0
+      expect found[..player].all(other => (other - spot).length() > 15.0)
+    }
+  }
+}

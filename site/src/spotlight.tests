@@ -1,0 +1,77 @@
+import test_tabs { BrowserTab, css, wait }
+import ./rules/roster { color, name }
+import ./rules/simulation { simulate_morning }
+import ./viewer { let_everyone_land, paused_at, spot_of, text_of, wears_color }
+
+with test_tabs
+
+test "each ribbon is its butterfly's color, both in the tangle and lifted out of it" {
+  set_time_limit(120s)
+  frames = simulate_morning(1).frames
+  tab = paused_at(0)
+  for player in everyone() {
+    frame = frames.last_where(each => each.line.has(player)) else panic("{player} never queues")
+    tab.type("Time of morning", "{frame.minute}")
+    expect wears_color(tab, "#player-{player} .butterfly", player)
+    expect wears_color(tab, ".ribbons > :has(> #ribbon-{player})", player)
+    tab.hover(css("#handle-{player}"))
+    expect wears_color(tab, ".lit > :has(> #ribbon-{player})", player)
+    expect tab.count(css(".lit .ribbon")) == 1
+  }
+}
+
+test "a player keeps their color on their name, their tag, their card and their replay" {
+  set_time_limit(120s)
+  tab = paused_at(120)
+  tab.click("Teams")
+  let_everyone_land()
+  for player in everyone() {
+    tab.hover(css("#handle-{player}"))
+    expect tab.attribute(css("#player-{player} .name"), "fill") == "{color(player)}"
+    expect tab.attribute(css(".marker path"), "fill") == "{color(player)}"
+    expect tab.attribute(css(".replay .hero"), "stroke") == "{color(player)}"
+    for place in ["#player-{player}", "#card header", "#runner-{player}"] {
+      expect wears_color(tab, "{place} .butterfly", player)
+    }
+
+    expect text_of(tab, "#runner-{player} .name") == name(player)
+  }
+}
+
+test "in the lap of honor, everyone trails a streamer of their own color" {
+  tab = paused_at(180)
+  tab.click("Lap of honor")
+  tab.click("Play")
+  let_everyone_land()
+  for player in everyone() {
+    streamer = css(".streamer[d^='M {spot_of(tab, player).svg()} ']")
+    expect tab.attribute(streamer, "stroke") == "{color(player)}"
+    expect wears_color(tab, "#player-{player} .butterfly", player)
+  }
+}
+
+fn expect_to_stay_with(tab: BrowserTab, player: Player) {
+  for _ in 0..10 {
+    spot = tab.attribute(css("#player-{player}"), "transform")
+    expect tab.attribute(css(".marker"), "transform") == spot
+    expect tab.attribute(css("#handle-{player}"), "transform") == spot
+    expect text_of(tab, ".marker") == name(player) and text_of(tab, "#card h2") == name(player)
+    expect tab.attribute(css(".flier:not(.dimmed)"), "id") == "player-{player}"
+    wait(200ms)
+  }
+}
+
+test "a followed player keeps their ring and their card through every kind of transition" {
+  set_time_limit(120s)
+  player = each(15, 39)
+  tab = paused_at(60)
+  tab.click(css("#handle-{player}"))
+  for cut in ["Standings", "Teams", "The queue", "Next blink", "Lap of honor", "New morning"] {
+    tab.click(cut)
+    expect_to_stay_with(tab, player)
+  }
+
+  tab.type("Time of morning", "179")
+  expect_to_stay_with(tab, player)
+  expect text_of(tab, ".stage .title") == "Lap of honor"
+}
