@@ -1,0 +1,77 @@
+import random
+import test_tabs { BrowserTab, css, wait }
+import ./audit { Audit }
+import ./chart/playhead { Minute }
+import ./rules/roster { Player }
+import ./viewer { spot_of, text_of, tune_in }
+
+with test_tabs
+
+type Step =
+  | new_morning
+  | show(Formation)
+  | slide_to(Minute)
+  | next_blink
+  | play_or_pause
+  | follow(Player)
+  | follow_turtle
+
+fn take_step(tab: BrowserTab, step: Step) {
+  match step {
+    :new_morning => tab.click("New morning")
+    :show(chosen) => tab.click(chosen.title)
+    :slide_to(chosen) => tab.type("Time of morning", "{chosen}")
+    :next_blink => tab.press_in("New morning", "b")
+    :play_or_pause => tab.press_in("New morning", "p")
+    :follow(player) => tab.click(css("#handle-{player}"))
+    :follow_turtle => {
+      tab.type("Find a player", "Dolores")
+      tab.press("enter")
+    }
+  }
+}
+
+// Each step comes before the flights from the last one are over.
+fn sit_through(steps: [Step]) {
+  tab = tune_in()
+  var number = 1
+  for step in steps {
+    before = everyone().map(player => spot_of(tab, player))
+    take_step(tab, step)
+    expect everyone().all(player => (spot_of(tab, player) - before[player]).length() < 0.2)
+
+    if step == :new_morning { number += 1 }
+    wait(500ms)
+    shown = tab.value("Time of morning").to_int() else panic("the slider has no minute")
+    Audit(simulate_morning(number), shown).expect_agreement(tab)
+  }
+}
+
+test "after New morning, every part of the page is about the new one" {
+  set_time_limit(120s)
+  tour: List<Step> = [
+    :slide_to(100),
+    :follow(39),
+    :show(:standings),
+    :show(:teams),
+    :follow_turtle,
+    :next_blink,
+    :show(:lap),
+    :new_morning,
+  ]
+  sit_through(tour + tour)
+}
+
+// An audit is slow, so there are a few long sessions in place of hundreds of generated ones.
+test "whatever the viewer does, nobody jumps and the page agrees with itself" {
+  set_time_limit(180s)
+  var rng = random.new(each(1..=4))
+  var steps = Formation.all.map(chosen => Step.show(chosen)) + [Step.follow_turtle]
+  for _ in 0..2 {
+    steps.extend([:new_morning, :next_blink, :play_or_pause])
+    steps.extend([:slide_to(rng.below(181)), :follow(rng.below(40))])
+  }
+
+  rng.shuffle(edit steps)
+  sit_through(steps)
+}
