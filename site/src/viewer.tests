@@ -10,8 +10,9 @@ pub fn tune_in() -> BrowserTab {
   tab
 }
 
-pub fn paused_at(minute: Int) -> BrowserTab {
+pub fn paused_at(minute: Int, morning: Int = 1) -> BrowserTab {
   tab = tune_in()
+  for _ in 1..morning { tab.click("New morning") }
   tab.click("Pause")
   tab.type("Time of morning", "{minute}")
   let_everyone_land()

@@ -24,3 +24,8 @@ test "a ribbon stays level with its butterfly all through a move" (percent: u8) 
     expect each.curves[each.curves.size - 1].end.y.is_near(each.tip.y, 0.5)
   }
 }
+
+test "a change of place is drawn as a curve, and a minute in one place as a line" {
+  zips = ribbons_at(Playhead { minute: 7 })[4]
+  expect zips.curves.map(curve => Text(curve.svg()[..1])).join("") == "CCCCL"
+}

@@ -1,5 +1,6 @@
-import test_tabs { BrowserTab, css }
+import test_tabs { BrowserTab, css, wait }
 import ../rules/roster { everyone }
+import ../rules/samples { counted_blinks }
 import ../rules/simulation { simulate_morning }
 import ../viewer { area_of, numbers_in, paused_at, spot_of, text_of }
 
@@ -27,8 +28,9 @@ fn heights_along(tab: BrowserTab, player: Int) -> List<F64> {
 }
 
 test "the ribbons are stacked in the order of the line in every minute, blink and all" {
-  frames = simulate_morning(1).frames
-  tab = paused_at(24)
+  number = each(1, 2)
+  frames = simulate_morning(number).frames
+  tab = paused_at(24, morning: number)
   for minute in 1..=24 {
     heights = frames[minute].line.players.map(player => {
       curves = frames[1..minute + 1].count(frame => frame.line.has(player))
@@ -40,8 +42,9 @@ test "the ribbons are stacked in the order of the line in every minute, blink an
 }
 
 test "each ribbon ends at its butterfly, and only the drinker is at the eye" {
-  line = simulate_morning(1).frames[100].line.players
-  tab = paused_at(100)
+  number = each(1, 2)
+  line = simulate_morning(number).frames[100].line.players
+  tab = paused_at(100, morning: number)
   for player in line {
     path = numbers_in(tab, "#ribbon-{player}", "d")
     expect Point(path[path.size - 2], path[path.size - 1]) == spot_of(tab, player)
@@ -69,4 +72,65 @@ test "each place's label is beside the butterfly who holds it" {
     expect everyone().min_by(player => (spot_of(tab, player) - Point(x, y)).length()) == line[place]
     expect spot_of(tab, line[place]).y.is_near(y, 10.0)
   }
+}
+
+test "ribbons and the proboscis stay on their butterflies while a blink plays" {
+  set_time_limit(120s)
+  morning = simulate_morning(2)
+  blink = counted_blinks(morning, 180)[3]
+  tab = paused_at(blink - 3, morning: 2)
+  tab.click("Play")
+  var minute = 0
+  while minute < blink + 4 {
+    wait(600ms)
+    minute = tab.value("Time of morning").to_int() else panic("the slider has no minute")
+    frame = morning.frames[minute]
+    for player in frame.line.players {
+      expect corners_of(tab, "#ribbon-{player}").last() == spot_of(tab, player)
+    }
+
+    if frame.eye == :open {
+      expect (corners_of(tab, ".proboscis")[0] - spot_of(tab, frame.line.players[0])).length() < 9.0
+    }
+  }
+}
+
+// The point at which each of a path's pieces ends.
+fn corners_of(tab: BrowserTab, selector: Str) -> List<Point> {
+  path = tab.attribute(css(selector), "d") else panic("{selector} isn't a path")
+  path.replace("L", "C").replace("Q", "C").split('C').list().map(piece => {
+    numbers = piece.words().list().filter_map(word => word.to_float())
+    Point(numbers[numbers.size - 2], numbers[numbers.size - 1])
+  })
+}
+
+test "late in the morning, the ribbons still keep the line's order back to the screen's edge" {
+  frames = simulate_morning(2).frames
+  tab = paused_at(150, morning: 2)
+
+  // A trail starts at its butterfly, and then has a point for each minute, going back in time.
+  regulars = frames[150].line.players.filter(player => frames[90].line.has(player))
+  trails = Map.of(regulars, player => (player, corners_of(tab, "#ribbon-{player}").reversed()))
+  expect regulars.size > 5 and trails.all((_, trail) => trail[trail.size - 1].x < 0.0)
+  for age in 0..trails[regulars[0]].size - 1 {
+    in_order = frames[150 - age].line.players.filter(player => regulars.has(player))
+    heights = in_order.map(player => trails[player][age + 1].y)
+    expect every i in 1..heights.size { heights[i] > heights[i - 1] + 10.0 }
+  }
+}
+
+test "a blink's label and band are on its tangle, which is stretched out" {
+  number = each(1, 2, 3)
+  morning = simulate_morning(number)
+  blink = counted_blinks(morning, 180)[0]
+  tab = paused_at(blink + 5, morning: number)
+  front = morning.frames[blink].line.players[0]
+  minutes_in_line = morning.frames[1..blink + 1].count(frame => frame.line.has(front))
+  corners = corners_of(tab, "#ribbon-{front}")
+  at_the_eye = corners[minutes_in_line]
+  expect numbers_in(tab, ".tick.blink", "transform") == [at_the_eye.x, at_the_eye.y]
+
+  expect tab.count(css(".blink-band")) == 2
+  band = corners_of(tab, ".blink-band:first-of-type")
+  expect band.last() == at_the_eye and at_the_eye.x - band[0].x > 60.0
 }
