@@ -128,7 +128,8 @@ fn Audit.expect_standings(self, tab: BrowserTab) {
 }
 
 fn Audit.total_of(self, team: Team) -> Tally {
-  tallies = everyone().filter(player => profile(player).team == team).map(player => @tallies[player])
+  tallies =
+    everyone().filter(player => profile(player).team == team).map(player => @tallies[player])
   Tally { waited: tallies.sum(tally => tally.waited), drank: tallies.sum(tally => tally.drank) }
 }
 
@@ -143,7 +144,9 @@ fn Audit.expect_teams(self, tab: BrowserTab) {
 fn Audit.expect_prizes(self, tab: BrowserTab) {
   expect @minute == 180
   expect text_of(tab, ".award text")
-    == awards(@morning).map(prize => "{prize.title} | {prize.winner} · {prize.citation}").join(" | ")
+    == awards(@morning)
+      .map(prize => "{prize.title} | {prize.winner} · {prize.citation}")
+      .join(" | ")
   expect tab.attribute(css(".crown"), "transform")
     == tab.attribute(css("#player-{@ranked[0]}"), "transform")
 }
