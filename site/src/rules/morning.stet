@@ -93,11 +93,23 @@ pub proof fn one_drinks_at_a_time(morning: Morning, minute: Int, one: Player, ot
 }
 
 // The lineup has no frame before it, and stands in for its own.
-pub fn Morning.frame_before(self, minute: Int) -> read Frame { @frames[max(minute - 1, 0)] }
+pub fn Morning.frame_before(self, minute: Int) -> read Frame {
+  claim identical(result, @frames[if minute > 0 { minute - 1 } else { 0 }])
+
+  @frames[max(minute - 1, 0)]
+}
 
 // The places that a player moved from and to in a minute, if they were in line for it. A newcomer
 // starts from just behind the back.
 pub fn Morning.move_of(self, player: Player, minute: Int) -> (Int, Int)? {
+  spec was = @frame_before(minute).line.players
+  spec now = @frames[minute].line.players
+  claim (result is none) == not now.has(player)
+  claim if result is some((start, end)) {
+    now.get(end) == player
+      and (if was.has(player) { was.get(start) == player } else { start == was.size })
+  }
+
   to = try @frames[minute].line.place_of(player)
   before = @frame_before(minute).line
   (before.place_of(player) else before.size(), to)
@@ -108,7 +120,15 @@ pub fn Morning.blink_begins(self, minute: Int) -> Bool {
 }
 
 // The first minute of each blink, up to and including `minute`.
+pub spec fn blinks_in(morning: Morning, minute: Int) -> [Int] {
+  range_list(0, minute + 1).filter(
+    at => at > 0 and morning.frames[at - 1].eye == :open and morning.frames[at].eye == :shut
+  )
+}
+
 pub fn Morning.blinks_until(self, minute: Int) -> List<Int> {
+  claim result == blinks_in(self, minute)
+
   var blinks = List<Int>()
   for earlier in 0..=minute {
     if @blink_begins(earlier) { blinks.push(earlier) }

@@ -1,7 +1,7 @@
 // What's worth calling in a minute. Plays are found by comparing its frame with the one before, and
 // the simulation has no say in them.
 import ./line { overtaken_by }
-import ./morning { Frame, Morning, full_time }
+import ./morning { Frame, Morning, blinks_in, full_time }
 import ./roster { Player }
 import ./standings { standings }
 
@@ -30,7 +30,12 @@ spec fn really_happened(play: Play, before: Frame, after: Frame) -> Bool {
     :overtake(player, passed) => before.line.has(player)
       and passed.size > 0
       and passed == overtaken_by(player, before.line, after.line)
-    :vigil(player) => after.line.has(player) and after.tallies[player].drank == 0
+    :vigil(player) => after.line.has(player)
+      and after.tallies[player].drank == 0
+      and every other in after.line.players {
+        after.tallies[other].drank > 0
+          or after.tallies[other].waited <= after.tallies[player].waited
+      }
     :final_whistle(winner) => after.minute == full_time and standings(after).first() == winner
   }
 }
@@ -40,6 +45,27 @@ pub fn plays_in(morning: Morning, minute: Int) -> List<Play> {
   claim every play in result {
     really_happened(play, morning.frame_before(minute), morning.frames[minute])
   }
+
+  claim every play in result {
+    if play is :blink(number) { number == blinks_in(morning, minute).size }
+  }
+
+  // No departure, sip or blink goes uncalled, and neither does the result.
+  spec earlier = morning.frame_before(minute)
+  spec later = morning.frames[minute]
+  claim every player: Player {
+    if really_happened(:finish(player), earlier, later) { result.has(:finish(player)) }
+  }
+
+  claim every player: Player {
+    if really_happened(:sip(player), earlier, later) { result.has(:sip(player)) }
+  }
+
+  claim if earlier.eye == :open and later.eye == :shut {
+    any play in result { play is :blink(_) }
+  }
+
+  claim if minute == full_time { result.last() is some(:final_whistle(_)) }
 
   if minute == 0 { return [:lineup] }
   (before, after) = (morning.frame_before(minute), morning.frames[minute])
