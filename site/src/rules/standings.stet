@@ -19,10 +19,19 @@ pub fn standings(frame: Frame) -> List<Player> {
 
 // The leader's rank is 1.
 pub fn rank_of(frame: Frame, player: Player) -> Int {
+  claim standings(frame).get(result - 1) == player
+
   1 + (standings(frame).find(player) else panic("the standings have every player"))
 }
 
 pub data Squad { key team: Team, players: List<Player>, total: Tally }
+
+// A squad has each of its team's players once and nobody else, and its total is theirs.
+spec fn adds_up(side: Squad, frame: Frame) -> Bool {
+  is_permutation(side.players, everyone().filter(player => profile(player).team == side.team))
+    and side.total.waited == side.players.sum(player => frame.tallies[player].waited)
+    and side.total.drank == side.players.sum(player => frame.tallies[player].drank)
+}
 
 fn squad(frame: Frame, team: Team) -> Squad {
   players = standings(frame).filter(player => profile(player).team == team)
@@ -34,6 +43,11 @@ fn squad(frame: Frame, team: Team) -> Squad {
 // Teams are ranked as players are, and each lists its best player first.
 pub fn team_standings(frame: Frame) -> List<Squad> {
   claim every i in 1..result.size { is_no_worse(result[i - 1].total, result[i].total) }
+  claim result.size == Team.all.size and every team: Team {
+    any each in result { each.team == team }
+  }
+
+  claim every each in result { adds_up(each, frame) }
 
   squads = Team.all.map(team => squad(frame, team))
   squads.sorted_by(each => (-each.total.drank, -each.total.waited))
