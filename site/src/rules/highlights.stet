@@ -1,7 +1,7 @@
 // Picks each player's big moment.
 import ./commentary { party }
 import ./line { overtaken_by, overtakers_of }
-import ./morning { Morning }
+import ./morning { Frame, Morning }
 import ./roster { Player, name }
 
 pub type Feat = passed(List<Player>) | was_passed(List<Player>) | drank | stood
@@ -9,11 +9,46 @@ pub type Feat = passed(List<Player>) | was_passed(List<Player>) | drank | stood
 // `from` and `to` are the hero's places before and after.
 pub data Highlight { hero: Player, minute: Int, from: Int, to: Int, feat: Feat }
 
+// What has to have happened for a feat to be replayed.
+spec fn really_did(hero: Player, feat: Feat, before: Frame, after: Frame) -> Bool {
+  match feat {
+    :passed(others) => others.size > 0 and others == overtaken_by(hero, before.line, after.line)
+    :was_passed(others) =>
+      others.size > 0 and others == overtakers_of(hero, before.line, after.line)
+    :drank =>
+      after.activity(hero) == :drinking and overtaken_by(hero, before.line, after.line).size == 0
+    :stood =>
+      after.activity(hero) == :waiting and overtaken_by(hero, before.line, after.line).size == 0
+  }
+}
+
+spec fn is_true_of(moment: Highlight, morning: Morning) -> Bool {
+  1 <= moment.minute < morning.frames.size
+    and morning.move_of(moment.hero, moment.minute) == some((moment.from, moment.to))
+    and really_did(
+      moment.hero,
+      moment.feat,
+      morning.frames[moment.minute - 1],
+      morning.frames[moment.minute],
+    )
+}
+
 // The most dramatic thing that has happened to a player by `now`. Someone who hasn't arrived yet
 // gets a preview of their entrance.
 pub fn big_moment(morning: Morning, hero: Player, now: Int) -> Highlight? {
+  claim if result is some(moment) { moment.hero == hero and is_true_of(moment, morning) }
+  claim (result is none)
+    == every at in 1..morning.frames.size { not morning.frames[at].line.has(hero) }
+
+  // Nothing of the future is given away but an entrance.
+  claim if result is some(moment) and moment.minute > now {
+    every at in 1..moment.minute { not morning.frames[at].line.has(hero) }
+  }
+
   var reel = List<Highlight>()
   for minute in 1..morning.frames.size {
+    invariant every moment in reel { moment.hero == hero and is_true_of(moment, morning) }
+
     if minute > now and not reel.is_empty() { break }
     (from, to) = morning.move_of(hero, minute) else continue
     reel.push(Highlight { hero, minute, from, to, feat: feat_in(morning, hero, minute) })
@@ -23,6 +58,9 @@ pub fn big_moment(morning: Morning, hero: Player, now: Int) -> Highlight? {
 }
 
 fn feat_in(morning: Morning, hero: Player, minute: Int) -> Feat {
+  proved require morning.frames[minute].line.has(hero)
+  claim really_did(hero, result, morning.frame_before(minute), morning.frames[minute])
+
   (before, after) = (morning.frame_before(minute), morning.frames[minute])
   passed = overtaken_by(hero, before.line, after.line)
   passers = overtakers_of(hero, before.line, after.line)
