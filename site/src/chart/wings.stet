@@ -11,6 +11,13 @@ const scale_of_one_minute = 0.048
 pub data Wings { waited: F64, drank: F64 }
 
 pub fn wings_at(morning: Morning, now: Playhead, player: Player) -> Wings {
+  // By the end of a minute, a player's wings are their own tally.
+  spec tally = morning.frames[now.minute].tallies[player]
+  claim if now.progress == 1.0 {
+    (result.waited - F64(tally.waited)).abs() <= 1e-9
+      and (result.drank - F64(tally.drank)).abs() <= 1e-9
+  }
+
   before = morning.frame_before(now.minute).tallies[player]
   after = morning.frames[now.minute].tallies[player]
   Wings {
@@ -22,6 +29,16 @@ pub fn wings_at(morning: Morning, now: Playhead, player: Player) -> Wings {
 // Area goes as the square of the scale, so the root makes area proportional to time. There's no
 // smallest size, since that would flatter those who've had nothing.
 pub fn wing_scale(minutes: F64) -> F64 { scale_of_one_minute * minutes.sqrt() }
+
+// Any two wings have the same area for each of their minutes, to within rounding.
+pub proof fn areas_share_one_scale(one: F64, other: F64) {
+  require 0.0 <= one <= 180.0 and 0.0 <= other <= 180.0
+
+  spec first = wing_scale(one) * wing_scale(one)
+  spec second = wing_scale(other) * wing_scale(other)
+  claim (first * other - second * one).abs() <= 1e-9
+  claim if one >= 1.0 { first >= 0.001 }
+}
 
 // Runs from -1, for all left wing, to 1, for all right. The body weighs as much as a few minutes of
 // wing, so that a butterfly's first minute doesn't tip it right over.
