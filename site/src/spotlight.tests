@@ -16,7 +16,7 @@ test "each ribbon is its butterfly's color, both in the tangle and lifted out of
     expect wears_color(tab, ".ribbons > :has(> #ribbon-{player})", player)
     tab.hover(css("#handle-{player}"))
     expect wears_color(tab, ".lit > :has(> #ribbon-{player})", player)
-    expect tab.count(css(".lit .ribbon")) == 1
+    expect tab.count(css(".lit .ribbon")) == 1 and tab.count(css(".ribbon[style]")) == 0
   }
 }
 
@@ -47,6 +47,14 @@ test "in the lap of honor, everyone trails a streamer of their own color" {
     streamer = css(".streamer[d^='M {spot_of(tab, player).svg()} ']")
     expect tab.attribute(streamer, "stroke") == "{color(player)}"
     expect wears_color(tab, "#player-{player} .butterfly", player)
+  }
+}
+
+test "a remark is edged in the color of the player that it's about" {
+  tab = paused_at(100)
+  for (row, player) in [(1, 5), (2, 9), (3, 36)] {
+    remark = ".transcript li:nth-child({row}) p"
+    expect text_of(tab, remark).starts_with(name(player)) and wears_color(tab, remark, player)
   }
 }
 

@@ -18,6 +18,18 @@ test "nobody jumps at a cut, even one that interrupts a flight" {
   }
 }
 
+test "nobody jumps when the time or the morning changes, in any formation" {
+  formation = Formation.all[each(0..4)]
+  tab = paused_at(90)
+  tab.click(formation.title)
+  let_everyone_land()
+  before = everyone().map(player => spot_of(tab, player))
+  if each(true, false) { tab.type("Time of morning", "20") } else { tab.click("New morning") }
+  expect everyone().all(player => (spot_of(tab, player) - before[player]).length() < 0.2)
+  wait(500ms)
+  expect everyone().count(player => spot_of(tab, player) != before[player]) > 20
+}
+
 test "wings keep their areas in every formation" {
   tallies = simulate_morning(1).frames[90].tallies
   tab = paused_at(90)
