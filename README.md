@@ -6,7 +6,7 @@ It's a page of HTML and SVG, written in Stet. Stet's pages are experimental, and
 
     stet run          # serves the page, and prints its address
     stet prove
-    stet test         # a few of the tests need Chromium
+    stet test         # some of the tests need Chromium
 
 ## Watching
 
@@ -27,19 +27,27 @@ These hold for any morning that can be recorded.
 - A minute at the front of the line with the eye open adds one to a butterfly's drinking. Any other minute in line adds one to its waiting. Nothing else changes either figure.
 - Nobody holds two places in line.
 - A butterfly counts as overtaking exactly those who were in line, weren't behind it, and now are. Two can't overtake each other at once.
-- Each departure, blink, sip, arrival and overtaking that's handed to the commentary really happened in that minute. The wording, the numbering of blinks, and that no arrival, first sip or blink is missed are only tested.
-- The standings have each player once, in order of drinking and then waiting. Teams are in the same order by their totals. Adding those up is only tested.
+- Each play that's handed to the commentary really happened in that minute. No sip, blink or departure after a drink is left out, and nor is the result. Blinks are numbered in order, and a lull goes to the longest wait without a drink. The wording, and that no arrival is missed, are only tested.
+- Everyone who's ever in line after the lineup has a big moment. It's their own, it happened at those places and with those rivals, and it gives away nothing of the future but their first minute in line. Choosing the most dramatic is only tested.
+- The standings have each player once, in order of drinking and then waiting, and a player's rank is their place in that list. Each team is listed once, with just its own players and the sum of their figures, in the same order by those totals.
+- At the end of a minute, the figures that a player's wings are sized from are their own. The formula gives any two wings of up to 180 minutes the same area for each minute, to within rounding. Drawing them at that size is only tested.
+
+### Checked as each morning is made
+
+In every morning that's shown, most jumpers end up heavier on the right, most patient souls end up heavier on the left, and every blink reorders the line. The simulation checks its own morning for these, and plays another in the one case in five thousand that falls short. That isn't proved, and the tests check the same rules separately.
 
 ### Only tested
 
 No claim covers what's drawn, so page tests read it back and compare it with the morning.
 
-- **Wing areas share one scale,** for both wings, all forty players and the key, in the queue, the standings and the teams. A card shows the same wings through a lens of its own, which is the same for every player.
-- **Wings, ribbons and commentary agree.** Ribbons are stacked in the order of the line and end at their butterflies, and the wait that's called at a first sip is the one on the wing.
-- **Anyone can be followed.** Nobody jumps when the formation, the time or the morning changes, even in mid-flight, and a followed player keeps their ring.
-- Butterflies tilt, swerve and lap toward their larger wing. In generated mornings, most jumpers end up heavier on the right and most patient souls on the left, and every blink reorders the line.
+- **Wing areas share one scale.** Chromium measures both wings of all forty players against the key, paused in each of the four formations, and the two wings are checked to have one shape. A card shows the same wings through a lens of its own, which measures the same for every player. While the morning plays, and in a replay, sizes are read from the markup and not measured.
+- **The commentary is true.** Every name and figure in it is checked against a plain count of who stood where, in simulated mornings and in nonsensical ones. So are the prizes.
+- **Wings, ribbons and commentary agree with one morning.** An audit compares the wings, the commentary, the score bug, the boards, the card, the prizes, the box score's first page and who has a ribbon with the morning that's on. It runs after each step of several sessions that change the formation, the time and the morning. Ribbons are stacked in the order of the line and end at their butterflies, on later mornings too.
+- **Anyone can be followed.** Nobody jumps when the formation, the time or the morning changes, even in mid-flight, and nobody shares a spot. A followed player keeps their ring and their card. Everyone's butterfly, ribbon, streamer, tag and replay have their team's color. Colors are read from the markup, so a style sheet that overrode them wouldn't be noticed.
+- **Butterflies fly lopsided.** They tilt toward their larger wing whether paused or playing, and on cards and in replays. They swerve and lap that way too.
+- All forty get into the game, and the line fits the riverbank.
 - The pundit's circle is where the two ribbons cross.
-- The cards, the prizes, the box score and the controls.
+- The controls, the finder and the shortcuts.
 
 ## What the brief left open
 
@@ -53,6 +61,6 @@ No claim covers what's drawn, so page tests read it back and compare it with the
 
 ## The code
 
-In site/src, rules/ has the morning and what can be said about it, and chart/ has the geometry. Neither has any vars or views. broadcast.stet and spotlight.stet hold the state, and views/ draws it.
+In site/src, rules/ has the morning and what can be said about it, and chart/ has the geometry. Neither has any vars or views. broadcast.stet and spotlight.stet hold the state, and views/ draws it. Among the tests, rules/samples.tests has the plain count, and audit.tests has the audit, which should learn about any figure that's added to the page.
 
 The page uses Stet's look, icons, tabs, combobox, shortcuts, data_table and zoomable. It leaves out the hover cards of tooltips, and dialog, since a card would chase a moving butterfly or cover the ribbons that it explains. The standings on the big screen aren't a data_table because they're a formation of the butterflies themselves. zoomable is only used on narrow screens, since elsewhere the whole picture can be read.
