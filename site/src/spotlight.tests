@@ -1,4 +1,5 @@
 import test_tabs { BrowserTab, css, wait }
+import ./chart/point { Point }
 import ./rules/roster { color, name }
 import ./rules/simulation { simulate_morning }
 import ./viewer { let_everyone_land, paused_at, spot_of, text_of, wears_color }
@@ -82,4 +83,24 @@ test "a followed player keeps their ring and their card through every kind of tr
   tab.type("Time of morning", "179")
   expect_to_stay_with(tab, player)
   expect text_of(tab, ".stage .title") == "Lap of honor"
+}
+
+// Presses as a person does, for long enough that the picture moves under the pointer.
+fn expect_press_to_follow(tab: BrowserTab, spot: Point, held: Duration) {
+  tab.point_at(css(".stage"), spot.x, spot.y)
+  pressed = text_of(tab, "#card h2")
+  tab.pointer_down()
+  wait(held)
+  tab.pointer_up()
+  tab.hover("New morning")
+  expect text_of(tab, "#card h2, .about button") == "{pressed} | Unfollow"
+}
+
+test "a click follows a butterfly who flies on before the button comes up" {
+  set_time_limit(120s)
+  tab = paused_at(180)
+  tab.click("Lap of honor")
+  let_everyone_land()
+  tab.click("Play")
+  expect_press_to_follow(tab, spot_of(tab, 39), 600ms)
 }
