@@ -50,6 +50,18 @@ test "Next blink goes to one blink after another, until there are no more" {
   expect text_of(tab, ".clock dd") == "9:50" and tab.is_disabled("Next blink")
 }
 
+test "the left arrow rewinds the slider while the morning plays" {
+  set_time_limit(120s)
+  tab = paused_at(50)
+  tab.click("Play")
+  for _ in 0..5 {
+    tab.press_in("Time of morning", "left")
+    wait(400ms)
+  }
+
+  expect text_of(tab, ".clock *") == "Live | 7:45"
+}
+
 test "Play at full time starts again, and a new morning starts from its beginning" {
   tab = paused_at(180)
   expect text_of(tab, ".clock *") == "Full time | 10:00"
