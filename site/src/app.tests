@@ -1,4 +1,6 @@
+import random
 import test_tabs { css, open_blank_tab, wait }
+import ./rules/morning { time_of_day }
 import ./rules/roster { color, name }
 import ./rules/simulation { simulate_morning }
 import ./viewer { area_of, paused_at, text_of, tune_in }
@@ -60,6 +62,27 @@ test "the left arrow rewinds the slider while the morning plays" {
   }
 
   expect text_of(tab, ".clock *") == "Live | 7:45"
+}
+
+test "the slider shows the minute that was chosen, whether paused or playing" {
+  set_time_limit(120s)
+  var rng = random.new(1)
+  tab = paused_at(90)
+  if each(false, true) { tab.click("Play") }
+  for _ in 0..12 {
+    chosen = 1 + rng.below(180)
+    tab.type("Time of morning", "{chosen}")
+    wait(400ms)  // No minute is played this quickly.
+    expect text_of(tab, ".clock dd") == time_of_day(chosen)
+  }
+}
+
+test "a morning that's playing ends in the lap of honor, however it gets to its end" {
+  tab = tune_in()
+  tab.click(each("The queue", "Standings"))
+  tab.type("Time of morning", each("179", "180"))
+  wait(3s)
+  expect text_of(tab, "[role=tab][aria-selected=true]") == "Lap of honor"
 }
 
 test "Play at full time starts again, and a new morning starts from its beginning" {
