@@ -47,8 +47,10 @@ pub fn switch_to(chosen: Formation) {
   cut_to(chosen, if chosen == :lap { Playhead { minute: full_time } } else { @now })
 }
 
+// In play the minute is shown from its start, since from its end the clock would move on at once.
 pub fn seek(to: Int) {
-  cut_to(@formation, Playhead { minute: to.clamp(0, full_time) })
+  progress = if @is_playing { 0.0 } else { 1.0 }
+  cut_to(@formation, Playhead { minute: to.clamp(0, full_time), progress })
 }
 
 // There's no lap of honor until the morning is over.
@@ -61,8 +63,7 @@ fn cut_to(take chosen: Formation, take time: Playhead) {
 
 // Goes to the riverbank just before a minute, and plays it.
 pub fn watch(chosen: Int) {
-  switch_to(:queue)
-  seek(chosen - 1)
+  cut_to(:queue, Playhead { minute: max(chosen - 1, 0) })
   @is_playing = true
 }
 
