@@ -52,6 +52,11 @@ test "Next blink goes to one blink after another, until there are no more" {
   expect text_of(tab, ".clock dd") == "9:50" and tab.is_disabled("Next blink")
 }
 
+test "Next blink offers the last blink to someone who's paused a minute before it" {
+  tab = paused_at(170)
+  expect tab.is_enabled("Next blink")
+}
+
 test "the left arrow rewinds the slider while the morning plays" {
   set_time_limit(120s)
   tab = paused_at(50)
