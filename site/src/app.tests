@@ -1,7 +1,8 @@
 import random
-import test_tabs { css, open_blank_tab, wait }
+import test_tabs { becomes_true, css, open_blank_tab, wait }
 import ./rules/morning { time_of_day }
 import ./rules/roster { color, name }
+import ./rules/samples { counted_blinks }
 import ./rules/simulation { simulate_morning }
 import ./viewer { area_of, paused_at, text_of, tune_in }
 
@@ -55,6 +56,22 @@ test "Next blink goes to one blink after another, until there are no more" {
 test "Next blink offers the last blink to someone who's paused a minute before it" {
   tab = paused_at(170)
   expect tab.is_enabled("Next blink")
+}
+
+test "from any minute, Next blink plays the first blink that hasn't begun" {
+  set_time_limit(120s)
+  blinks = counted_blinks(simulate_morning(2), 180)
+  tab = paused_at(0, morning: 2)
+  for minute in blinks.flat_map(blink => [blink - 2, blink - 1, blink]) + [0, 180] {
+    tab.type("Time of morning", "{minute}")
+    next = blinks.first_where(blink => blink > minute)
+    expect tab.is_disabled("Next blink") == (next is none)
+    due = next else continue
+    tab.click("Next blink")
+    expect becomes_true(2s, () => tab.count(css(".stage .shut")) == 1)
+    expect text_of(tab, ".clock *") == "Live | {time_of_day(due)}"
+    tab.click("Pause")
+  }
 }
 
 test "the left arrow rewinds the slider while the morning plays" {
