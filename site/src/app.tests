@@ -48,9 +48,9 @@ test "the score bug and the strip over the slider agree with the morning" {
 test "Next blink goes to one blink after another, until there are no more" {
   tab = paused_at(140)
   tab.click("Next blink")
-  expect text_of(tab, ".clock *") == "Live | 9:34"
+  expect text_of(tab, ".clock *") == "Live | 9:35"
   tab.click("Next blink")
-  expect text_of(tab, ".clock dd") == "9:50" and tab.is_disabled("Next blink")
+  expect text_of(tab, ".clock dd") == "9:51" and tab.is_disabled("Next blink")
 }
 
 test "Next blink offers the last blink to someone who's paused a minute before it" {
@@ -129,7 +129,7 @@ test "the keyboard alone can find a player, change formation and let them go" {
   tab.press("escape")
   expect tab.count(css(".marker")) == 0
   tab.press("b")
-  expect text_of(tab, ".clock *") == "Live | 8:10" and tab.is_visible("Warming up")
+  expect text_of(tab, ".clock *") == "Live | 8:11" and tab.is_visible("Warming up")
   tab.press("p")
   expect text_of(tab, ".clock dt") == "Paused"
 }

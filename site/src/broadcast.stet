@@ -29,9 +29,7 @@ pub live minute = @now.minute
 pub live frame = @morning.frames[@minute]
 pub live is_over = @now.is_over()
 pub live all_blinks = @morning.blinks_until(full_time)
-
-// Skipping stops a minute short of a blink, so from there the next one is the one after.
-pub live next_blink = @all_blinks.first_where(blink => blink - 1 > @minute)
+pub live next_blink = @all_blinks.first_where(blink => blink > @minute)
 
 live formation_spots = spots(@formation, @morning, @now, @lap_seconds)
 
@@ -61,10 +59,11 @@ fn cut_to(take chosen: Formation, take time: Playhead) {
   take_off_from(old_spots)
 }
 
-// Goes to the riverbank just before a minute, and plays it.
+// Goes to the riverbank, and plays a minute from its start.
 pub fn watch(chosen: Int) {
-  cut_to(:queue, Playhead { minute: max(chosen - 1, 0) })
   @is_playing = true
+  switch_to(:queue)
+  seek(chosen)
 }
 
 pub fn watch_next_blink() { watch(@next_blink else return) }
@@ -80,7 +79,7 @@ pub fn start_next_morning() {
   old_spots = copy @formation_spots
   @morning_number += 1
   take_off_from(old_spots)
-  watch(1)
+  watch(0)
 }
 
 task roll {

@@ -28,10 +28,10 @@ pub fn Tape.beat_at(self, now: Playhead) -> F64 {
 // How many beats ago a minute ended. It's negative for the one that's under way.
 pub fn Tape.age_of(self, minute: Int, now: Playhead) -> F64 { @beat_at(now) - @ends[minute] }
 
-// The playhead stops at the end of the tape.
+// The playhead never goes back a minute, and stops at the end of the tape.
 pub fn Tape.advanced(self, now: Playhead, beats: F64) -> Playhead {
   beat = @beat_at(now) + beats
-  minute = @ends.partition_point(end => end < beat)
+  minute = max(@ends.partition_point(end => end < beat), now.minute)
   if minute == 0 or minute == @ends.size { return Playhead { minute: min(minute, @ends.size - 1) } }
   Playhead { minute, progress: (beat - @ends[minute - 1]) / @beats_in(minute) }
 }

@@ -12,3 +12,8 @@ test "an ordinary minute takes a beat, and a blink's takes four and a half" {
 test "the tape stops at its end" {
   expect Tape(short_morning()).advanced(Playhead { minute: 6 }, 500.0) == Playhead { minute: 7 }
 }
+
+test "a frame that takes no time leaves the clock alone, at either end of a minute" {
+  now = Playhead { minute: each(1..=7), progress: each(0.0, 1.0) }
+  expect Tape(short_morning()).advanced(now, 0.0) == now
+}

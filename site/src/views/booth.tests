@@ -30,5 +30,5 @@ test "the commentary never runs ahead of the clock, even after a rewind" {
 test "a time in the transcript plays that minute again" {
   tab = paused_at(100)
   tab.click("Watch 7:18: Dolores BLINKS! That's number 1, and the line is in the air!")
-  expect text_of(tab, ".clock *") == "Live | 7:17"
+  expect text_of(tab, ".clock *") == "Live | 7:18"
 }

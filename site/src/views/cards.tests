@@ -69,6 +69,8 @@ test "the turtle's card lists the blinks so far, and can show one again" {
   expect tab.texts(css(".blinks span")).map(row => Text(row[..4])) == ["7:18", "7:39", "7:56"]
   expect tab.texts(css(".blinks span"))[0] == "7:18 · displaced {displaced} of 20"
   tab.click("Watch blink 1")
+  expect text_of(tab, ".clock *") == "Live | 7:18" and text_of(tab, ".blinks b") == "Blink 1"
+  tab.type("Time of morning", "17")
   expect text_of(tab, ".blinks") == "No blinks yet. Tremendous composure."
 }
 
