@@ -54,3 +54,25 @@ test "a replay has the places and the wings of its own minute" {
   expect text_of(tab, ".replay .place") == "12th | 3rd"
   expect area_of(tab, "#runner-39 .waiting-wing") == -72
 }
+
+test "the replay of a move in a blink is slower than the blink was" {
+  tab = paused_at(71)
+  tab.click("Play")
+  var live_frames = 0, replayed_frames = 0
+  for _ in 0..25 {
+    wait(200ms)
+    if text_of(tab, ".clock dd") == "8:12" { live_frames += 1 }
+  }
+
+  tab.click("Pause")
+  tab.click(css("#handle-39"))
+  expect text_of(tab, ".slate b") == "Slow replay · 8:12"
+  for _ in 0..50 {
+    was_at = numbers_in(tab, "#runner-39", "transform")
+    wait(200ms)
+    if numbers_in(tab, "#runner-39", "transform") != was_at { replayed_frames += 1 }
+  }
+
+  // The freeze splits the replay in two, and each half may have a part of a frame at both ends.
+  expect replayed_frames - 4 > live_frames > 0
+}
