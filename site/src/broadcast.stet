@@ -3,7 +3,7 @@ import ./chart/flight { Flight }
 import ./chart/formations { Formation, kept_on_screen, spots }
 import ./chart/playhead { Playhead }
 import ./chart/point { Point }
-import ./chart/tape { Tape }
+import ./chart/tape { Tape, beats_per_second }
 import ./chart/wings { wings_at }
 import ./rules/morning { full_time }
 import ./rules/roster { everyone, field_size }
@@ -11,7 +11,6 @@ import ./rules/simulation { simulate_morning }
 
 // Coverage begins once there are wings and ribbons to look at. The slider goes back to the start.
 const first_minute_on_air = 49
-const beats_per_second = 1.1
 pub const speeds: List<Int> = [1, 2, 4]
 
 pub var morning_number = 1

@@ -4,6 +4,8 @@ import ../rules/line { overtaken_by }
 import ../rules/morning { Morning }
 import ./playhead { Playhead }
 
+pub const beats_per_second = 1.1
+
 // `ends` has the beat on which each minute ends.
 pub type Tape { ends: List<F64> }
 
