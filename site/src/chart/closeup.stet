@@ -3,17 +3,17 @@ import math { tau }
 import ../rules/highlights { Highlight }
 import ../rules/morning { Morning }
 import ../rules/roster { Player }
-import ./point { Point, mix }
+import ./point { Point }
 import ./ribbons { Curve }
 
 const start_x = 84.0
 const finish_x = 396.0
 
-// The replay runs up to the overtaking, freezes while that's circled, and then plays out.
-const approach_seconds = 2.2
+// The replay runs up to the overtaking, freezes while that's circled, and then plays out. It has to
+// be slower than a blink, which is in slow motion even when it's live.
+const running_seconds = 6.0
 const freeze_seconds = 1.4
-const finish_seconds = 1.8
-pub const replay_seconds = approach_seconds + freeze_seconds + finish_seconds
+pub const replay_seconds = running_seconds + freeze_seconds
 
 pub data Run { key player: Player, curve: Curve }
 
@@ -65,14 +65,17 @@ fn Lens.film(self, morning: Morning, moment: Highlight, player: Player) -> Run {
   Run { player, curve: Curve { start, leaving: start + handle, arriving: end - handle, end } }
 }
 
+fn Closeup.seconds_frozen(self, seconds: F64) -> F64 {
+  (seconds - @crossing * running_seconds).clamp(0.0, freeze_seconds)
+}
+
 pub fn Closeup.progress_at(self, seconds: F64) -> F64 {
-  if seconds < approach_seconds { return @crossing * seconds / approach_seconds }
-  mix(1.0, @crossing, ((replay_seconds - seconds) / finish_seconds).clamp(0.0, 1.0))
+  min((seconds - @seconds_frozen(seconds)) / running_seconds, 1.0)
 }
 
 // How much of his circle the pundit has drawn, from 0 to 1.
-pub fn ink_at(seconds: F64) -> F64 {
-  (2.0 * (seconds - approach_seconds) / freeze_seconds).clamp(0.0, 1.0)
+pub fn Closeup.ink_at(self, seconds: F64) -> F64 {
+  min(2.0 * @seconds_frozen(seconds) / freeze_seconds, 1.0)
 }
 
 // He goes round the origin more than twice, and not steadily.

@@ -1,7 +1,7 @@
 // The slow replay on a player's card.
 import icons { Icon }
 import ../broadcast
-import ../chart/closeup { Closeup, Run, ink_at, replay_seconds, scribbled_circle }
+import ../chart/closeup { Closeup, Run, replay_seconds, scribbled_circle }
 import ../chart/playhead { Playhead }
 import ../chart/point { Point }
 import ../chart/wings { wings_at }
@@ -13,6 +13,7 @@ import ./butterfly { Butterfly }
 
 pub view Replay(moment: Highlight) {
   var seconds = if broadcast.prefers_stillness() { replay_seconds } else { 0.0 }
+  live shot = Closeup(broadcast.morning, moment)
 
   task roll {
     run while @seconds < replay_seconds
@@ -35,32 +36,32 @@ pub view Replay(moment: Highlight) {
         <Icon name={icons.rotate_ccw}/>"Again"
       </button>
     </div>
-    <Footage moment={moment} seconds={@seconds}/>
+    <Footage moment={moment} shot={@shot} seconds={@seconds}/>
     <figcaption>
       <p class="call">{moment.call()}</p>
-      <Pundit is_shouting={ink_at(@seconds) > 0.0 and @seconds < replay_seconds}/>
+      <Pundit is_shouting={@shot.ink_at(@seconds) > 0.0 and @seconds < replay_seconds}/>
       <p><q>{moment.punditry().1}</q><cite>"Gary Croaker, pundit"</cite></p>
     </figcaption>
   </figure>
 }
 
-view Footage(moment: Highlight, seconds: F64) {
-  live shot = Closeup(broadcast.morning, moment)
-  live now = Playhead { minute: moment.minute, progress: @shot.progress_at(seconds) }
-  live path = @shot.hero.curve
+view Footage(moment: Highlight, shot: Closeup, seconds: F64) {
+  live ink = shot.ink_at(seconds)
+  live now = Playhead { minute: moment.minute, progress: shot.progress_at(seconds) }
+  live path = shot.hero.curve
 
   // Each name goes on the side away from the other player, so the two swap as the ribbons cross.
   live is_hero_higher =
-    @shot.rival is not some(rival) or (@path.end.y < rival.curve.end.y) == (ink_at(seconds) > 0.0)
+    shot.rival is not some(rival) or (@path.end.y < rival.curve.end.y) == (@ink > 0.0)
 
   <svg viewBox="0 0 480 300" role="img" aria-label="Replay: {moment.call()}">
-    for run in @shot.extras {
+    for run in shot.extras {
       <Trail run={run} progress={@now.progress} class="extra"/>
     }
-    if @shot.rival is some(run) {
+    if shot.rival is some(run) {
       <Trail run={run} progress={@now.progress} class="rival"/>
     }
-    <Trail run={@shot.hero} progress={@now.progress} class="hero"/>
+    <Trail run={shot.hero} progress={@now.progress} class="hero"/>
     <text class="place" x="8" y={@path.start.y - 12.0}>
       if broadcast.morning.frame_before(moment.minute).line.has(moment.hero) {
         {ordinal(moment.from + 1)}
@@ -71,17 +72,13 @@ view Footage(moment: Highlight, seconds: F64) {
     if @now.progress == 1.0 {
       <text class="place" x="426" y={@path.end.y + 8.0}>{ordinal(moment.to + 1)}</text>
     }
-    if ink_at(seconds) > 0.0 {
-      <Scrawl
-        spot={@path.until(@shot.crossing).end}
-        ink={ink_at(seconds)}
-        word={moment.punditry().0}
-      />
+    if @ink > 0.0 {
+      <Scrawl spot={@path.until(shot.crossing).end} ink={@ink} word={moment.punditry().0}/>
     }
-    if @shot.rival is some(run) {
+    if shot.rival is some(run) {
       <Runner run={run} now={@now} is_named_above={not @is_hero_higher}/>
     }
-    <Runner run={@shot.hero} now={@now} is_named_above={@is_hero_higher}/>
+    <Runner run={shot.hero} now={@now} is_named_above={@is_hero_higher}/>
   </svg>
 }
 

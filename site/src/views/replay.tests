@@ -18,12 +18,12 @@ test "the replay freezes on the overtaking, circles it, and plays out" {
     == "Lucy Fur gets past {name(rival)} and {passed.size - 1} others."
   expect tab.count(css(".scrawl")) == 0
 
-  wait(3s)
+  wait(4s)
   circled = numbers_in(tab, ".scrawl", "transform")
   expect numbers_in(tab, "#runner-{lucy}", "transform") == circled
   expect numbers_in(tab, "#runner-{rival}", "transform") == circled
 
-  wait(3s)
+  wait(4s)
   expect text_of(tab, ".replay .place") == "New | 2nd"
   expect numbers_in(tab, "#runner-{lucy}", "transform")[1]
     < numbers_in(tab, "#runner-{rival}", "transform")[1]
@@ -34,7 +34,7 @@ test "the replay starts over on request, and for another player" {
   expect tab.count(css(".scrawl")) == 1
   tab.click(each("Again", css("#handle-39")))
   expect tab.count(css(".scrawl")) == 0
-  wait(3s)
+  wait(4s)
   expect tab.count(css(".scrawl")) == 1
 }
 
@@ -48,7 +48,7 @@ test "a replay has the places and the wings of its own minute" {
   frames = simulate_morning(1).frames
   tab = paused_at(98)
   tab.click(css("#handle-39"))
-  wait(6s)
+  wait(8s)
   expect text_of(tab, ".slate b") == "Slow replay · 8:12"
   expect frames[71].line.players[11] == 39 and frames[72].line.players[2] == 39
   expect text_of(tab, ".replay .place") == "12th | 3rd"
