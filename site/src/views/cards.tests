@@ -35,6 +35,12 @@ test "a card says what its player is doing" {
   expect text_of(tab, ".doing") == "Warming up in the reeds"
 }
 
+test "someone who has flown to the back of the line isn't said to be in the reeds" {
+  tab = paused_at(53)
+  tab.hover(css("#handle-24"))
+  expect text_of(tab, "#card h2, .doing") == "Elbows | About to join the line"
+}
+
 test "a followed player keeps their ring all through a change of formation" {
   tab = paused_at(60)
   tab.click(css("#handle-39"))
