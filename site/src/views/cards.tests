@@ -1,7 +1,9 @@
-import test_tabs { css, wait }
+import test_tabs { BrowserTab, css, wait }
+import ../chart/point { Point }
 import ../rules/roster { everyone, name }
+import ../rules/samples { counted_blinks }
 import ../rules/simulation { simulate_morning }
-import ../viewer { area_of, let_everyone_land, paused_at, text_of }
+import ../viewer { area_of, let_everyone_land, paused_at, spot_of, text_of }
 
 with test_tabs
 
@@ -39,6 +41,33 @@ test "someone who has flown to the back of the line isn't said to be in the reed
   tab = paused_at(53)
   tab.hover(css("#handle-24"))
   expect text_of(tab, "#card h2, .doing") == "Elbows | About to join the line"
+}
+
+// What can be said of a player just by looking at the riverbank. The line is left of the reeds.
+fn seen_doing(tab: BrowserTab, spots: [Point], player: Int) -> Text {
+  spot = spots[player]
+  if spot.x > 880.0 { return "Resting on the shell" }
+  if spot.x > 600.0 and spot.y > 500.0 { return "Warming up in the reeds" }
+  if tab.count(css("#ribbon-{player}")) == 0 { return "About to join the line" }
+  ahead = spots.count(
+    other => other.y < spot.y and other.x < (if other.y > 500.0 { 600.0 } else { 880.0 })
+  )
+  if ahead == 0 and tab.count(css(".proboscis")) == 1 { return "Drinking now" }
+  "{ordinal(ahead + 1)} in line"
+}
+
+test "every card says what its butterfly is seen to be doing, around arrivals and blinks too" {
+  set_time_limit(120s)
+  morning = simulate_morning(2)
+  newcomer = everyone().first_where(player => not morning.frames[90].has_arrived(player))
+    else panic("nobody comes late")
+  arrival = morning.frames.find_where(frame => frame.line.has(newcomer)) else panic("no arrival")
+  tab = paused_at(each(arrival - 1, arrival, counted_blinks(morning, 180)[1]), morning: 2)
+  spots = everyone().map(player => spot_of(tab, player))
+  for player in everyone() {
+    tab.hover(css("#handle-{player}"))
+    expect text_of(tab, ".doing") == seen_doing(tab, spots, player)
+  }
 }
 
 test "a followed player keeps their ring all through a change of formation" {
