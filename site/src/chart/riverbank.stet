@@ -47,14 +47,22 @@ fn shell_spot(player: Player) -> Point {
 
 // A newcomer flies to the back of the line in the minute before joining it, so that one who cuts in
 // is seen to pass everybody.
-fn spot_after(morning: Morning, minute: Int, player: Player) -> Point {
-  frame = morning.frames[minute]
-  if frame.line.place_of(player) is some(place) { return place_spot(place) }
-  if morning.frames.get(minute + 1) is some(next) and next.line.has(player) {
-    return place_spot(frame.line.size())
-  }
+pub type Whereabouts = in_reeds | arriving | in_line(place: Int) | on_shell
 
-  if frame.has_arrived(player) { shell_spot(player) } else { reed_spot(player) }
+pub fn whereabouts(morning: Morning, minute: Int, player: Player) -> Whereabouts {
+  frame = morning.frames[minute]
+  if frame.line.place_of(player) is some(place) { return :in_line(place) }
+  if morning.frames.get(minute + 1) is some(next) and next.line.has(player) { return :arriving }
+  if frame.has_arrived(player) { :on_shell } else { :in_reeds }
+}
+
+fn spot_after(morning: Morning, minute: Int, player: Player) -> Point {
+  match whereabouts(morning, minute, player) {
+    :in_reeds => reed_spot(player)
+    :arriving => place_spot(morning.frames[minute].line.size())
+    :in_line(place) => place_spot(place)
+    :on_shell => shell_spot(player)
+  }
 }
 
 pub fn riverbank_spot(morning: Morning, now: Playhead, player: Player) -> Point {

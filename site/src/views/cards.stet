@@ -1,9 +1,10 @@
 // The card beside the big screen, for a butterfly or for the turtle.
 import icons { Icon }
 import ../broadcast
+import ../chart/riverbank { whereabouts }
 import ../chart/wings { wings_at }
 import ../rules/highlights { big_moment }
-import ../rules/morning { Frame, time_of_day }
+import ../rules/morning { time_of_day }
 import ../rules/roster { Player, name, profile, turtle_name }
 import ../rules/standings { ordinal, rank_of }
 import ../spotlight { Subject }
@@ -38,11 +39,7 @@ view PlayerCard(player: Player) {
       </g>
     </svg>
   </header>
-  <Status
-    subject={:butterfly(player)}
-    doing={doing(broadcast.frame, player)}
-    note={profile(player).note}
-  />
+  <Status subject={:butterfly(player)} doing={doing(player)} note={profile(player).note}/>
   <dl>
     <div><dt>"Waited"</dt><dd>"{@tally.waited} min"</dd></div>
     <div><dt>"Drank"</dt><dd>"{@tally.drank} min"</dd></div>
@@ -53,13 +50,17 @@ view PlayerCard(player: Player) {
   }
 }
 
-fn doing(frame: Frame, player: Player) -> Text {
-  if frame.drinker() == player {
+fn doing(player: Player) -> Text {
+  if broadcast.frame.drinker() == player {
     return if broadcast.is_over { "Had the last sip" } else { "Drinking now" }
   }
 
-  if frame.line.place_of(player) is some(place) { return "{ordinal(place + 1)} in line" }
-  if frame.has_arrived(player) { "Resting on the shell" } else { "Warming up in the reeds" }
+  match whereabouts(broadcast.morning, broadcast.minute, player) {
+    :in_reeds => "Warming up in the reeds"
+    :arriving => "About to join the line"
+    :in_line(place) => "{ordinal(place + 1)} in line"
+    :on_shell => "Resting on the shell"
+  }
 }
 
 view Status(subject: Subject, doing: Str, note: Str) {
