@@ -109,6 +109,15 @@ test "the turtle's card lists the blinks so far, and can show one again" {
   expect text_of(tab, ".blinks") == "No blinks yet. Tremendous composure."
 }
 
+test "the turtle's card counts those who were displaced in a blink's second minute" {
+  frames = simulate_morning(1).frames
+  (before, after) = (frames[70].line.players, frames[72].line.players)
+  expect after.count(player => before.find(player) != after.find(player)) == 18
+  tab = paused_at(80)
+  tab.click(css(".turtle"))
+  expect tab.texts(css(".blinks span"))[3] == "8:11 · displaced 18 of 19"
+}
+
 test "a real pointer can reach everyone on a crowded riverbank" {
   set_time_limit(180s)
   tab = paused_at(165)
