@@ -100,14 +100,23 @@ fn Audit.expect_card(self, tab: BrowserTab) {
   }
 }
 
-fn Audit.expect_turtle_card(self, tab: BrowserTab) {
+pub fn Audit.expect_turtle_card(self, tab: BrowserTab) {
   blinks = counted_blinks(@morning, @minute)
   served = @tallies.sum(tally => tally.drank)
   customers = @tallies.count(tally => tally.drank > 0)
   expect text_of(tab, "#card dd") == "{blinks.size} | {served} min | {customers}"
-  expect tab.texts(css(".blinks span")).map(row => Text(row[..4])) == blinks.map(time_of_day)
+  expect tab.texts(css(".blinks span")) == blinks.map(start => @account_of_blink(start))
   expect (text_of(tab, ".doing") == "Blinking")
     == (@minute > 0 and @morning.frames[@minute].eye == :shut)
+}
+
+// Compares the line before a blink with the last one so far for which the eye stayed shut.
+fn Audit.account_of_blink(self, start: Int) -> Text {
+  since = @morning.frames[start..@minute + 1]
+  length = since.find_where(frame => frame.eye == :open) else since.size
+  (before, after) = (@morning.frames[start - 1].line.players, since[length - 1].line.players)
+  displaced = after.count(player => before.find(player) != after.find(player))
+  "{time_of_day(start)} · displaced {displaced} of {after.size}"
 }
 
 fn Audit.expect_queue(self, tab: BrowserTab) {

@@ -1,4 +1,5 @@
 import test_tabs { BrowserTab, css, wait }
+import ../audit { Audit }
 import ../chart/point { Point }
 import ../rules/roster { everyone, name }
 import ../rules/samples { counted_blinks }
@@ -116,6 +117,20 @@ test "the turtle's card counts those who were displaced in a blink's second minu
   tab = paused_at(80)
   tab.click(css(".turtle"))
   expect tab.texts(css(".blinks span"))[3] == "8:11 · displaced 18 of 19"
+}
+
+test "the turtle's card is right before, during and after every blink" {
+  set_time_limit(120s)
+  number = each(1, 2)
+  morning = simulate_morning(number)
+  tab = paused_at(0, morning: number)
+  tab.click(css(".turtle"))
+  for start in counted_blinks(morning, 180) {
+    for minute in start - 1..=start + 2 {
+      tab.type("Time of morning", "{minute}")
+      Audit(morning, minute).expect_turtle_card(tab)
+    }
+  }
 }
 
 test "a real pointer can reach everyone on a crowded riverbank" {
