@@ -119,6 +119,17 @@ pub fn Morning.blink_begins(self, minute: Int) -> Bool {
   @frames[minute].eye == :shut and @frame_before(minute).eye == :open
 }
 
+// The last minute so far of the blink that began at `start`.
+pub fn Morning.blink_end(self, start: Int, now: Int) -> Int {
+  require 0 <= start <= now < @frames.size
+  claim start <= result <= now and every at in start + 1..=result { @frames[at].eye == :shut }
+  claim result == now or @frames[result + 1].eye == :open
+
+  var end = start
+  while end < now and @frames[end + 1].eye == :shut { end += 1 }
+  end
+}
+
 // The first minute of each blink, up to and including `minute`.
 pub spec fn blinks_in(morning: Morning, minute: Int) -> [Int] {
   range_list(0, minute + 1).filter(

@@ -109,15 +109,14 @@ view TurtleCard() {
 }
 
 view BlinkRow(number: Int, minute: Int) {
-  live moves = broadcast.morning.frames[minute].line.players.filter_map(
-    player => broadcast.morning.move_of(player, minute)
-  )
+  live before = broadcast.morning.frame_before(minute).line
+  live after = broadcast.morning.frames[broadcast.morning.blink_end(minute, broadcast.minute)].line
+  live displaced =
+    @after.players.count(player => @before.place_of(player) != @after.place_of(player))
 
   <li>
     <b>"Blink {number}"</b>
-    <span>
-      "{time_of_day(minute)} · displaced {@moves.count(((from, to)) => from != to)} of {@moves.size}"
-    </span>
+    <span>"{time_of_day(minute)} · displaced {@displaced} of {@after.size()}"</span>
     <button class="link" aria-label="Watch blink {number}" on.click={broadcast.watch(minute)}>
       "Watch"
     </button>

@@ -96,7 +96,7 @@ test "pointing borrows the card from a followed player, and a second click lets 
 
 test "the turtle's card lists the blinks so far, and can show one again" {
   frames = simulate_morning(1).frames
-  (before, after) = (frames[17].line.players, frames[18].line.players)
+  (before, after) = (frames[17].line.players, frames[19].line.players)
   displaced = after.count(player => before.find(player) != after.find(player))
   customers = Set.of(frames[..61].filter_map(frame => frame.drinker())).size
   tab = paused_at(60)
