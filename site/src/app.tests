@@ -1,10 +1,10 @@
 import random
-import test_tabs { becomes_true, css, open_blank_tab, wait }
+import test_tabs { BrowserTab, becomes_true, css, open_blank_tab, wait }
 import ./rules/morning { time_of_day }
 import ./rules/roster { color, name }
 import ./rules/samples { counted_blinks }
 import ./rules/simulation { simulate_morning }
-import ./viewer { area_of, paused_at, text_of, tune_in }
+import ./viewer { area_of, let_everyone_land, paused_at, text_of, tune_in }
 
 with test_tabs
 
@@ -153,13 +153,19 @@ test "the key's wings are the sizes that it says" {
   expect tab.is_visible("drank 15 min") and area_of(tab, ".wing-key .drinking-wing") == 15
 }
 
-test "on a phone the page fits, and a tap follows a butterfly" {
-  set_time_limit(120s)
+fn paused_phone(width: Int = 390) -> BrowserTab {
   tab = open_blank_tab()
   tab.add_touch_screen()
-  tab.resize(390, 800)
+  tab.resize(width, 800)
   tab.set_reduced_motion(true)
   tab.visit("/")
+  tab.set_frame_rate(5)
+  tab
+}
+
+test "on a phone the page fits, and a tap follows a butterfly" {
+  set_time_limit(120s)
+  tab = paused_phone()
   expect not tab.overflows_horizontally(css("html"))
   expect not tab.overflows_horizontally(css("[role=tablist]"))
   tab.tap(css("#handle-39"))
@@ -168,6 +174,16 @@ test "on a phone the page fits, and a tap follows a butterfly" {
   tab.click("Zoom in")
   wait(1s)
   expect tab.bounding_box(css("#handle-39")).width.is_near(2.0 * width, 1.0)
+}
+
+test "on a phone, a tap reaches a player in the bottom corner of the teams" {
+  set_time_limit(120s)
+  tab = paused_phone()
+  tab.type("Time of morning", "170")
+  tab.click("Teams")
+  let_everyone_land()
+  tab.tap(css("#handle-38"))
+  expect text_of(tab, "#card h2") == "Lichen"
 }
 
 test "pressing things at random breaks nothing" {
