@@ -153,10 +153,10 @@ test "the key's wings are the sizes that it says" {
   expect tab.is_visible("drank 15 min") and area_of(tab, ".wing-key .drinking-wing") == 15
 }
 
-fn paused_phone(width: Int = 390) -> BrowserTab {
+fn paused_phone() -> BrowserTab {
   tab = open_blank_tab()
   tab.add_touch_screen()
-  tab.resize(width, 800)
+  tab.resize(390, 800)
   tab.set_reduced_motion(true)
   tab.visit("/")
   tab.set_frame_rate(5)
@@ -184,6 +184,16 @@ test "on a phone, a tap reaches a player in the bottom corner of the teams" {
   let_everyone_land()
   tab.tap(css("#handle-38"))
   expect text_of(tab, "#card h2") == "Lichen"
+}
+
+test "no control lies over any part of the picture, on a screen of any width" {
+  set_time_limit(120s)
+  tab = paused_phone()
+  for width in [320, 390, 600, 767, 768, 991, 992, 1920] {
+    tab.resize(width, 800)
+    picture = tab.bounding_box(css(".stage"))
+    expect tab.bounding_boxes(css("button, input, select")).count(box => box.overlaps(picture)) == 0
+  }
 }
 
 test "pressing things at random breaks nothing" {
