@@ -73,6 +73,9 @@ dl.shortcuts dd { margin-right: 14px }
 .channels p { margin: 4px 0; font-size: 0.82rem; color: var(--mist) }
 .big-screen [role="tabpanel"] { margin: 0; padding: 0 }
 
+/* Every corner of the picture is in use, so its buttons go below it. */
+.big-screen .zoomable .zoomable-buttons { position: static; justify-content: end; padding: 6px 12px }
+
 @media (width < 62rem) {
   .broadcast { grid-template-columns: minmax(0, 1fr); padding-inline: 8px }
 }
