@@ -33,6 +33,12 @@ test "the rare seeds whose first morning is a dud keep those two rules as well" 
   expect_opposite_leans(morning)
 }
 
+test "no queue jumper ends morning 10 with the wings of a patient loser" {
+  tallies = simulate_morning(10).frames[full_time].tallies
+  jumpers = everyone().filter(is_jumper).map(player => tallies[player])
+  expect jumpers.filter(tally => tally.waited >= tally.drank) == []
+}
+
 fn expect_tangles(morning: Morning) {
   blinks = morning.blinks_until(full_time)
   expect blinks.size >= 6
