@@ -32,6 +32,12 @@ type Riverbank { rng: Rng, line: Line, arrivals: List<Arrival>, thirst: List<Int
 
 // About one morning in five thousand is a dud, and another is played in its place.
 pub fn simulate_morning(seed: Int) -> Morning {
+  // Nobody who's billed as a queue jumper ends up with a patient loser's wings.
+  claim every player in everyone() {
+    tally = result.frames[full_time].tallies[player]
+    profile(player).style != :jumper or tally.drank > tally.waited
+  }
+
   var rng = random.new(seed)
   loop {
     var bank = Riverbank(rng)

@@ -51,7 +51,7 @@ fn expect_tangles(morning: Morning) {
 fn expect_opposite_leans(morning: Morning) {
   tallies = morning.frames[full_time].tallies
   (jumpers, patient) = (everyone().filter(is_jumper), everyone().filter(is_patient))
-  expect jumpers.count(player => tallies[player].drank > tallies[player].waited) * 2 > jumpers.size
+  expect jumpers.size > 0 and jumpers.all(player => tallies[player].drank > tallies[player].waited)
   expect patient.count(player => tallies[player].waited > tallies[player].drank) * 2 > patient.size
 }
 
