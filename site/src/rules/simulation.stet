@@ -30,7 +30,7 @@ data Arrival { player: Player, minute: Int }
 
 type Riverbank { rng: Rng, line: Line, arrivals: List<Arrival>, thirst: List<Int> }
 
-// About one morning in five thousand is a dud, and another is played in its place.
+// About one morning in five is a dud, and another is played in its place.
 pub fn simulate_morning(seed: Int) -> Morning {
   // Nobody who's billed as a queue jumper ends up with a patient loser's wings.
   claim every player in everyone() {
@@ -51,7 +51,7 @@ fn is_lopsided_both_ways(morning: Morning) -> Bool {
   tallies = morning.frames[full_time].tallies
   jumpers = everyone().filter(is_jumper)
   patient = everyone().filter(player => profile(player).style == :patient)
-  2 * jumpers.count(player => tallies[player].drank > tallies[player].waited) > jumpers.size
+  jumpers.all(player => tallies[player].drank > tallies[player].waited)
     and 2 * patient.count(player => tallies[player].waited > tallies[player].drank) > patient.size
 }
 
