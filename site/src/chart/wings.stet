@@ -18,6 +18,13 @@ pub fn wings_at(morning: Morning, now: Playhead, player: Player) -> Wings {
       and (result.drank - F64(tally.drank)).abs() <= 1e-9
   }
 
+  // Until then, each is on its way there from their tally of a minute earlier.
+  spec earlier = morning.frame_before(now.minute).tallies[player]
+  claim if 0.0 <= now.progress <= 1.0 {
+    F64(earlier.waited) - 1e-9 <= result.waited <= F64(tally.waited) + 1e-9
+      and F64(earlier.drank) - 1e-9 <= result.drank <= F64(tally.drank) + 1e-9
+  }
+
   before = morning.frame_before(now.minute).tallies[player]
   after = morning.frames[now.minute].tallies[player]
   Wings {

@@ -67,6 +67,9 @@ pub fn overtaken_by(player: Player, before: Line, after: Line) -> List<Player> {
         and stands_before(after, player, other))
   }
 
+  // Each is listed once, so the list can be counted.
+  claim result == after.players.filter(other => result.has(other))
+
   after.players.filter(other => before.is_ahead(other, player) and after.is_ahead(player, other))
 }
 
@@ -75,6 +78,8 @@ pub fn overtakers_of(player: Player, before: Line, after: Line) -> List<Player> 
   claim every other: Player {
     result.has(other) == overtaken_by(other, before, after).has(player)
   }
+
+  claim result == after.players.filter(other => result.has(other))
 
   if not after.has(player) { return [] }
   after.players.filter(other => before.is_ahead(player, other) and after.is_ahead(other, player))

@@ -48,6 +48,9 @@ pub fn team_standings(frame: Frame) -> List<Squad> {
   }
 
   claim every each in result { adds_up(each, frame) }
+  claim every each in result {
+    each.players == standings(frame).filter(player => profile(player).team == each.team)
+  }
 
   squads = Team.all.map(team => squad(frame, team))
   squads.sorted_by(each => (-each.total.drank, -each.total.waited))
