@@ -15,11 +15,14 @@ spec fn really_did(hero: Player, feat: Feat, before: Frame, after: Frame) -> Boo
     :passed(others) => others.size > 0 and others == overtaken_by(hero, before.line, after.line)
     :was_passed(others) =>
       others.size > 0 and others == overtakers_of(hero, before.line, after.line)
-    :drank =>
-      after.activity(hero) == :drinking and overtaken_by(hero, before.line, after.line).size == 0
-    :stood =>
-      after.activity(hero) == :waiting and overtaken_by(hero, before.line, after.line).size == 0
+    :drank => after.activity(hero) == :drinking and not is_in_overtaking(hero, before, after)
+    :stood => after.activity(hero) == :waiting and not is_in_overtaking(hero, before, after)
   }
+}
+
+spec fn is_in_overtaking(hero: Player, before: Frame, after: Frame) -> Bool {
+  overtaken_by(hero, before.line, after.line).size > 0
+    or overtakers_of(hero, before.line, after.line).size > 0
 }
 
 spec fn is_true_of(moment: Highlight, morning: Morning) -> Bool {
@@ -45,9 +48,21 @@ pub fn big_moment(morning: Morning, hero: Player, now: Int) -> Highlight? {
     every at in 1..moment.minute { not morning.frames[at].line.has(hero) }
   }
 
+  // Anyone who has overtaken or been overtaken has an overtaking to be circled.
+  claim every at in 1..morning.frames.size {
+    if at <= now and is_in_overtaking(hero, morning.frames[at - 1], morning.frames[at]) {
+      result is some(moment) and moment.feat is :passed(_) | :was_passed(_)
+    }
+  }
+
   var reel = List<Highlight>()
   for minute in 1..morning.frames.size {
     invariant every moment in reel { moment.hero == hero and is_true_of(moment, morning) }
+    invariant every at in 1..minute {
+      if is_in_overtaking(hero, morning.frames[at - 1], morning.frames[at]) {
+        any moment in reel { moment.feat.drama() > 1 }
+      }
+    }
 
     if minute > now and not reel.is_empty() { break }
     (from, to) = morning.move_of(hero, minute) else continue

@@ -40,6 +40,14 @@ spec fn really_happened(play: Play, before: Frame, after: Frame) -> Bool {
   }
 }
 
+spec fn number_passed(play: Play) -> Int {
+  match play {
+    :cut_in(_, passed) => passed
+    :overtake(_, passed) => passed.size
+    else => 0
+  }
+}
+
 pub fn plays_in(morning: Morning, minute: Int) -> List<Play> {
   require 0 <= minute < morning.frames.size
   claim every play in result {
@@ -61,11 +69,23 @@ pub fn plays_in(morning: Morning, minute: Int) -> List<Play> {
     if really_happened(:sip(player), earlier, later) { result.has(:sip(player)) }
   }
 
-  claim if earlier.eye == :open and later.eye == :shut {
+  spec blink_begins = earlier.eye == :open and later.eye == :shut
+  claim if blink_begins {
     any play in result { play is :blink(_) }
   }
 
   claim if minute == full_time { result.last() is some(:final_whistle(_)) }
+
+  // Unless a blink begins, the biggest overtaking is called, or failing that an arrival.
+  claim blink_begins or every player in later.line.players {
+    passed = overtaken_by(player, earlier.line, later.line).size
+    passed == 0 or any play in result { number_passed(play) >= passed }
+  }
+
+  claim blink_begins or every player in later.line.players {
+    earlier.line.has(player)
+      or any play in result { play is :join(_, _) or number_passed(play) > 0 }
+  }
 
   if minute == 0 { return [:lineup] }
   (before, after) = (morning.frame_before(minute), morning.frames[minute])
