@@ -75,12 +75,13 @@ fn Audit.expect_commentary(self, tab: BrowserTab) {
   expect tab.texts(css(".ticker time")) == times[..min(2, said.size)]
 }
 
-fn Audit.expect_box_score(self, tab: BrowserTab) {
+pub fn Audit.expect_box_score(self, tab: BrowserTab, page: Int = 1) {
   cells = tab.texts(css(".box-score td")).filter(text => text != "")
-  for i, player in @ranked[..10] {
+  skipped = 10 * (page - 1)
+  for i, player in @ranked[skipped..skipped + 10] {
     (team, tally) = (profile(player).team.title, @tallies[player])
     expect cells[5 * i..5 * i + 5].join(", ")
-      == "{i + 1}, {name(player)}, {team}, {tally.waited}, {tally.drank}"
+      == "{skipped + i + 1}, {name(player)}, {team}, {tally.waited}, {tally.drank}"
   }
 }
 
