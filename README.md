@@ -8,6 +8,14 @@ It's a page of HTML and SVG, written in Stet. Stet's pages are experimental, and
     stet prove
     stet test         # some of the tests need Chromium
 
+## Questions for the owner
+
+- **Should a dead heat be shared?** An exact tie in the standings goes by the roster's order, and the page doesn't say so. That picks the champion on about one morning in twenty, starting with morning 7. The alternative is joint ranks and prizes.
+- **Does "one scale" reach the card, and every instant?** The big screen has one scale. A card and a replay each have their own, with no key, and a wingbeat briefly takes up to 40% off both wings. The alternative is smaller portraits, and wings that don't beat.
+- **May a "Patient soul" get lucky?** About one in twenty drinks at least as long as they wait, such as Prudence, who starts morning 1 at the front. The alternative is to make every one of them a loser, which would change morning 1.
+- **Should the lap of honor give your place back?** Choosing it skips to 10:00, even if an arrow key was only passing over its tab. The alternative is to disable it until full time, or to rewind on leaving it.
+- **Where should the card go in a window under 992 pixels wide?** It's below the picture, often out of sight, so a viewer has to click and then scroll. The alternative is to lay it over the ribbons.
+
 ## Watching
 
 - The morning runs from 7:00 to 10:00, in about four minutes. Coverage joins it at 7:49. Pause it, drag the slider, skip to the next blink, or ask for a new morning.
@@ -26,27 +34,27 @@ These hold for any morning that can be recorded.
 - **Only one butterfly drinks at a time.** No two gain drinking time in the same minute, and the whole field never has more of it than the minutes that have passed.
 - A minute at the front of the line with the eye open adds one to a butterfly's drinking. Any other minute in line adds one to its waiting. Nothing else changes either figure.
 - Nobody holds two places in line.
-- A butterfly counts as overtaking exactly those who were in line, weren't behind it, and now are. Two can't overtake each other at once.
-- Each play that's handed to the commentary really happened in that minute. No sip, blink or departure after a drink is left out, and nor is the result. Blinks are numbered in order, and a lull goes to the longest wait without a drink. The wording, and that no arrival is missed, are only tested.
-- Everyone who's ever in line after the lineup has a big moment. It's their own, it happened at those places and with those rivals, and it gives away nothing of the future but their first minute in line. Choosing the most dramatic is only tested.
-- The standings have each player once, in order of drinking and then waiting, and a player's rank is their place in that list. Each team is listed once, with just its own players and the sum of their figures, in the same order by those totals.
-- At the end of a minute, the figures that a player's wings are sized from are their own. The formula gives any two wings of up to 180 minutes the same area for each minute, to within rounding. Drawing them at that size is only tested.
+- A butterfly counts as overtaking exactly those who were in line, weren't behind it, and now are, each of them once. Two can't overtake each other at once.
+- Each play that's handed to the commentary really happened in that minute. No sip, blink or departure after a drink is left out, and nor is the result. Unless a blink begins, a minute's biggest overtaking is called, or failing that an arrival. Blinks are numbered in order, and a lull goes to the longest wait without a drink. The wording, and that no arrival is missed, are only tested.
+- Everyone who's ever in line after the lineup has a big moment. It's their own, it happened at those places and with those rivals, and it gives away nothing of the future but their first minute in line. It shows an overtaking if they have been in one. Choosing the most dramatic is only tested.
+- The standings have each player once, in order of drinking and then waiting, and a player's rank is their place in that list. Each team is listed once, with just its own players, best first, and the sum of their figures. Teams are ranked in the same way by those totals.
+- At the end of a minute, the figures that a player's wings are sized from are their own, and during it they lie between those and the last minute's. The formula gives any two wings of up to 180 minutes the same area for each minute, to within rounding. Drawing them at that size is only tested.
 
 ### Checked as each morning is made
 
-In every morning that's shown, most jumpers end up heavier on the right, most patient souls end up heavier on the left, and every blink reorders the line. The simulation checks its own morning for these, and plays another in the one case in five thousand that falls short. That isn't proved, and the tests check the same rules separately.
+In every morning that's shown, every jumper ends up heavier on the right, most patient souls end up heavier on the left, and every blink reorders the line. The simulation checks its own morning for these, and plays another in the one case in five that falls short. A claim keeps the check on jumpers in place, and the tests check all three rules separately. That it always finds a morning is only tested.
 
 ### Only tested
 
 No claim covers what's drawn, so page tests read it back and compare it with the morning.
 
-- **Wing areas share one scale.** Chromium measures both wings of all forty players against the key, paused in each of the four formations, and the two wings are checked to have one shape. A card shows the same wings through a lens of its own, which measures the same for every player. While the morning plays, and in a replay, sizes are read from the markup and not measured.
+- **Wing areas share one scale.** Chromium measures both wings of all forty players against the key, in each of the four formations, both paused and in play, where it allows for the wingbeat. The two wings are checked to have one shape. A card and a replay each show wings through a lens of their own, which measures the same for every player.
 - **The commentary is true.** Every name and figure in it is checked against a plain count of who stood where, in simulated mornings and in nonsensical ones. So are the prizes.
-- **Wings, ribbons and commentary agree with one morning.** An audit compares the wings, the commentary, the score bug, the boards, the card, the prizes, the box score's first page and who has a ribbon with the morning that's on. It runs after each step of several sessions that change the formation, the time and the morning. Ribbons are stacked in the order of the line and end at their butterflies, on later mornings too.
-- **Anyone can be followed.** Nobody jumps when the formation, the time or the morning changes, even in mid-flight, and nobody shares a spot. A followed player keeps their ring and their card. Everyone's butterfly, ribbon, streamer, tag and replay have their team's color. Colors are read from the markup, so a style sheet that overrode them wouldn't be noticed.
+- **Wings, ribbons and commentary agree with one morning.** An audit compares the wings, the commentary, the score bug, the boards, the card, the prizes, the box score and who has a ribbon with the morning that's on. It runs after each step of several sessions that change the formation, the time and the morning. Ribbons are stacked in the order of the line and end at their butterflies once those have landed, on later mornings too. A card says what its butterfly is seen to be doing.
+- **Anyone can be followed.** Nobody jumps when the formation, the time or the morning changes, even in mid-flight, and nobody shares a spot. A click follows whoever was pressed, though they move on, and no control covers the picture. A followed player keeps their ring and their card. Everyone's butterfly, ribbon, streamer, tag and replay have their team's color. Colors are read from the markup, so a style sheet that overrode them wouldn't be noticed.
 - **Butterflies fly lopsided.** They tilt toward their larger wing whether paused or playing, and on cards and in replays. They swerve and lap that way too.
 - All forty get into the game, and the line fits the riverbank.
-- The pundit's circle is where the two ribbons cross.
+- The pundit's circle is where the two ribbons cross, and a replay is slower than its minute was live.
 - The controls, the finder and the shortcuts.
 
 ## What the brief left open
@@ -56,7 +64,9 @@ No claim covers what's drawn, so page tests read it back and compare it with the
 - The clock names the minute that's under way. Figures and commentary are as of its end, while wings and places move there smoothly.
 - Blinks and big jumps play in slow motion, and take up that much more of the ribbons.
 - A big moment is the most dramatic so far, which may be getting overtaken. Someone who hasn't arrived gets a preview of their entrance.
-- An exact tie in the standings goes by the roster's order. A tie for the patience prize goes to whoever is lower in the standings.
+- A blink has displaced those who come out of it in another place than they went in.
+- After a cut, the ribbons are redrawn at once and the butterflies fly to them. The slider goes to a minute's start in play, and to its end when paused.
+- A tie for the patience prize goes to whoever is lower in the standings.
 - Mornings are numbered, and the same number is always the same morning. The page starts paused for anyone who prefers reduced motion.
 
 ## The code
