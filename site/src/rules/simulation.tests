@@ -1,6 +1,24 @@
+import codec
+import sha256
+
 test "a seed always gives the same morning, and another seed gives another" {
   expect simulate_morning(1) == simulate_morning(1)
   expect simulate_morning(1) != simulate_morning(2)
+}
+
+// Viewers know mornings by their numbers, so a change that alters any of them has to be deliberate.
+test "the first hundred mornings keep their lines, their blinks and their figures" {
+  var record = ""
+  for number in 1..=100 {
+    frames = simulate_morning(number).frames
+    for frame in frames {
+      record.add("{frame.eye.name} {frame.line.players.map(player => "{player}").join(" ")}\n")
+    }
+
+    for tally in frames[full_time].tallies { record.add("{tally.waited} {tally.drank}\n") }
+  }
+
+  expect codec.hex(sha256.sha256(record))[..16] == "f8117eeb072f00e6"
 }
 
 test "all forty get into the game, and the line fits the riverbank" (seed: u16) {
