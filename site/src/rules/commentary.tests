@@ -109,3 +109,10 @@ test "the last word is the winner" {
   expect commentary(simulate_morning(1)).last()?.call
     == "Full time! Lucy Fur wins, with 17 minutes of salt."
 }
+
+test "the last word on a dead heat names everyone in it" {
+  expect commentary(simulate_morning(7)).last()?.call
+    == "Full time! Elbows and Wrong Way share the title, with 16 minutes of salt each."
+  expect commentary(simulate_morning(69)).last()?.call
+    == "Full time! Zip Malone, Lucky Dip and Elbows share the title, with 17 minutes of salt each."
+}

@@ -45,3 +45,13 @@ test "each team's row has its own eight players and their totals" {
 
   expect drank_by_rank == drank_by_rank.sorted().reversed() and not drank_by_rank.has(-1)
 }
+
+test "six players share 25th place at 9:45, and everyone shares first at 7:00" {
+  tab = paused_at(165)
+  tab.click("Standings")
+  expect tab.texts(css(".podium-rank, .rank"))[23..31].join(" ") == "24 =25 =25 =25 =25 =25 =25 31"
+  tab.type("Time of morning", "0")
+  expect tab.texts(css(".podium-rank, .rank")) == List.filled(40, "=1")
+  tab.click("Teams")
+  expect tab.texts(css(".podium-rank")) == List.filled(5, "=1")
+}

@@ -27,3 +27,23 @@ test "every page of the box score keeps up with the clock" {
     }
   }
 }
+
+test "the box score marks a shared rank, and still sorts it as a number" {
+  (ranks, names) = (".box-score td:first-child", ".box-score td button")
+  tab = paused_at(165)
+  tab.click("Page 3")
+  expect tab.texts(css(ranks))[3..].join(" ") == "24 =25 =25 =25 =25 =25 =25"
+  expect tab.texts(css(names))[3..].join(", ")
+    == "Dawdle, Marge, Blush, Moss, Julep, Lichen, Just Kevin"
+  tab.click("Page 4")
+  expect tab.texts(css(ranks))[0] == "31" and tab.texts(css(names))[0] == "Fuchsia"
+
+  tab.click(css(".box-score th:first-child button"))
+  var numbers = List<Int>()
+  for page in 1..=4 {
+    tab.click("Page {page}")
+    numbers.append(tab.texts(css(ranks)).filter_map(rank => rank.replace("=", "").to_int()))
+  }
+
+  expect numbers.size == 40 and numbers == numbers.sorted().reversed()
+}

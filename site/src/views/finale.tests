@@ -42,3 +42,19 @@ test "everyone laps in the direction of their larger wing" {
     expect is_clockwise == (tallies[player].drank > tallies[player].waited)
   }
 }
+
+test "morning 7's two champions share the Golden Tear and the top of the podium" {
+  tab = paused_at(180, morning: 7)
+  tab.click("Standings")
+  expect text_of(tab, ".podium-rank") == "=1 | =1 | 3"
+  expect tab.texts(css(".box-score td button"))[..3] == ["Elbows", "Wrong Way", "Lady Barge"]
+  tab.click("Lap of honor")
+  expect tab.count(css(".crown")) == 2
+  prizes = tab.texts(css(".award text"))
+  expect prizes[..3] == [
+    "The Golden Tear",
+    "Elbows and Wrong Way · drank for 16 minutes each",
+    "Patience of a Saint",
+  ]
+  expect prizes[3].starts_with("Rhubarb · ")
+}
