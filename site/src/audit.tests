@@ -6,8 +6,9 @@ import ./rules/commentary { commentary }
 import ./rules/highlights { big_moment }
 import ./rules/morning { Morning, Tally, time_of_day }
 import ./rules/roster { Player, Team, color, everyone, name, profile }
-import ./rules/samples { counted_blinks, counted_tally, is_drinking }
-import ./rules/standings { ordinal }
+import ./rules/samples {
+  counted_blinks, counted_champions, counted_tally, is_drinking, rank_on_a_board, rank_on_a_card,
+}
 import ./viewer { area_of, text_of }
 
 // What the page should be showing. `tallies` are as of the minute's end, and `earlier` its start.
@@ -81,7 +82,7 @@ pub fn Audit.expect_box_score(self, tab: BrowserTab, page: Int = 1) {
   for i, player in @ranked[skipped..skipped + 10] {
     (team, tally) = (profile(player).team.title, @tallies[player])
     expect cells[5 * i..5 * i + 5].join(", ")
-      == "{skipped + i + 1}, {name(player)}, {team}, {tally.waited}, {tally.drank}"
+      == "{rank_on_a_board(tally, @tallies)}, {name(player)}, {team}, {tally.waited}, {tally.drank}"
   }
 }
 
@@ -89,7 +90,8 @@ fn Audit.expect_card(self, tab: BrowserTab) {
   title = text_of(tab, "#card h2")
   i = @ranked.find_where(player => name(player) == title) else return @expect_turtle_card(tab)
   tally = @tallies[@ranked[i]]
-  expect text_of(tab, "#card dd") == "{tally.waited} min | {tally.drank} min | {ordinal(i + 1)}"
+  expect text_of(tab, "#card dd")
+    == "{tally.waited} min | {tally.drank} min | {rank_on_a_card(tally, @tallies)}"
   @expect_wings(tab, "#card header", @ranked[i])
 
   moment = big_moment(@morning, @ranked[i], @minute) else panic("{title} has no big moment")
@@ -132,8 +134,12 @@ fn Audit.expect_queue(self, tab: BrowserTab) {
 
 fn Audit.expect_standings(self, tab: BrowserTab) {
   for i, player in @ranked {
+    rank = rank_on_a_board(@tallies[player], @tallies)
     expect text_of(tab, "#rank-{i + 1} text")
-      == "{i + 1} | drank {@tallies[player].drank} | waited {@tallies[player].waited}"
+      == "{rank} | drank {@tallies[player].drank} | waited {@tallies[player].waited}"
+    if i < 3 {
+      expect tab.count(css("#rank-{i + 1} .medal-{rank.replace("=", "")}")) == 1
+    }
   }
 }
 
@@ -147,6 +153,8 @@ fn Audit.expect_teams(self, tab: BrowserTab) {
   for team in Team.all {
     total = @total_of(team)
     expect text_of(tab, "#team-{team.name} .total") == "drank {total.drank} · waited {total.waited}"
+    expect text_of(tab, "#team-{team.name} .podium-rank")
+      == rank_on_a_board(total, Team.all.map(each => @total_of(each)))
   }
 }
 
@@ -157,6 +165,10 @@ fn Audit.expect_prizes(self, tab: BrowserTab) {
     == awards(@morning)
       .map(prize => "{prize.title} | {prize.winner} · {prize.citation}")
       .join(" | ")
-  expect tab.attribute(css(".crown"), "transform")
-    == tab.attribute(css("#player-{@ranked[0]}"), "transform")
+  champions = counted_champions(@morning)
+  expect tab.count(css(".crown")) == champions.size
+  for champion in champions {
+    spot = tab.attribute(css("#player-{champion}"), "transform") else panic("there's no spot")
+    expect tab.count(css(".crown[transform='{spot}']")) == 1
+  }
 }

@@ -3,7 +3,7 @@ import test_tabs { BrowserTab, css, wait }
 import ./audit { Audit }
 import ./chart/playhead { Minute }
 import ./rules/roster { Player }
-import ./viewer { spot_of, text_of, tune_in }
+import ./viewer { paused_at, spot_of, text_of, tune_in }
 
 with test_tabs
 
@@ -60,6 +60,22 @@ test "after New morning, every part of the page is about the new one" {
     :new_morning,
   ]
   sit_through(tour + tour)
+}
+
+test "the whole page agrees on dead heats, from the lineup to a shared title" {
+  set_time_limit(120s)
+  tied = simulate_morning(7)
+  tab = paused_at(0, morning: 7)
+  for shown in [0, 1, 180] {
+    tab.type("Time of morning", "{shown}")
+    for board in ["Standings", "Teams"] {
+      tab.click(board)
+      Audit(tied, shown).expect_agreement(tab)
+    }
+  }
+
+  tab.click("Lap of honor")
+  Audit(tied, 180).expect_agreement(tab)
 }
 
 // An audit is slow, so there are a few long sessions in place of hundreds of generated ones.

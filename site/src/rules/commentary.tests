@@ -1,8 +1,8 @@
 import ./morning { full_time }
 import ./roster { everyone }
 import ./samples {
-  Regular, Scene, counted_blinks, counted_tally, is_drinking, left_behind, odd_morning,
-  short_morning,
+  Regular, Scene, counted_blinks, counted_champions, counted_tally, is_drinking, left_behind,
+  odd_morning, short_morning,
 }
 import ./simulation { simulate_morning }
 
@@ -45,8 +45,7 @@ fn truths(morning: Morning, minute: Int, player: Player) -> List<Text> {
   (who, tally) = (name(player), counted_tally(morning, minute, player))
   (waited, drank) = (spelled(tally.waited), spelled(tally.drank))
   var said = List<Text>()
-  if minute == full_time
-      and everyone().all(other => counted_tally(morning, minute, other).drank <= tally.drank) {
+  if minute == full_time and counted_champions(morning) == [player] {
     said.push("Full time! {who} wins, with {drank} of salt.")
   }
 
@@ -82,6 +81,13 @@ fn expect_nothing_but_the_truth(morning: Morning) {
   for remark in remarks[1..] {
     if remark.subject is some(player) {
       expect truths(morning, remark.minute, player).has(remark.call)
+    } else if remark.call.starts_with("Full time!") {
+      champions = counted_champions(morning)
+      names = champions.map(player => Text(name(player)))
+      drank = spelled(counted_tally(morning, full_time, champions[0]).drank)
+      expect remark.minute == full_time and champions.size > 1
+      expect remark.call.replace(" and ", ", ")
+        == "Full time! {names.join(", ")} share the title, with {drank} of salt each."
     } else {
       blinks = counted_blinks(morning, remark.minute)
       expect blinks.last() == remark.minute

@@ -1,6 +1,7 @@
 import ./line { Line }
 import ./morning { Eye, Morning, Tally }
-import ./roster { Player }
+import ./roster { Player, everyone }
+import ./standings { ordinal }
 
 pub const zip = 0
 pub const cinders = 3
@@ -55,6 +56,27 @@ pub fn counted_tally(morning: Morning, minute: Int, player: Player) -> Tally {
   }
 
   tally
+}
+
+fn number_ahead(tally: Tally, field: [Tally]) -> Int {
+  field.count(other => (other.drank, other.waited) > (tally.drank, tally.waited))
+}
+
+// `field` has every player's tally, or every team's, including this one.
+pub fn rank_on_a_board(tally: Tally, field: [Tally]) -> Text {
+  mark = if field.count(other => other == tally) > 1 { "=" } else { "" }
+  "{mark}{number_ahead(tally, field) + 1}"
+}
+
+pub fn rank_on_a_card(tally: Tally, field: [Tally]) -> Text {
+  mark = if field.count(other => other == tally) > 1 { "joint " } else { "" }
+  "{mark}{ordinal(number_ahead(tally, field) + 1)}"
+}
+
+// Those who end the morning with nobody ahead of them, in the roster's order.
+pub fn counted_champions(morning: Morning) -> List<Player> {
+  tallies = everyone().map(player => counted_tally(morning, morning.frames.size - 1, player))
+  everyone().filter(player => number_ahead(tallies[player], tallies) == 0)
 }
 
 pub fn counted_blinks(morning: Morning, minute: Int) -> List<Int> {

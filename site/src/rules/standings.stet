@@ -24,6 +24,12 @@ pub fn rank_of(frame: Frame, player: Player) -> Int {
   1 + (standings(frame).find(player) else panic("the standings have every player"))
 }
 
+// Nobody is ranked below an equal, or level with someone who did better or worse.
+pub proof fn only_equals_share_a_rank(frame: Frame, one: Player, other: Player) {
+  claim (rank_of(frame, one) == rank_of(frame, other))
+    == (frame.tallies[one] == frame.tallies[other])
+}
+
 pub data Squad { key team: Team, players: List<Player>, total: Tally }
 
 // A squad has each of its team's players once and nobody else, and its total is theirs.

@@ -1,6 +1,7 @@
 import test_tabs { css }
 import ../chart/point { Point }
 import ../rules/roster { Team, everyone, name, profile }
+import ../rules/samples { rank_on_a_board }
 import ../rules/simulation { simulate_morning }
 import ../viewer { let_everyone_land, numbers_in, paused_at, spot_of, text_of }
 
@@ -18,7 +19,7 @@ test "each plate in the standings has one butterfly, and that butterfly's figure
     player = spots.find(Point(plate[0], plate[1])) else panic("plate {rank} is empty")
     tally = tallies[player]
     expect text_of(tab, "#rank-{rank} text")
-      == "{rank} | drank {tally.drank} | waited {tally.waited}"
+      == "{rank_on_a_board(tally, tallies)} | drank {tally.drank} | waited {tally.waited}"
     expect text_of(tab, "#player-{player} text") == name(player)
     scores.push((tally.drank, tally.waited))
   }

@@ -2,7 +2,7 @@ import test_tabs { BrowserTab, css, wait }
 import ../audit { Audit }
 import ../chart/point { Point }
 import ../rules/roster { everyone, name }
-import ../rules/samples { counted_blinks }
+import ../rules/samples { counted_blinks, rank_on_a_card }
 import ../rules/simulation { simulate_morning }
 import ../viewer { area_of, let_everyone_land, paused_at, spot_of, text_of }
 
@@ -16,12 +16,10 @@ test "pointing at anyone shows their own figures" {
   let_everyone_land()
   for player in everyone() {
     (waited, drank) = (tallies[player].waited, tallies[player].drank)
-    ahead = everyone().count(
-      other => (tallies[other].drank, tallies[other].waited, -other) > (drank, waited, -player)
-    )
+    rank = rank_on_a_card(tallies[player], tallies)
     tab.hover(css("#handle-{player}"))
     expect text_of(tab, "#card h2") == name(player)
-    expect text_of(tab, "#card dd") == "{waited} min | {drank} min | {ordinal(ahead + 1)}"
+    expect text_of(tab, "#card dd") == "{waited} min | {drank} min | {rank}"
     expect area_of(tab, "#card header .waiting-wing") == -waited
   }
 }
