@@ -10,7 +10,6 @@ It's a page of HTML and SVG, written in Stet. Stet's pages are experimental, and
 
 ## Questions for the owner
 
-- **Should a dead heat be shared?** An exact tie in the standings goes by the roster's order, and the page doesn't say so. That picks the champion on about one morning in twenty, starting with morning 7. The alternative is joint ranks and prizes.
 - **Does "one scale" reach the card, and every instant?** The big screen has one scale. A card and a replay each have their own, with no key, and a wingbeat briefly takes up to 40% off both wings. The alternative is smaller portraits, and wings that don't beat.
 - **May a "Patient soul" get lucky?** About one in twenty drinks at least as long as they wait, such as Prudence, who starts morning 1 at the front. The alternative is to make every one of them a loser, which would change morning 1.
 - **Should the lap of honor give your place back?** Choosing it skips to 10:00, even if an arrow key was only passing over its tab. The alternative is to disable it until full time, or to rewind on leaving it.
@@ -37,7 +36,8 @@ These hold for any morning that can be recorded.
 - A butterfly counts as overtaking exactly those who were in line, weren't behind it, and now are, each of them once. Two can't overtake each other at once.
 - Each play that's handed to the commentary really happened in that minute. No sip, blink or departure after a drink is left out, and nor is the result. Unless a blink begins, a minute's biggest overtaking is called, or failing that an arrival. Blinks are numbered in order, and a lull goes to the longest wait without a drink. The wording, and that no arrival is missed, are only tested.
 - Everyone who's ever in line after the lineup has a big moment. It's their own, it happened at those places and with those rivals, and it gives away nothing of the future but their first minute in line. It shows an overtaking if they have been in one. Choosing the most dramatic is only tested.
-- The standings have each player once, in order of drinking and then waiting, and a player's rank is their place in that list. Each team is listed once, with just its own players, best first, and the sum of their figures. Teams are ranked in the same way by those totals.
+- The standings have each player once, in order of drinking and then waiting. Each team is listed once, with just its own players, best first, and the sum of their figures. Teams are ordered in the same way by those totals.
+- **Two players, or two teams, have the same rank exactly when both their figures are equal.** A rank is one more than the number ahead, and is marked as shared just when someone else has it. The result that's handed to the commentary has everyone with nobody ahead of them, in the roster's order. Writing ranks on the page, and giving out crowns and prizes, are only tested.
 - At the end of a minute, the figures that a player's wings are sized from are their own, and during it they lie between those and the last minute's. The formula gives any two wings of up to 180 minutes the same area for each minute, to within rounding. Drawing them at that size is only tested.
 
 ### Checked as each morning is made
@@ -66,7 +66,8 @@ No claim covers what's drawn, so page tests read it back and compare it with the
 - A big moment is the most dramatic so far, which may be getting overtaken. Someone who hasn't arrived gets a preview of their entrance.
 - A blink has displaced those who come out of it in another place than they went in.
 - After a cut, the ribbons are redrawn at once and the butterflies fly to them. The slider goes to a minute's start in play, and to its end when paused.
-- A tie for the patience prize goes to whoever is lower in the standings.
+- Equals are listed in the roster's order, each with a spot of their own. The boards and the box score write "=12", a card writes "joint 12th", and a podium step has the medal of its rank. Joint firsts share the Golden Tear or the Salt Cellar, and each champion wears a crown.
+- The other two prizes have one winner each. A tie for Patience of a Saint goes to whoever is listed lower in the standings, and one for Sharpest Elbows to whoever is listed higher. Between equals, that's the later in the roster for patience, and the earlier for elbows.
 - Mornings are numbered, and the same number is always the same morning. The page starts paused for anyone who prefers reduced motion.
 
 ## The code

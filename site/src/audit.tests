@@ -161,10 +161,14 @@ fn Audit.expect_teams(self, tab: BrowserTab) {
 // rules/awards.tests checks that the prizes are fair.
 fn Audit.expect_prizes(self, tab: BrowserTab) {
   expect @minute == 180
-  expect text_of(tab, ".award text")
-    == awards(@morning)
-      .map(prize => "{prize.title} | {prize.winner} · {prize.citation}")
-      .join(" | ")
+  prizes = awards(@morning).map(prize => {
+    names = prize.winners.map(winner => winner.name)
+    others = if names.size > 1 { "{names[..names.size - 1].join(", ")} and " } else { "" }
+    dot = if names.size % 2 == 1 { " ·" } else { "" }
+    "{prize.title} | {others}{names[names.size - 1]}{dot} {prize.citation}"
+  })
+
+  expect text_of(tab, ".award text") == prizes.join(" | ")
   champions = counted_champions(@morning)
   expect tab.count(css(".crown")) == champions.size
   for champion in champions {

@@ -38,17 +38,17 @@ pub fn kept_on_screen(point: Point) -> Point {
 
 fn standings_spots(frame: Frame) -> List<Point> {
   var found = List.filled(field_size, Point {})
-  for i, player in standings(frame) { found[player] = rank_spot(i + 1) }
+  for i, player in standings(frame) { found[player] = standings_spot(i + 1) }
   found
 }
 
 // The first three share a podium, and the rest read like lines of text below it.
-pub fn rank_spot(rank: Int) -> Point {
-  match rank {
+pub fn standings_spot(position: Int) -> Point {
+  match position {
     1 => Point(660.0, 84.0)
     2 => Point(510.0, 112.0)
     3 => Point(810.0, 128.0)
-    else => Point(84.0 + 96.0 * F64((rank - 4) % 13), 318.0 + 160.0 * F64((rank - 4) / 13))
+    else => Point(84.0 + 96.0 * F64((position - 4) % 13), 318.0 + 160.0 * F64((position - 4) / 13))
   }
 }
 

@@ -3,38 +3,47 @@ import ./commentary { minutes }
 import ./line { overtaken_by }
 import ./morning { Morning }
 import ./roster { Player, Team, name, profile }
-import ./standings { standings, team_standings }
+import ./standings { leaders, standings, team_standings }
 
-pub data Award { key title: Text, winner: Text, team: Team, citation: Text }
+// A player, or a whole team.
+pub data Winner { key name: Text, team: Team }
+
+pub data Award { key title: Text, winners: List<Winner>, citation: Text }
 
 pub fn awards(morning: Morning) -> List<Award> {
   last = morning.frames[morning.frames.size - 1]
   ranked = standings(last)
-  champion = ranked[0]
+  champions = leaders(last)
 
   // A tie for patience goes to whoever is lower in the standings, since they need it more.
   saint = ranked.reversed().sorted_by(player => -last.tallies[player].waited)[0]
   pushiest = ranked.sorted_by(player => -overtakes(morning, player))[0]
-  squad = team_standings(last)[0]
+  squads = team_standings(last)
+  best_squads = squads.filter(squad => squad.total == squads[0].total)
   [
-    award("The Golden Tear", champion, "drank for {minutes(last.tallies[champion].drank)}"),
-    award("Patience of a Saint", saint, "waited {minutes(last.tallies[saint].waited)}"),
+    award(
+      "The Golden Tear",
+      champions.map(winner),
+      "drank for {minutes(last.tallies[champions[0]].drank)}",
+    ),
+    award("Patience of a Saint", [winner(saint)], "waited {minutes(last.tallies[saint].waited)}"),
     award(
       "Sharpest Elbows",
-      pushiest,
+      [winner(pushiest)],
       overtakes(morning, pushiest).with_noun("deliberate overtake", "deliberate overtakes"),
     ),
-    Award {
-      title: "The Salt Cellar",
-      winner: squad.team.title,
-      team: squad.team,
-      citation: "drank for {minutes(squad.total.drank)}",
-    },
+    award(
+      "The Salt Cellar",
+      best_squads.map(squad => Winner { name: squad.team.title, team: squad.team }),
+      "drank for {minutes(squads[0].total.drank)}",
+    ),
   ]
 }
 
-fn award(title: Str, player: Player, citation: Str) -> Award {
-  Award { title, winner: name(player), team: profile(player).team, citation }
+fn winner(player: Player) -> Winner { Winner { name: name(player), team: profile(player).team } }
+
+fn award(title: Str, winners: [Winner], feat: Str) -> Award {
+  Award { title, winners, citation: if winners.size > 1 { "{feat} each" } else { feat } }
 }
 
 // Being thrown past someone by a blink doesn't count.

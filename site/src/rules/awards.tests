@@ -1,9 +1,13 @@
 import ./roster { everyone }
-import ./samples { Scene, counted_tally, left_behind, odd_morning, short_morning }
+import ./samples {
+  Scene, counted_champions, counted_tally, left_behind, odd_morning, short_morning,
+}
 import ./simulation { simulate_morning }
 
+fn names_on(prize: Award) -> Text { prize.winners.map(each => each.name).join(", ") }
+
 test "the short morning's prizes are those worked out by hand" {
-  expect awards(short_morning()).map(prize => "{prize.title}: {prize.winner}, {prize.citation}")
+  expect awards(short_morning()).map(prize => "{prize.title}: {names_on(prize)}, {prize.citation}")
     == [
       "The Golden Tear: Zip Malone, drank for 2 minutes",
       "Patience of a Saint: Godot, waited 7 minutes",
@@ -22,20 +26,25 @@ fn expect_fair_prizes(morning: Morning) {
   expect_won_by_most(tear, tallies.map(tally => tally.drank))
   expect_won_by_most(patience, tallies.map(tally => tally.waited))
   expect_won_by_most(elbows, passes)
+  expect names_on(tear) == counted_champions(morning).map(player => Text(name(player))).join(", ")
+  expect patience.winners.size == 1 and elbows.winners.size == 1
 
-  totals = Team.all.map(
-    team => everyone()
-      .filter(player => profile(player).team == team)
-      .sum(player => tallies[player].drank)
-  )
-  expect totals.max() == totals[Int(cellar.team)] and totals.max() == figure_in(cellar)
-  expect cellar.winner == cellar.team.title
+  totals = Team.all.map(team => {
+    players = everyone().filter(player => profile(player).team == team)
+    (players.sum(player => tallies[player].drank), players.sum(player => tallies[player].waited))
+  })
+
+  best = Team.all.filter(team => totals.all(total => total <= totals[Int(team)]))
+  expect cellar.winners == best.map(team => Winner { name: team.title, team })
+  expect figure_in(cellar) == totals[Int(best[0])].0
 }
 
 fn expect_won_by_most(prize: Award, scores: [Int]) {
-  winner = everyone().first_where(player => name(player) == prize.winner) else panic("nobody won")
-  expect scores.max() == scores[winner] and scores.max() == figure_in(prize)
-  expect prize.team == profile(winner).team
+  for named in prize.winners {
+    player = everyone().first_where(each => name(each) == named.name) else panic("nobody won")
+    expect scores.max() == scores[player] and scores.max() == figure_in(prize)
+    expect named.team == profile(player).team
+  }
 }
 
 fn figure_in(prize: Award) -> Int? {
@@ -53,5 +62,29 @@ test "the prizes are fair even in a morning that makes no sense" (scenes: [Scene
 test "a tie for patience goes to whoever is lower in the standings" {
   morning =
     odd_morning([Scene { regulars: [0, 1], eye: :shut }, Scene { regulars: [0], eye: :open }])
-  expect awards(morning)[..2].map(prize => prize.winner) == ["Zip Malone", "Honest Ed"]
+  expect awards(morning)[..2].map(names_on) == ["Zip Malone", "Honest Ed"]
+}
+
+test "a dead heat shares the Golden Tear and the Salt Cellar, and neither of the other prizes" {
+  morning = odd_morning([
+    Scene { regulars: [0, 2], eye: :shut },
+    Scene { regulars: [2, 0], eye: :open },
+    Scene { regulars: [0, 2], eye: :open },
+  ])
+  expect awards(morning).map(prize => "{names_on(prize)}: {prize.citation}") == [
+    "Zip Malone, Deacon: drank for 1 minute each",
+    "Deacon: waited 2 minutes",
+    "Zip Malone: 1 deliberate overtake",
+    "Ember Bandits, Azure Saints: drank for 1 minute each",
+  ]
+}
+
+test "a longer wait settles both titles, and a tie for elbows goes to the higher in the standings" {
+  morning = odd_morning([
+    Scene { regulars: [2, 0], eye: :open },
+    Scene { regulars: [0, 2], eye: :open },
+    Scene { regulars: [2], eye: :shut },
+  ])
+  expect overtakes(morning, 0) == 1 and overtakes(morning, 14) == 1
+  expect awards(morning).map(names_on) == ["Deacon", "Deacon", "Deacon", "Azure Saints"]
 }

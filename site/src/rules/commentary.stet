@@ -30,8 +30,9 @@ pub fn commentary(morning: Morning) -> List<Remark> {
 fn subject(play: Play) -> Player? {
   match play {
     :lineup | :blink(_) => none
-    :finish(player) | :sip(player) | :vigil(player) | :final_whistle(player) => player
+    :finish(player) | :sip(player) | :vigil(player) => player
     :join(player, _) | :cut_in(player, _) | :overtake(player, _) => player
+    :final_whistle(champions) => if champions.size == 1 { champions[0] } else { none }
   }
 }
 
@@ -42,6 +43,20 @@ pub fn party(players: [Player]) -> Text {
   first = name(players[0])
   if players.size == 1 { return first }
   "{first} and {(players.size - 1).with_noun("other", "others")}"
+}
+
+// What goes before an item of a list, to make "A, B and C".
+pub fn separator_before(index: Int, count: Int) -> Str {
+  if index == 0 { "" } else if index == count - 1 { " and " } else { ", " }
+}
+
+fn roll_call(players: [Player]) -> Text {
+  var names = ""
+  for i, player in players {
+    names.add("{separator_before(i, players.size)}{name(player)}")
+  }
+
+  names
 }
 
 fn call(play: Play, frame: Frame) -> Text {
@@ -57,8 +72,11 @@ fn call(play: Play, frame: Frame) -> Text {
     :cut_in(player, passed) => "{name(player)} arrives and cuts in ahead of {passed}!"
     :overtake(player, passed) => "{name(player)} gets past {party(passed)}."
     :vigil(player) => "{name(player)} has waited {minutes(tallies[player].waited)} without a drop."
-    :final_whistle(winner) =>
-      "Full time! {name(winner)} wins, with {minutes(tallies[winner].drank)} of salt."
+    :final_whistle(champions) => {
+      (names, salt) = (roll_call(champions), minutes(tallies[champions[0]].drank))
+      if champions.size == 1 { return "Full time! {names} wins, with {salt} of salt." }
+      "Full time! {names} share the title, with {salt} of salt each."
+    }
   }
 }
 

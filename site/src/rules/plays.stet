@@ -3,7 +3,7 @@
 import ./line { overtaken_by }
 import ./morning { Frame, Morning, blinks_in, full_time }
 import ./roster { Player }
-import ./standings { standings }
+import ./standings { leaders }
 
 pub type Play =
   | lineup
@@ -14,7 +14,7 @@ pub type Play =
   | cut_in(player: Player, passed: Int)
   | overtake(player: Player, passed: List<Player>)
   | vigil(player: Player)
-  | final_whistle(winner: Player)
+  | final_whistle(champions: List<Player>)
 
 // What has to have happened for a play to be called.
 spec fn really_happened(play: Play, before: Frame, after: Frame) -> Bool {
@@ -36,7 +36,7 @@ spec fn really_happened(play: Play, before: Frame, after: Frame) -> Bool {
         after.tallies[other].drank > 0
           or after.tallies[other].waited <= after.tallies[player].waited
       }
-    :final_whistle(winner) => after.minute == full_time and standings(after).first() == winner
+    :final_whistle(champions) => after.minute == full_time and champions == leaders(after)
   }
 }
 
@@ -100,7 +100,7 @@ pub fn plays_in(morning: Morning, minute: Int) -> List<Play> {
   }
 
   if plays.is_empty() and minute % 14 == 0 and vigil(after) is some(play) { plays.push(play) }
-  if minute == full_time { plays.push(:final_whistle(standings(after)[0])) }
+  if minute == full_time { plays.push(:final_whistle(leaders(after))) }
   plays
 }
 

@@ -17,16 +17,47 @@ pub fn standings(frame: Frame) -> List<Player> {
   everyone().sorted_by(player => (-frame.tallies[player].drank, -frame.tallies[player].waited))
 }
 
-// The leader's rank is 1.
-pub fn rank_of(frame: Frame, player: Player) -> Int {
-  claim standings(frame).get(result - 1) == player
+// The number is one more than the number ahead, so it isn't a place in the standings' list.
+pub data Rank { number: Int, is_shared: Bool }
 
-  1 + (standings(frame).find(player) else panic("the standings have every player"))
+// `field` includes the tally that's being ranked.
+fn rank_among(tally: Tally, field: [Tally]) -> Rank {
+  ahead = field.count(other => (other.drank, other.waited) > (tally.drank, tally.waited))
+  Rank { number: ahead + 1, is_shared: field.count(other => other == tally) > 1 }
+}
+
+pub fn Rank.in_figures(self) -> Text {
+  if @is_shared { "={@number}" } else { "{@number}" }
+}
+
+pub fn Rank.in_words(self) -> Text {
+  if @is_shared { "joint {ordinal(@number)}" } else { ordinal(@number) }
+}
+
+pub fn rank_of(frame: Frame, player: Player) -> Rank {
+  spec own = frame.tallies[player]
+  claim result.number == 1 + frame.tallies.count(other => not is_no_worse(own, other))
+  claim result.is_shared == any other: Player { other != player and frame.tallies[other] == own }
+
+  rank_among(frame.tallies[player], frame.tallies)
+}
+
+// Everyone who has nobody ahead of them, in the roster's order.
+pub fn leaders(frame: Frame) -> List<Player> {
+  claim result.size > 0 and result == everyone().filter(player => result.has(player))
+  claim every player: Player {
+    result.has(player) == every other in frame.tallies { is_no_worse(frame.tallies[player], other) }
+  }
+
+  best = frame.tallies[standings(frame)[0]]
+  prove every player in standings(frame) { is_no_worse(best, frame.tallies[player]) }
+  prove every player: Player { standings(frame).has(player) }
+  everyone().filter(player => frame.tallies[player] == best)
 }
 
 // Nobody is ranked below an equal, or level with someone who did better or worse.
 pub proof fn only_equals_share_a_rank(frame: Frame, one: Player, other: Player) {
-  claim (rank_of(frame, one) == rank_of(frame, other))
+  claim (rank_of(frame, one).number == rank_of(frame, other).number)
     == (frame.tallies[one] == frame.tallies[other])
 }
 
@@ -60,6 +91,23 @@ pub fn team_standings(frame: Frame) -> List<Squad> {
 
   squads = Team.all.map(team => squad(frame, team))
   squads.sorted_by(each => (-each.total.drank, -each.total.waited))
+}
+
+pub fn team_rank(squads: [Squad], row: Size) -> Rank {
+  require row < squads.size
+
+  spec own = squads[row].total
+  claim result.number == 1 + squads.count(other => not is_no_worse(own, other.total))
+  claim result.is_shared
+    == any other in 0..squads.size { other != row and squads[other].total == own }
+
+  rank_among(squads[row].total, squads.map(each => each.total))
+}
+
+pub proof fn only_equal_teams_share_a_rank(squads: [Squad], one: Size, other: Size) {
+  require one < squads.size and other < squads.size
+  claim (team_rank(squads, one).number == team_rank(squads, other).number)
+    == (squads[one].total == squads[other].total)
 }
 
 pub fn ordinal(number: Int) -> Text {

@@ -1,9 +1,10 @@
 import ./samples { cinders, godot, kevin, prudence, short_morning, zip }
 
-test "drinking decides, then waiting, and then the roster" {
+test "drinking decides, then waiting, and equals share a rank in the roster's order" {
   frame = short_morning().frames[7]
   expect standings(frame)[..7] == [zip, prudence, cinders, godot, kevin, 1, 2]
-  expect rank_of(frame, zip) == 1 and rank_of(frame, godot) == 4
+  expect [zip, godot, 1, 2].map(player => rank_of(frame, player).in_words())
+    == ["1st", "4th", "joint 6th", "joint 6th"]
 }
 
 test "a team's total is that of its own players" {

@@ -1,28 +1,39 @@
 // The boards behind the butterflies in the standings and in the teams.
 import ../broadcast
-import ../chart/formations { rank_spot, team_row_top }
+import ../chart/formations { standings_spot, team_row_top }
 import ../rules/roster { Player, Team }
-import ../rules/standings { Squad, standings, team_standings }
+import ../rules/standings { Rank, Squad, rank_of, standings, team_rank, team_standings }
 
 pub view StandingsBoard() {
   <Heading title="Standings" rule="Most minutes drunk wins, then most waited."/>
-  for i, player in standings(broadcast.frame) key i { <RankPlate rank={i + 1} player={player}/> }
+  for i, player in standings(broadcast.frame) key i {
+    <RankPlate position={i + 1} player={player}/>
+  }
 }
 
-view RankPlate(rank: Int, player: Player) {
-  live spot = rank_spot(rank)
+// Players who share a rank still have a position each.
+view RankPlate(position: Int, player: Player) {
+  live spot = standings_spot(position)
+  live rank = rank_of(broadcast.frame, player)
   live tally = broadcast.frame.tallies[player]
 
-  <g id="rank-{rank}" transform="translate({@spot.svg()})">
-    if rank <= 3 {
+  <g id="rank-{position}" transform="translate({@spot.svg()})">
+    if position <= 3 {
       <path class="spotlight" d="M -30 -140 H 2 L 50 78 H -90 Z"/>
-      <rect class="medal-{rank}" x="-92" y="76" width="144" height={180.0 - @spot.y} rx="6"/>
-      <text class="podium-rank" x="-64" y="117">{rank}</text>
+      <rect
+        class="medal-{@rank.number}"
+        x="-92"
+        y="76"
+        width="144"
+        height={180.0 - @spot.y}
+        rx="6"
+      />
+      <text class="podium-rank" x="-64" y="117">{@rank.in_figures()}</text>
       <text class="podium-figure" x="-38" y="98">"drank {@tally.drank}"</text>
       <text class="podium-figure" x="-38" y="118">"waited {@tally.waited}"</text>
     } else {
       <rect class="plate" x="-66" y="-48" width="92" height="156" rx="8"/>
-      <text class="rank" x="20" y="-28">{rank}</text>
+      <text class="rank" x="20" y="-28">{@rank.in_figures()}</text>
       <text class="figure drank" x="-20" y="84">"drank {@tally.drank}"</text>
       <text class="figure" x="-20" y="101">"waited {@tally.waited}"</text>
     }
@@ -40,11 +51,11 @@ pub view TeamsBoard() {
   // The rows keep their order in the page, so that a transition can slide them past each other.
   for team in Team.all {
     row = @squads.find_where(squad => squad.team == team) else continue
-    <TeamRow row={row} squad={@squads[row]}/>
+    <TeamRow row={row} rank={team_rank(@squads, row)} squad={@squads[row]}/>
   }
 }
 
-view TeamRow(row: Int, squad: Squad) {
+view TeamRow(row: Int, rank: Rank, squad: Squad) {
   <g
     id="team-{squad.team.name}"
     class="team"
@@ -53,7 +64,7 @@ view TeamRow(row: Int, squad: Squad) {
   >
     <rect class="plate" x="18" width="1244" height="124" rx="10"/>
     <path fill="currentColor" d="M 28 0 H 92 L 70 124 H 28 q -10 0 -10 -10 V 10 q 0 -10 10 -10"/>
-    <text class="podium-rank" x="48" y="76">{row + 1}</text>
+    <text class="podium-rank" x="48" y="76">{rank.in_figures()}</text>
     <text class="team-name" x="108" y="42">{squad.team.title}</text>
     <text class="species" x="108" y="66">{squad.team.species}</text>
     <text class="total" x="108" y="100">

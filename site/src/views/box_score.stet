@@ -4,7 +4,7 @@ import extra/data_table
 import ../broadcast
 import ../rules/morning { Frame, time_of_day }
 import ../rules/roster { Player, color, name, profile }
-import ../rules/standings { standings }
+import ../rules/standings { rank_of, standings }
 import ../spotlight
 
 pub data Entry { player: Player, rank: Int, name: Text, team: Text, waited: Int, drank: Int }
@@ -12,11 +12,11 @@ pub Entry is fields.Fields
 
 fn entries(frame: Frame) -> List<Entry> {
   var found = List<Entry>()
-  for i, player in standings(frame) {
+  for player in standings(frame) {
     tally = frame.tallies[player]
     found.push(Entry {
       player,
-      rank: i + 1,
+      rank: rank_of(frame, player).number,
       name: name(player),
       team: profile(player).team.title,
       waited: tally.waited,
@@ -50,10 +50,10 @@ pub view BoxScore() {
     <h2>"Box score at {time_of_day(broadcast.minute)}, in minutes"</h2>
     <data_table.Table table={@table} label="Box score" cards={false}>
       view cell(entry, field) {
-        if field == "name" {
-          <FollowLink player={entry.player}/>
-        } else {
-          "{@table.cell_text(entry, field)}"
+        match field {
+          "rank" => "{rank_of(broadcast.frame, entry.player).in_figures()}"
+          "name" => <FollowLink player={entry.player}/>
+          else => "{@table.cell_text(entry, field)}"
         }
       }
     </data_table.Table>

@@ -43,7 +43,7 @@ view PlayerCard(player: Player) {
   <dl>
     <div><dt>"Waited"</dt><dd>"{@tally.waited} min"</dd></div>
     <div><dt>"Drank"</dt><dd>"{@tally.drank} min"</dd></div>
-    <div><dt>"Standing"</dt><dd>{ordinal(rank_of(broadcast.frame, player))}</dd></div>
+    <div><dt>"Standing"</dt><dd>{rank_of(broadcast.frame, player).in_words()}</dd></div>
   </dl>
   if @moment is some(moment) {
     <Replay key={(moment.hero, moment.minute)} moment={moment}/>

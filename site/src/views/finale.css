@@ -1,5 +1,5 @@
 .streamer { fill: none; stroke-width: 5; stroke-linecap: round; stroke-linejoin: round; opacity: 0.7 }
-.crown { fill: var(--gold); stroke: var(--ink); stroke-width: 1.5 }
+.crown { fill: var(--gold); stroke: var(--ink); stroke-width: 1.5; pointer-events: none }
 .salt { fill: #fff; opacity: 0.3 }
 
 text { font: 500 20px var(--font-display); fill: var(--chalk) }

@@ -1,17 +1,22 @@
 // The scene that the lap of honor goes round.
 import ../broadcast
 import ../chart/lap { orbits }
-import ../rules/awards { awards }
+import ../rules/awards { Award, awards }
+import ../rules/commentary { separator_before }
 import ../rules/roster { color }
-import ../rules/standings { standings }
+import ../rules/standings { leaders }
 import ./boards { Heading }
 import ./scenery { Log }
 import ./turtle { Turtle }
 
+const line_height = 30
+
 pub view Finale() {
   live paths = orbits(broadcast.frame)
   live prizes = awards(broadcast.morning)
-  live champion = standings(broadcast.frame)[0]
+
+  // There's room above the prizes for one more line, and any others go below.
+  live top = max(580 - @prizes.sum(height_of), 286)
 
   <Confetti seconds={broadcast.lap_seconds}/>
   <Heading title="Lap of honor" rule="Everyone turns toward their larger wing."/>
@@ -20,19 +25,51 @@ pub view Finale() {
   }
   <g transform="translate(-30 236) scale(0.41)"><Log/><Turtle is_blinking={false}/></g>
   for row, prize in @prizes {
-    <g class="award" transform="translate(680 {316 + 66 * row})">
-      <text class="prize">{prize.title}</text>
-      <text y="30">
-        <tspan class="winner" fill={prize.team.color}>{prize.winner}</tspan>" · {prize.citation}"
-      </text>
-    </g>
+    <Prize prize={prize} top={@top + @prizes[..row].sum(height_of)}/>
   }
-  <path
-    class="crown"
-    transform="translate({broadcast.positions[@champion].svg()})"
-    d="M -12 -22 l -4 -20 l 9 9 l 7 -14 l 7 14 l 9 -9 l -4 20 Z"
-  />
 }
+
+// These are drawn above all of the wings, any of which could hide one.
+pub view Crowns() {
+  for champion in leaders(broadcast.frame) {
+    <path
+      class="crown"
+      transform="translate({broadcast.positions[champion].svg()})"
+      d="M -12 -22 l -4 -20 l 9 9 l 7 -14 l 7 14 l 9 -9 l -4 20 Z"
+    />
+  }
+}
+
+// The names and then the citation go two to a line, which is what fits inside the lap.
+view Prize(prize: Award, top: Int) {
+  live count = prize.winners.size
+
+  <g class="award" transform="translate(680 {top})">
+    <text class="prize">{prize.title}</text>
+    <text>
+      for i, winner in prize.winners {
+        {separator_before(i, @count)}
+        <Phrase index={i} class="winner" fill={winner.team.color}>{winner.name}</Phrase>
+      }
+      if starts_line(@count) { " " } else { " · " }
+      <Phrase index={@count}>{prize.citation}</Phrase>
+    </text>
+  </g>
+}
+
+view Phrase(index: Int, children: view(), ...tspan) {
+  <tspan
+    x={if starts_line(index) { 0 } else { none }}
+    dy={if starts_line(index) { line_height } else { none }}
+    ...
+  >
+    children()
+  </tspan>
+}
+
+fn starts_line(index: Int) -> Bool { index % 2 == 0 }
+
+fn height_of(prize: Award) -> Int { 36 + line_height * (prize.winners.size + 1).ceil_div(2) }
 
 // The confetti is salt.
 view Confetti(seconds: F64) {

@@ -50,11 +50,29 @@ test "morning 7's two champions share the Golden Tear and the top of the podium"
   expect tab.texts(css(".box-score td button"))[..3] == ["Elbows", "Wrong Way", "Lady Barge"]
   tab.click("Lap of honor")
   expect tab.count(css(".crown")) == 2
+    and tab.count(css(".flier ~ .crown:not(:has(~ .flier))")) == 2
   prizes = tab.texts(css(".award text"))
-  expect prizes[..3] == [
-    "The Golden Tear",
-    "Elbows and Wrong Way · drank for 16 minutes each",
-    "Patience of a Saint",
-  ]
+  expect prizes[..3]
+    == ["The Golden Tear", "Elbows and Wrong Way drank for 16 minutes each", "Patience of a Saint"]
   expect prizes[3].starts_with("Rhubarb · ")
+}
+
+test "morning 69 has three crowns, and nobody laps across its champions' names" {
+  set_time_limit(180s)
+  tab = paused_at(180, morning: 69)
+  tab.click("Lap of honor")
+  let_everyone_land()
+  expect tab.count(css(".crown")) == 3
+  expect tab.texts(css(".award text"))[..2]
+    == ["The Golden Tear", "Zip Malone, Lucky Dip and Elbows · drank for 17 minutes each"]
+  names = tab.bounding_boxes(css(".winner"))[..3]
+  titles = tab.bounding_boxes(css(".prize"))
+  expect names.all(box => titles[0].y < box.y and box.y + box.height < titles[1].y)
+
+  // This is long enough for someone to pass every point of the lap.
+  tab.click("Play")
+  for _ in 0..12 {
+    wait(400ms)
+    expect not tab.bounding_boxes(css(".flier")).any(flier => names.any(box => box.overlaps(flier)))
+  }
 }

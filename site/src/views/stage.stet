@@ -5,7 +5,7 @@ import ../rules/roster { everyone }
 import ../spotlight
 import ./boards { StandingsBoard, TeamsBoard }
 import ./butterfly { WingShapes }
-import ./finale { Finale }
+import ./finale { Crowns, Finale }
 import ./flier { Flier, Handle, Marker }
 import ./queue { Queue }
 import ./scenery { Backdrop }
@@ -55,6 +55,7 @@ view Picture() {
     </g>
     <WingKey/>
     for player in @pile { <Flier player={player}/> }
+    if broadcast.formation == :lap { <Crowns/> }
     for player in everyone() { <Handle player={player}/> }
     for player in spotlight.marked_players { <Marker player={player}/> }
   </svg>
