@@ -134,3 +134,19 @@ test "a press on a ribbon follows its player, though a tangle slides under the p
     tab.press("escape")
   }
 }
+
+test "Follow follows the player who was pointed at on the way to the card" {
+  tab = paused_at(75)
+  tab.hover(css("#handle-12"))
+  tab.hover(css("#card h2"))
+  expect text_of(tab, "#card :is(h2, dd)") == "Godot | 75 min | 0 min | joint 12th"
+  expect tab.count(css(".marker, .dimmed")) == 0
+  tab.click("Follow")
+  expect text_of(tab, ".marker") == "Godot"
+  tab.hover(css(".turtle"))
+  expect text_of(tab, "#card h2") == "Dolores"
+  tab.hover(css("#card h2"))
+  expect text_of(tab, "#card h2") == "Godot"
+  tab.press("escape")
+  expect text_of(tab, "#card h2") == "Lady Barge"
+}
