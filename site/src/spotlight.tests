@@ -150,3 +150,53 @@ test "Follow follows the player who was pointed at on the way to the card" {
   tab.press("escape")
   expect text_of(tab, "#card h2") == "Lady Barge"
 }
+
+type Gesture = point(Subject) | click(Player) | leave | press_button | escape
+
+fn title_of(subject: Subject) -> Text {
+  if subject is :butterfly(player) { name(player) } else { "Dolores" }
+}
+
+test "whatever the viewer does, the card and the rings are those of whoever they last chose" {
+  set_time_limit(120s)
+  var rng = random.new(each(1..=3))
+  leader = Subject.butterfly(2)
+  gestures: List<Gesture> = [
+    :point(:butterfly(12)), :point(:butterfly(39)), :point(:turtle), :click(12), :leave, :leave,
+    :press_button, :escape,
+  ]
+  tab = paused_at(75)
+  var shown = leader, under_pointer: Subject? = none, kept: Subject? = none
+  for _ in 0..60 {
+    match gestures[rng.below(gestures.size)] {
+      :point(subject) => {
+        tab.hover(css(if subject is :butterfly(player) { "#handle-{player}" } else { ".turtle" }))
+        (shown, under_pointer) = (subject, subject)
+      }
+      :click(player) => {
+        tab.click(css("#handle-{player}"))
+        kept = if kept == :butterfly(player) { none } else { Subject.butterfly(player) }
+        (shown, under_pointer) = (kept else leader, none)
+      }
+      :leave => {
+        tab.hover("Play")
+        (shown, under_pointer) = (kept else shown, none)
+      }
+      :press_button => {
+        tab.hover("Play")
+        tab.click(css(".about button"))
+        kept = if kept is none { shown } else { none }
+        (shown, under_pointer) = (kept else leader, none)
+      }
+      :escape => {
+        tab.press("escape")
+        (shown, under_pointer, kept) = (leader, none, none)
+      }
+    }
+
+    ringed = everyone().filter(player => [under_pointer, kept].has(Subject.butterfly(player)))
+    expect text_of(tab, "#card h2") == title_of(shown)
+    expect tab.texts(css(".marker")) == ringed.map(player => Text(name(player)))
+    expect (tab.count(css(".dimmed")) == 0) == ringed.is_empty()
+  }
+}
