@@ -20,6 +20,7 @@ It's a page of HTML and SVG, written in Stet. Stet's pages are experimental, and
 - The morning runs from 7:00 to 10:00, in about four minutes. Coverage joins it at 7:49. Pause it, drag the slider, skip to the next blink, or ask for a new morning.
 - Switch to the **standings** or the **teams**, and the field flies there. The **lap of honor** comes at full time, and choosing it skips to the end.
 - Point at a butterfly or its ribbon for a card and a slow replay. Click to follow it through every change. The turtle's card lists her blinks.
+- When the pointer leaves the picture, the card goes to whoever is followed, or else stays with whoever was last pointed at. Escape and Unfollow give it back to the leader.
 - With a keyboard, use the finder, the box score and the shortcuts at the foot of the page. On a phone, the picture zooms.
 
 ## The rules, and how they're checked

@@ -9,16 +9,21 @@ pub type Subject = butterfly(Player) | turtle
 var pointed: Subject? = none
 pub var followed: Subject? = none
 
-pub live chosen = if @pointed is not none { @pointed } else { @followed }
+// This outlasts the pointing, so that the viewer can reach the card without losing it.
+var last_pointed: Subject? = none
 
 // The card is never empty. Until the viewer chooses, it's the leader's.
-pub live on_card = @chosen else Subject.butterfly(standings(broadcast.frame)[0])
+pub live on_card =
+  @pointed else @followed else @last_pointed else Subject.butterfly(standings(broadcast.frame)[0])
 
 // Someone who's followed stays marked while the viewer points at someone else.
 pub live marked_players =
   everyone().filter(player => @pointed == :butterfly(player) or @followed == :butterfly(player))
 
-pub fn point_at(subject: Subject) { @pointed = subject }
+pub fn point_at(subject: Subject) {
+  @pointed = subject
+  @last_pointed = subject
+}
 
 pub fn look_away() { @pointed = none }
 
@@ -30,6 +35,7 @@ pub fn follow(subject: Subject) {
 pub fn clear() {
   @followed = none
   @pointed = none
+  @last_pointed = none
 }
 
 pub fn toggle(subject: Subject) {
