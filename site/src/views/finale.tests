@@ -17,6 +17,7 @@ test "the lap begins at full time, and doesn't drag back a viewer who leaves it"
   tab.click("Standings")
   wait(2s)
   expect text_of(tab, "[role=tab][aria-selected=true]") == "Standings"
+  expect text_of(tab, ".clock *") == "Full time | 10:00"
 }
 
 test "choosing the lap skips to full time, and rewinding returns to the queue" {
@@ -26,6 +27,30 @@ test "choosing the lap skips to full time, and rewinding returns to the queue" {
   expect text_of(tab, ".clock *") == "Full time | 10:00"
   tab.type("Time of morning", "90")
   expect text_of(tab, "[role=tab][aria-selected=true]") == "The queue"
+}
+
+test "arrowing across the lap's tab comes back to the same minute, unless the slider has moved" {
+  showing = ".clock *, [role=tab][aria-selected=true]"
+  tab = paused_at(75)
+  at_the_eye = spot_of(tab, 29)
+  tab.press_in("The queue", "left")
+  expect text_of(tab, showing) == "Full time | 10:00 | Lap of honor"
+  let_everyone_land()
+  on_the_lap = spot_of(tab, 29)
+  tab.press("right")
+  expect text_of(tab, showing) == "Paused | 8:15 | The queue"
+  expect text_of(tab, ".drinker dd") == "Tiptoe" and spot_of(tab, 29) == on_the_lap
+  let_everyone_land()
+  expect spot_of(tab, 29) == at_the_eye
+
+  tab.click("Lap of honor")
+  tab.type("Time of morning", "120")
+  tab.click("Teams")
+  expect text_of(tab, showing) == "Paused | 9:00 | Teams"
+  tab.type("Time of morning", "180")
+  tab.click("Lap of honor")
+  tab.click("Standings")
+  expect text_of(tab, showing) == "Full time | 10:00 | Standings"
 }
 
 test "everyone laps in the direction of their larger wing" {
