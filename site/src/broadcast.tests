@@ -91,3 +91,50 @@ test "whatever the viewer does, nobody jumps and the page agrees with itself" {
   rng.shuffle(edit steps)
   sit_through(steps)
 }
+
+// Just Kevin waits all through morning 1, so his left wing tells the time to a part of a minute.
+fn moment_on(tab: BrowserTab) -> (Text, Text?) {
+  (text_of(tab, ".clock dd"), tab.attribute(css("#player-39 .waiting-wing"), "transform"))
+}
+
+test "no run of formations, by tab or by shortcut, moves the morning or starts or stops it" {
+  set_time_limit(120s)
+  var rng = random.new(1)
+  tab = paused_at(each(0, 75))
+  button = each("Play", "Pause")
+  if button == "Pause" { tab.click("Play") }
+  var moment = moment_on(tab)
+  for _ in 0..24 {
+    chosen = Formation.all[min(rng.below(6), 3)]  // Half of them are the lap.
+    if rng.chance(0.5) {
+      tab.click(chosen.title)
+    } else {
+      tab.press_in(button, "{Int(chosen) + 1}")
+    }
+
+    expect tab.is_visible(button)
+    if chosen == :lap {
+      expect moment_on(tab).0 == "10:00"
+    } else {
+      expect moment_on(tab) == moment
+    }
+
+    wait(200ms)
+    if chosen != :lap { moment = moment_on(tab) }
+  }
+}
+
+test "a link to a minute or a new morning replaces the moment at which the lap was chosen" {
+  (control, time) = each(
+    ("New morning", "7:00"),
+    ("Watch blink 2", "7:39"),
+    ("Watch 7:18: Dolores BLINKS! That's number 1, and the line is in the air!", "7:18"),
+  )
+  tab = paused_at(75)
+  tab.click(css(".turtle"))
+  tab.click("Lap of honor")
+  tab.click(control)
+  expect text_of(tab, ".clock *, [role=tab][aria-selected=true]") == "Live | {time} | The queue"
+  tab.click("Teams")
+  expect text_of(tab, ".clock dd") == time
+}
