@@ -14,13 +14,16 @@ const first_minute_on_air = 49
 pub const speeds: List<Int> = [1, 2, 4]
 
 pub var morning_number = 1
-pub var now = Playhead { minute: first_minute_on_air }
 pub var is_playing = not prefers_stillness()
 pub var speed = 1
 pub var formation = Formation.queue
 pub var animation_seconds = 0.0
 pub var lap_seconds = 0.0
 var flights = List.filled(field_size, Flight())
+
+// The viewer's place in the morning. The lap of honor shows full time, and leaves this where it is.
+var place = Playhead { minute: first_minute_on_air }
+pub live now = if @formation == :lap { Playhead { minute: full_time } } else { @place }
 
 pub live morning = simulate_morning(@morning_number)
 pub live tape = Tape(@morning)
@@ -40,21 +43,21 @@ pub live is_moving = @is_playing or not @flights.all(flight => flight.has_landed
 
 pub fn prefers_stillness() -> Bool { Window.matches_media("(prefers-reduced-motion: reduce)") }
 
-pub fn switch_to(chosen: Formation) {
-  cut_to(chosen, if chosen == :lap { Playhead { minute: full_time } } else { @now })
-}
+pub fn switch_to(chosen: Formation) { cut_to(chosen, @place) }
 
 // In play the minute is shown from its start, since from its end the clock would move on at once.
 pub fn seek(to: Int) {
   progress = if @is_playing { 0.0 } else { 1.0 }
-  cut_to(@formation, Playhead { minute: to.clamp(0, full_time), progress })
+  time = Playhead { minute: to.clamp(0, full_time), progress }
+
+  // Rewinding ends the lap of honor.
+  cut_to(if @formation == :lap and not time.is_over() { :queue } else { @formation }, time)
 }
 
-// There's no lap of honor until the morning is over.
 fn cut_to(take chosen: Formation, take time: Playhead) {
   old_spots = copy @formation_spots
-  @formation = if chosen == :lap and not time.is_over() { :queue } else { chosen }
-  @now = time
+  @formation = chosen
+  @place = time
   take_off_from(old_spots)
 }
 
@@ -105,7 +108,7 @@ fn advance(seconds: F64) {
 
 fn play(seconds: F64) {
   old_spots = copy @formation_spots
-  @now = @tape.advanced(@now, seconds * beats_per_second * F64(@speed))
+  @place = @tape.advanced(@place, seconds * beats_per_second * F64(@speed))
 
   // Spots on the riverbank glide with the ribbons, but those on a board jump when a rank changes.
   if @formation is :standings | :teams { take_off_from(old_spots) }
