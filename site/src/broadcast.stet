@@ -19,6 +19,7 @@ pub var speed = 1
 pub var formation = Formation.queue
 pub var animation_seconds = 0.0
 pub var lap_seconds = 0.0
+var is_held = false
 var flights = List.filled(field_size, Flight())
 
 // The viewer's place in the morning. The lap of honor shows full time, and leaves this where it is.
@@ -75,6 +76,11 @@ pub fn play_or_pause() {
   @is_playing = not @is_playing
 }
 
+// The morning stands still while the slider is held, without being paused.
+pub fn hold() { @is_held = true }
+
+pub fn let_go() { @is_held = false }
+
 pub fn set_speed(chosen: Int) { @speed = chosen }
 
 pub fn start_next_morning() {
@@ -100,7 +106,7 @@ task roll {
 fn advance(seconds: F64) {
   @animation_seconds += seconds
   if @is_playing and @formation == :lap { @lap_seconds += seconds }
-  if @is_playing and not @is_over { play(seconds) }
+  if @is_playing and not @is_over and not @is_held { play(seconds) }
   for player in everyone() {
     @flights[player].advance(seconds, player, wings_at(@morning, @now, player))
   }

@@ -5,6 +5,14 @@ import ../rules/morning { full_time, time_of_day }
 import ../rules/roster { color }
 
 pub view Controls() {
+  // A button that's let go in another window may never be reported.
+  task let_go_on_leaving {
+    loop {
+      await Window.wait_for(["blur"])
+      broadcast.let_go()
+    }
+  }
+
   <div class="controls">
     <button
       class="primary icon"
@@ -23,6 +31,9 @@ pub view Controls() {
         max={full_time}
         value={Int(broadcast.minute)}
         on.input={broadcast.seek(value)}
+        on.pointerdown={if event.button == 0 { broadcast.hold() }}
+        on.pointerup={broadcast.let_go()}
+        on.pointercancel={broadcast.let_go()}
       />
     </div>
     <div class="segmented" role="group" aria-label="Speed">

@@ -17,7 +17,7 @@ test "the morning stands still while the slider is held, and goes on only if it 
   expect text_of(tab, ".clock dd") == "8:30"
   tab.pointer_up()
   expect text_of(tab, ".clock dd") == "8:30"
-  wait(400ms)
+  wait(1200ms)  // 8:30 is a blink, which takes a second even at this speed.
   expect text_of(tab, ".clock *") == (if was_playing { "Live | 8:31" } else { "Paused | 8:30" })
 }
 
