@@ -4,9 +4,10 @@ Full sports coverage of forty invented butterflies queuing to sip a turtle's tea
 
 It's a page of HTML and SVG, written in Stet. Stet's pages are experimental, and this one has only been tried in Chromium.
 
-    stet run          # serves the page, and prints its address
+    stet run             # serves the page, and prints its address
     stet prove
-    stet test         # some of the tests need Chromium
+    stet test            # some of the tests need Chromium
+    stet test --scripts  # adds a check of the painted colors, which needs Python too
 
 ## Questions for the owner
 
@@ -52,7 +53,7 @@ No claim covers what's drawn, so page tests read it back and compare it with the
 - **Wing areas share one scale.** Chromium measures both wings of all forty players against the key, in each of the four formations, both paused and in play, where it allows for the wingbeat. The two wings are checked to have one shape. A card and a replay each show wings through a lens of their own, which measures the same for every player.
 - **The commentary is true.** Every name and figure in it is checked against a plain count of who stood where, in simulated mornings and in nonsensical ones. So are the prizes.
 - **Wings, ribbons and commentary agree with one morning.** An audit compares the wings, the commentary, the score bug, the boards, the card, the prizes, the box score's first page and who has a ribbon with the morning that's on. It runs after each step of several sessions that change the formation, the time and the morning. Another test reads the box score's other pages. Ribbons are stacked in the order of the line and end at their butterflies once those have landed, on later mornings too. A card says what its butterfly is seen to be doing.
-- **Anyone can be followed.** Nobody jumps when the formation, the time or the morning changes, even in mid-flight, and nobody shares a spot. A click follows whoever was pressed, though they move on, and no control covers the picture. A followed player keeps their ring and their card. Everyone's butterfly, ribbon, streamer, tag and replay have their team's color. Colors are read from the markup, so a style sheet that overrode them wouldn't be noticed.
+- **Anyone can be followed.** Nobody jumps when the formation, the time or the morning changes, even in mid-flight, and nobody shares a spot. A click follows whoever was pressed, though they move on, and no control covers the picture. A followed player keeps their ring and their card. Everyone's butterfly, ribbon, streamer, tag and replay have their team's color. That's read from the markup for all forty. To catch a style sheet that overrides it, test/team_colors.py counts the pixels that Chromium paints for one player from each team.
 - **Butterflies fly lopsided.** They tilt toward their larger wing whether paused or playing, and on cards and in replays. They swerve and lap that way too.
 - All forty get into the game, and the line fits the riverbank.
 - The pundit's circle is where the two ribbons cross, and a replay is slower than its minute was live.
