@@ -196,6 +196,15 @@ test "no control lies over any part of the picture, on a screen of any width" {
   }
 }
 
+test "at 320 pixels wide and full time, the score bug and all four tabs read whole" {
+  set_time_limit(120s)
+  tab = paused_phone()
+  tab.resize(320, 640)
+  tab.type("Time of morning", "180")
+  expect [".score-bug", "[role=tablist]"].filter(part => tab.overflows_horizontally(css(part)))
+    == []
+}
+
 test "pressing things at random breaks nothing" {
   set_time_limit(180s)
   tune_in().run_random_steps(40)
