@@ -205,6 +205,47 @@ test "at 320 pixels wide and full time, the score bug and all four tabs read who
     == []
 }
 
+fn expect_whole_words(tab: BrowserTab) {
+  expect not tab.overflows_horizontally(css(".score-bug, .score-bug *"))
+  expect not tab.overflows_horizontally(css("html, .channels, [role=tablist], [role=tab]"))
+  (ticker, remark) = (tab.bounding_box(css(".ticker")), tab.bounding_boxes(css(".ticker p"))[0])
+  expect remark.y + remark.height <= ticker.y + ticker.height
+}
+
+test "the score bug reads whole on the narrowest screen, whoever is drinking" {
+  set_time_limit(180s)
+  tab = paused_phone()
+  tab.resize(320, 640)
+  var seen = Set<Int>(), number = 1
+  while seen.size < 40 {
+    for frame in simulate_morning(number).frames {
+      drinker = frame.drinker() else continue
+      if seen.has(drinker) and frame.minute < 180 { continue }
+      seen.add(drinker)
+      tab.type("Time of morning", "{frame.minute}")
+      expect text_of(tab, ".drinker dd") == name(drinker)
+      expect_whole_words(tab)
+    }
+
+    tab.click("New morning")
+    tab.click("Pause")
+    number += 1
+  }
+}
+
+test "the score bug, the tabs and the latest remark read whole at any width" {
+  set_time_limit(180s)
+
+  // Pardon Mimi has the widest name, and morning 7 has a long last call.
+  mimi = simulate_morning(3).frames.find_where(frame => frame.drinker() == 25) else panic("no sip")
+  (number, minute) = each((3, mimi), (7, 180))
+  tab = paused_at(minute, morning: number)
+  for width in [320, 340, 367, 368, 384, 399, 400, 447, 448, 600, 767, 768, 850, 991, 992, 1920] {
+    tab.resize(width, 640)
+    expect_whole_words(tab)
+  }
+}
+
 test "pressing things at random breaks nothing" {
   set_time_limit(180s)
   tune_in().run_random_steps(40)
