@@ -68,7 +68,7 @@ dl.shortcuts dd { margin-right: 14px }
   padding-inline: 14px;
 }
 
-.channels [role="tablist"] { margin: 0; border: 0; box-shadow: none }
+.channels [role="tablist"] { flex-wrap: wrap; margin: 0; border: 0; box-shadow: none }
 .channels [role="tab"] { font: 700 1.05rem var(--font-display); text-transform: uppercase }
 .channels p { margin: 4px 0; font-size: 0.82rem; color: var(--mist) }
 .big-screen [role="tabpanel"] { margin: 0; padding: 0 }
@@ -85,8 +85,14 @@ dl.shortcuts dd { margin-right: 14px }
 }
 
 @media (width < 48rem) {
-  .channels [role="tablist"] { gap: 14px }
+  .channels [role="tablist"] { gap: 0 14px }
   .channels [role="tab"] { font-size: 0.85rem }
   .box-score :is(th, td) { padding-inline: 6px }
   .box-score :is(th, td, col):nth-child(3) { display: none }
+}
+
+@media (width < 23rem) {
+  .channels { padding-inline: 8px }
+  .channels [role="tablist"] { gap: 0 9px }
+  .channels [role="tab"] { font-size: 0.78rem }
 }

@@ -31,3 +31,7 @@ time { font-size: 0.85rem; color: var(--mist) }
   .ticker li:first-child { font-size: 1.05rem }
   .ticker li + li { display: none }
 }
+
+@media (width < 28rem) {
+  .ticker li.long { font-size: 0.9rem; line-height: 1.15rem }
+}

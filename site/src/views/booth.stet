@@ -10,7 +10,9 @@ live newest_first = @script.filter(remark => remark.minute <= broadcast.minute).
 pub view Ticker() {
   <ol class="ticker" aria-label="Latest commentary">
     for remark in @newest_first[..min(2, @newest_first.size)] {
-      <li><time>{time_of_day(remark.minute)}</time><Words remark={remark}/></li>
+      <li class.long={remark.call.size + remark.quip.size > 80}>
+        <time>{time_of_day(remark.minute)}</time><Words remark={remark}/>
+      </li>
     }
   </ol>
 }

@@ -17,10 +17,13 @@ h1 {
 h1 em { color: var(--gold) }
 p { margin: 2px 0 0; font-size: 0.85rem; color: var(--mist) }
 
+/* It fits on one line from 320 pixels up, and wraps only if the viewer's fonts are much wider. */
 .score-bug {
   display: flex;
   flex: 0 1 29rem;
+  flex-wrap: wrap;
   gap: 0;
+  min-width: fit-content;
   margin: 0;
   overflow: hidden;
   border-radius: 8px;
@@ -29,9 +32,9 @@ p { margin: 2px 0 0; font-size: 0.85rem; color: var(--mist) }
 }
 
 .score-bug div { padding: 6px 12px }
-.score-bug .clock { width: 5.6rem; background: var(--border) }
+.score-bug .clock { min-width: 5.6rem; background: var(--border) }
 .score-bug .on-air { background: var(--on-air) }
-.score-bug .drinker { flex: 1; min-width: 7.6rem }
+.score-bug .drinker { flex: 1; min-width: max-content }
 
 dt {
   font-size: 0.66rem;
@@ -43,3 +46,10 @@ dt {
 
 .clock dt { color: #fff }
 dd { margin: 0; font: 700 1.4rem / 1.1 var(--font-display) }
+
+@media (width < 25rem) {
+  .score-bug div { padding-inline: 6px }
+  .score-bug .clock { min-width: 4.4rem }
+  dt { letter-spacing: 0 }
+  dd { font-size: 1.15rem }
+}
