@@ -4,7 +4,7 @@ import ./rules/morning { time_of_day }
 import ./rules/roster { color, name }
 import ./rules/samples { counted_blinks }
 import ./rules/simulation { simulate_morning }
-import ./viewer { area_of, let_everyone_land, paused_at, text_of, tune_in }
+import ./viewer { area_of, let_everyone_land, paused_at, paused_phone, text_of, tune_in }
 
 with test_tabs
 
@@ -151,16 +151,6 @@ test "the key's wings are the sizes that it says" {
   tab = tune_in()
   expect tab.is_visible("waited 60 min") and area_of(tab, ".wing-key .waiting-wing") == -60
   expect tab.is_visible("drank 15 min") and area_of(tab, ".wing-key .drinking-wing") == 15
-}
-
-fn paused_phone() -> BrowserTab {
-  tab = open_blank_tab()
-  tab.add_touch_screen()
-  tab.resize(390, 800)
-  tab.set_reduced_motion(true)
-  tab.visit("/")
-  tab.set_frame_rate(5)
-  tab
 }
 
 test "on a phone the page fits, and a tap follows a butterfly" {

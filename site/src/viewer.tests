@@ -1,5 +1,5 @@
 // Helpers for the page tests.
-import test_tabs { BrowserTab, css, open_tab, wait }
+import test_tabs { BrowserTab, css, open_blank_tab, open_tab, wait }
 import ./chart/point { Point }
 import ./rules/roster { Player, color }
 
@@ -16,6 +16,16 @@ pub fn paused_at(minute: Int, morning: Int = 1) -> BrowserTab {
   tab.click("Pause")
   tab.type("Time of morning", "{minute}")
   let_everyone_land()
+  tab
+}
+
+pub fn paused_phone() -> BrowserTab {
+  tab = open_blank_tab()
+  tab.add_touch_screen()
+  tab.resize(390, 800)
+  tab.set_reduced_motion(true)
+  tab.visit("/")
+  tab.set_frame_rate(5)
   tab
 }
 

@@ -4,7 +4,9 @@ import ../chart/point { Point }
 import ../rules/roster { everyone, name }
 import ../rules/samples { counted_blinks, rank_on_a_card }
 import ../rules/simulation { simulate_morning }
-import ../viewer { area_of, let_everyone_land, paused_at, spot_of, text_of }
+import ../viewer {
+  area_of, let_everyone_land, numbers_in, paused_at, paused_phone, spot_of, text_of,
+}
 
 with test_tabs
 
@@ -147,4 +149,31 @@ test "pointing at a ribbon finds its butterfly" {
   tab = paused_at(12)
   tab.hover(css("#ribbon-8"))
   expect text_of(tab, "#card h2") == "Prudence" and text_of(tab, ".marker") == "Prudence"
+}
+
+fn is_in_window(tab: BrowserTab, selector: Str, height: Int) -> Bool {
+  tab.bounding_boxes(css(selector))
+    .any(box => box.y.round() >= 0.0 and (box.y + box.height).round() <= F64(height))
+}
+
+test "in a narrow window, Godot's figures show without scrolling, and lead to his replay" {
+  set_time_limit(120s)
+  (width, height) = each((900, 700), (390, 800))
+  tab = if width == 390 { paused_phone() } else { paused_at(75) }
+  tab.resize(width, height)
+  tab.type("Time of morning", "75")
+  let_everyone_land()
+  tab.scroll_by(css(".ticker"), 0.0, -5000.0)
+  if width == 390 { tab.tap(css("#handle-12")) } else { tab.hover(css("#handle-12")) }
+  expect is_in_window(tab, "h1", height) and is_in_window(tab, "#card dl, .strip", height)
+  expect text_of(tab, ".strip p > *") == "Godot | 75 waited · 0 drunk · joint 12th"
+
+  wait(8s)
+  expect tab.count(css(".scrawl")) == 1
+  tab.click("Full card")
+  expect text_of(tab, "#card h2") == "Godot" and is_in_window(tab, ".replay > svg", height)
+  expect is_in_window(tab, "#card h2", height)
+  expect tab.count(css(".scrawl")) == 0 and numbers_in(tab, "#runner-12", "transform")[0] == 84.0
+  wait(8s)
+  expect tab.count(css(".scrawl")) == 1
 }
