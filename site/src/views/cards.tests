@@ -177,3 +177,30 @@ test "in a narrow window, Godot's figures show without scrolling, and lead to hi
   wait(8s)
   expect tab.count(css(".scrawl")) == 1
 }
+
+test "at any width, anyone's figures show by the picture, which stays clear and stays put" {
+  set_time_limit(180s)
+  tab = paused_at(165)
+  for width in [320, 390, 600, 767, 768, 900, 991, 992, 1440] {
+    tab.resize(width, 700)
+    tab.press("escape")
+    tab.scroll_by(css(".ticker"), 0.0, -5000.0)
+    (picture, controls) = (tab.bounding_box(css(".stage")), tab.bounding_box(css(".controls")))
+    for target in ["#handle-25", "#handle-39", ".turtle .iris"] {
+      tab.hover(css(target))
+      expect is_in_window(tab, "#card dl, .strip", 700)
+      expect tab.bounding_boxes(css(".stage, .controls")) == [picture, controls]
+      expect tab.is_visible(css(".strip")) == (width < 992)
+      if width >= 992 { continue }
+      expect tab.bounding_box(css(".strip")).y.is_near(picture.y + picture.height, 0.1)
+      expect not tab.overflows_horizontally(css(".strip, .strip *"))
+      card = tab.texts(css("#card :is(h2, dd)")).map(text => text.replace(" min", ""))
+      expect text_of(tab, ".strip p > *")
+        == if card[0] == "Dolores" {
+          "Dolores | {card[1]} blinks so far"
+        } else {
+          "{card[0]} | {card[1]} waited · {card[2]} drunk · {card[3]}"
+        }
+    }
+  }
+}
