@@ -13,7 +13,6 @@ It's a page of HTML and SVG, written in Stet. Stet's pages are experimental, and
 
 - **Does "one scale" reach the card, and every instant?** The big screen has one scale. A card and a replay each have their own, with no key, and a wingbeat briefly takes up to 40% off both wings. The alternative is smaller portraits, and wings that don't beat.
 - **May a "Patient soul" get lucky?** About one in twenty drinks at least as long as they wait, such as Prudence, who starts morning 1 at the front. The alternative is to make every one of them a loser, which would change morning 1.
-- **Where should the card go in a window under 992 pixels wide?** It's below the picture, often out of sight, so a viewer has to click and then scroll. The alternative is to lay it over the ribbons.
 
 ## Watching
 
@@ -22,6 +21,7 @@ It's a page of HTML and SVG, written in Stet. Stet's pages are experimental, and
 - Changing formation never loses your place, so leaving the lap returns to the moment at which you chose it. The slider, a link to a minute and New morning replace that moment with their own.
 - Point at a butterfly or its ribbon for a card and a slow replay. Click to follow it through every change. The turtle's card lists her blinks.
 - When the pointer leaves the picture, the card goes to whoever is followed, or else stays with whoever was last pointed at. Escape and Unfollow give it back to the leader.
+- Under 992 pixels wide, a strip below the picture has the card's name and figures. Its button brings the full card into view, and starts the replay afresh.
 - With a keyboard, use the finder, the box score and the shortcuts at the foot of the page. On a phone, the picture zooms.
 
 ## The rules, and how they're checked

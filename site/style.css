@@ -71,16 +71,19 @@ dl.shortcuts dd { margin-right: 14px }
 .channels [role="tablist"] { flex-wrap: wrap; margin: 0; border: 0; box-shadow: none }
 .channels [role="tab"] { font: 700 1.05rem var(--font-display); text-transform: uppercase }
 .channels p { margin: 4px 0; font-size: 0.82rem; color: var(--mist) }
-.big-screen [role="tabpanel"] { margin: 0; padding: 0 }
+.big-screen [role="tabpanel"] { display: flex; flex-direction: column; margin: 0; padding: 0 }
 
-/* Every corner of the picture is in use, so its buttons go below it. */
-.big-screen .zoomable .zoomable-buttons { position: static; justify-content: end; padding: 6px 12px }
+/* Every corner of the picture is in use, so its buttons go below it, and below the card's strip. */
+.big-screen .zoomable { display: contents }
+.big-screen .zoomable .zoomable-buttons { position: static; order: 1; justify-content: end; padding: 6px 12px }
 
 @media (width < 62rem) {
   .broadcast { grid-template-columns: minmax(0, 1fr); padding-inline: 8px }
 }
 
 @media (48rem <= width < 62rem) {
+  /* Here it's the picture and the card's strip that have to fit a short window together. */
+  .broadcast { max-width: max(56rem, (100dvh - 160px) * 1280 / 760 + 18px) }
   .sidebar { width: 28rem; margin-inline: auto }
 }
 

@@ -10,6 +10,7 @@ import ./views/controls { Controls }
 import ./views/finder { Finder }
 import ./views/masthead { Masthead }
 import ./views/stage { Stage }
+import ./views/strip { Strip }
 
 view Page() {
   var listener = shortcuts.Listener()
@@ -47,7 +48,7 @@ view BigScreen() {
       </tabs.Tabs>
       <p>"Point at anyone for a card. Click to follow."</p>
     </div>
-    <tabs.Panel id="formations"><Stage/></tabs.Panel>
+    <tabs.Panel id="formations"><Stage/><Strip/></tabs.Panel>
     <Ticker/>
     <Controls/>
   </section>

@@ -12,6 +12,9 @@ pub var followed: Subject? = none
 // This outlasts the pointing, so that the viewer can reach the card without losing it.
 var last_pointed: Subject? = none
 
+// The card's replay starts afresh each time that this goes up.
+pub var replay_requests = 0
+
 // The card is never empty. Until the viewer chooses, it's the leader's.
 pub live on_card =
   @pointed else @followed else @last_pointed else Subject.butterfly(standings(broadcast.frame)[0])
@@ -41,3 +44,5 @@ pub fn clear() {
 pub fn toggle(subject: Subject) {
   if @followed == subject { clear() } else { follow(subject) }
 }
+
+pub fn request_replay() { @replay_requests += 1 }

@@ -181,12 +181,12 @@ test "in a narrow window, Godot's figures show without scrolling, and lead to hi
 test "at any width, anyone's figures show by the picture, which stays clear and stays put" {
   set_time_limit(180s)
   tab = paused_at(165)
-  for width in [320, 390, 600, 767, 768, 900, 991, 992, 1440] {
+  for width in [320, 390, 600, 767, 768, 840, 900, 991, 992, 1440] {
     tab.resize(width, 700)
     tab.press("escape")
     tab.scroll_by(css(".ticker"), 0.0, -5000.0)
     (picture, controls) = (tab.bounding_box(css(".stage")), tab.bounding_box(css(".controls")))
-    for target in ["#handle-25", "#handle-39", ".turtle .iris"] {
+    for target in ["#handle-25", "#handle-39", ".turtle .pupil"] {
       tab.hover(css(target))
       expect is_in_window(tab, "#card dl, .strip", 700)
       expect tab.bounding_boxes(css(".stage, .controls")) == [picture, controls]

@@ -9,6 +9,7 @@ import ../rules/highlights { Highlight }
 import ../rules/morning { time_of_day }
 import ../rules/roster { color, name }
 import ../rules/standings { ordinal }
+import ../spotlight
 import ./butterfly { Butterfly }
 
 pub view Replay(moment: Highlight) {
@@ -23,6 +24,14 @@ pub view Replay(moment: Highlight) {
       this_frame = await Window.next_frame()
       @seconds += (this_frame - last_frame) / 1000.0
       last_frame = this_frame
+    }
+  }
+
+  task rewind_on_request {
+    loop {
+      answered = spotlight.replay_requests
+      await until spotlight.replay_requests > answered
+      @seconds = 0.0
     }
   }
 
