@@ -9,10 +9,12 @@ It's a page of HTML and SVG, written in Stet. Stet's pages are experimental, and
     stet test            # some of the tests need Chromium
     stet test --scripts  # adds a check of the painted colors, which needs Python too
 
-## Questions for the owner
+## The owner's decisions
 
-- **Does "one scale" reach the card, and every instant?** The big screen has one scale. A card and a replay each have their own, with no key, and a wingbeat briefly takes up to 40% off both wings. The alternative is smaller portraits, and wings that don't beat.
-- **May a "Patient soul" get lucky?** About one in twenty drinks at least as long as they wait, such as Prudence, who starts morning 1 at the front. The alternative is to make every one of them a loser, which would change morning 1.
+- Cards and replays keep their own lenses, each the same for every player. The key is for the big screen.
+- Wings beat, which briefly takes up to 40% off both. Pausing lays them flat.
+- A patient soul may get lucky. About one in twenty drinks at least as long as they wait.
+- After a cut, the ribbons are redrawn at once, and the butterflies fly to them.
 
 ## Watching
 
@@ -52,24 +54,28 @@ No claim covers what's drawn, so page tests read it back and compare it with the
 
 - **Wing areas share one scale.** Chromium measures both wings of all forty players against the key, in each of the four formations, both paused and in play, where it allows for the wingbeat. The two wings are checked to have one shape. A card and a replay each show wings through a lens of their own, which measures the same for every player.
 - **The commentary is true.** Every name and figure in it is checked against a plain count of who stood where, in simulated mornings and in nonsensical ones. So are the prizes.
-- **Wings, ribbons and commentary agree with one morning.** An audit compares the wings, the commentary, the score bug, the boards, the card, the prizes, the box score's first page and who has a ribbon with the morning that's on. It runs after each step of several sessions that change the formation, the time and the morning. Another test reads the box score's other pages. Ribbons are stacked in the order of the line and end at their butterflies once those have landed, on later mornings too. A card says what its butterfly is seen to be doing.
+- **Wings, ribbons and commentary agree with one morning.** An audit compares the wings, the commentary, the score bug, the boards, the card, every rank on them, the prizes, the crowns, the box score's first page and who has a ribbon with the morning that's on. It runs after each step of several sessions that change the formation, the time and the morning. Another test reads the box score's other pages. Ribbons are stacked in the order of the line and end at their butterflies once those have landed, on later mornings too. A card says what its butterfly is seen to be doing.
 - **Anyone can be followed.** Nobody jumps when the formation, the time or the morning changes, even in mid-flight, and nobody shares a spot. A click follows whoever was pressed, though they move on, and no control covers the picture. A followed player keeps their ring and their card. Everyone's butterfly, ribbon, streamer, tag and replay have their team's color. That's read from the markup for all forty. To catch a style sheet that overrides it, test/team_colors.py counts the pixels that Chromium paints for one player from each team.
 - **Butterflies fly lopsided.** They tilt toward their larger wing whether paused or playing, and on cards and in replays. They swerve and lap that way too.
-- All forty get into the game, and the line fits the riverbank.
+- **Changing formation never loses your place,** to a part of a minute, and never starts or stops the morning. Holding the slider stops it for just that long, with a mouse or a finger.
+- **Narrow windows.** At a range of widths from 320 pixels up, the score bug, the tabs and the latest remark read whole. The strip says what the card does, lies against the picture, and never covers or moves it.
+- The card and the rings are the right player's after random runs of pointing, following and letting go.
+- All forty get into the game, and the line fits the riverbank. The first hundred mornings keep their lines and their figures.
 - The pundit's circle is where the two ribbons cross, and a replay is slower than its minute was live.
 - The controls, the finder and the shortcuts.
 
 ## What the brief left open
 
 - Butterflies arrive through the morning, and rest on the shell once they've had enough. Time in the reeds or on the shell grows neither wing. If all forty waited all morning, nobody's right wing could be the larger.
-- No minutes means no area. A faint outline of ten minutes shows where a small wing would be. A wingbeat narrows both wings for a moment, and pausing lays them flat.
+- No minutes means no area. A faint outline of ten minutes shows where a small wing would be.
 - The clock names the minute that's under way. Figures and commentary are as of its end, while wings and places move there smoothly.
 - Blinks and big jumps play in slow motion, and take up that much more of the ribbons.
 - A big moment is the most dramatic so far, which may be getting overtaken. Someone who hasn't arrived gets a preview of their entrance.
 - A blink has displaced those who come out of it in another place than they went in.
-- After a cut, the ribbons are redrawn at once and the butterflies fly to them. The slider goes to a minute's start in play, and to its end when paused.
+- The slider goes to a minute's start in play, and to its end when paused.
 - Equals are listed in the roster's order, each with a spot of their own. The boards and the box score write "=12", a card writes "joint 12th", and a podium step has the medal of its rank. Joint firsts share the Golden Tear or the Salt Cellar, and each champion wears a crown.
 - The other two prizes have one winner each. A tie for Patience of a Saint goes to whoever is listed lower in the standings, and one for Sharpest Elbows to whoever is listed higher. Between equals, that's the later in the roster for patience, and the earlier for elbows.
+- The strip shows without scrolling in a window that's about 700 pixels high or more. In a shorter one it may take a scroll, since it never covers the picture.
 - Mornings are numbered, and the same number is always the same morning. The page starts paused for anyone who prefers reduced motion.
 
 ## The code
