@@ -169,7 +169,7 @@ fn Audit.expect_prizes(self, tab: BrowserTab) {
   })
 
   expect text_of(tab, ".award text") == prizes.join(" | ")
-  champions = counted_champions(@morning)
+  champions = counted_champions(@morning, @minute)
   expect tab.count(css(".crown")) == champions.size
   for champion in champions {
     spot = tab.attribute(css("#player-{champion}"), "transform") else panic("there's no spot")

@@ -26,7 +26,8 @@ fn expect_fair_prizes(morning: Morning) {
   expect_won_by_most(tear, tallies.map(tally => tally.drank))
   expect_won_by_most(patience, tallies.map(tally => tally.waited))
   expect_won_by_most(elbows, passes)
-  expect names_on(tear) == counted_champions(morning).map(player => Text(name(player))).join(", ")
+  expect names_on(tear)
+    == counted_champions(morning, end).map(player => Text(name(player))).join(", ")
   expect patience.winners.size == 1 and elbows.winners.size == 1
 
   totals = Team.all.map(team => {

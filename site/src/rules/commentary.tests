@@ -45,7 +45,7 @@ fn truths(morning: Morning, minute: Int, player: Player) -> List<Text> {
   (who, tally) = (name(player), counted_tally(morning, minute, player))
   (waited, drank) = (spelled(tally.waited), spelled(tally.drank))
   var said = List<Text>()
-  if minute == full_time and counted_champions(morning) == [player] {
+  if minute == full_time and counted_champions(morning, full_time) == [player] {
     said.push("Full time! {who} wins, with {drank} of salt.")
   }
 
@@ -82,7 +82,7 @@ fn expect_nothing_but_the_truth(morning: Morning) {
     if remark.subject is some(player) {
       expect truths(morning, remark.minute, player).has(remark.call)
     } else if remark.call.starts_with("Full time!") {
-      champions = counted_champions(morning)
+      champions = counted_champions(morning, full_time)
       names = champions.map(player => Text(name(player)))
       drank = spelled(counted_tally(morning, full_time, champions[0]).drank)
       expect remark.minute == full_time and champions.size > 1
@@ -121,4 +121,10 @@ test "the last word on a dead heat names everyone in it" {
     == "Full time! Elbows and Wrong Way share the title, with 16 minutes of salt each."
   expect commentary(simulate_morning(69)).last()?.call
     == "Full time! Zip Malone, Lucky Dip and Elbows share the title, with 17 minutes of salt each."
+}
+
+test "the result is that at full time, even in a record that runs on and changes its leader" {
+  scenes = List.filled(full_time - 1, Scene { regulars: [], eye: :open })
+    + [Scene { regulars: [0], eye: :open }, Scene { regulars: [1], eye: :open }]
+  expect_nothing_but_the_truth(odd_morning(scenes))
 }

@@ -73,9 +73,9 @@ pub fn rank_on_a_card(tally: Tally, field: [Tally]) -> Text {
   "{mark}{ordinal(number_ahead(tally, field) + 1)}"
 }
 
-// Those who end the morning with nobody ahead of them, in the roster's order.
-pub fn counted_champions(morning: Morning) -> List<Player> {
-  tallies = everyone().map(player => counted_tally(morning, morning.frames.size - 1, player))
+// Those who have nobody ahead of them after a minute, in the roster's order.
+pub fn counted_champions(morning: Morning, minute: Int) -> List<Player> {
+  tallies = everyone().map(player => counted_tally(morning, minute, player))
   everyone().filter(player => number_ahead(tallies[player], tallies) == 0)
 }
 
