@@ -26,6 +26,21 @@ It's a page of HTML and SVG, written in Stet. Stet's pages are experimental, and
 - Under 992 pixels wide, a strip below the picture has the card's name and figures. Its button brings the full card into view, and starts the replay afresh.
 - With a keyboard, use the finder, the box score and the shortcuts at the foot of the page. On a phone, the picture zooms.
 
+## The season
+
+- A season is five mornings, its rounds: mornings 1 to 5, 6 to 10, and so on.
+- Each morning, players compete within their style: queue jumpers, sneaks, blink specialists and patient souls. They're compared as in the standings, by drinking and then by waiting. Nobody ahead of you earns 5 points, one ahead earns 3, and two ahead earns 1. Equals each get the full amount. Anyone who hasn't drunk that morning gets none.
+- A player's total is the season's earlier rounds at full time, watched or not, plus this morning as it stands at the minute shown. A team's is the sum of its players'.
+- Season ranks go by points alone, and are shared and written as other ranks are. Equals are listed in the roster's order.
+- **Season** is the fifth formation, a league table in which the wings still show this morning. A player's card has their season total and rank.
+- At round 5's full time, the call before the last names the champion teams. The lap names them too, and the Player of the Season, who has the most points. Equals share either honor.
+
+## Getting about
+
+- Mornings run from 1 to 100000. New morning, Previous morning and the field between them each start a morning from 7:00, in the queue, and you go on following whoever you were.
+- After a change of morning the address names it, as `?morning=12`, without adding to the browser's history. Opening such an address joins that morning at 7:49.
+- Anything but a whole number in that range gets "Mornings run from 1 to 100000." The field then changes nothing, and an address opens morning 1.
+
 ## The rules, and how they're checked
 
 The simulation decides only who stands where and when the eye is shut. A `Morning` records that and does the scoring, and everything on the page is read from it.
