@@ -1,6 +1,7 @@
 import ./line { Line }
 import ./morning { Eye, Morning, Tally }
-import ./roster { Player, everyone }
+import ./roster { Player, everyone, profile }
+import ./simulation { simulate_morning }
 import ./standings { ordinal }
 
 pub const zip = 0
@@ -91,4 +92,26 @@ pub fn left_behind(morning: Morning, minute: Int, player: Player) -> List<Player
   place = after.find(player) else return []
   in_front = before[..(before.find(player) else before.size)]
   after[place + 1..].filter(other => in_front.has(other))
+}
+
+// Everyone's league points from one morning, after one of its minutes.
+pub fn counted_points(morning: Morning, minute: Int) -> List<Int> {
+  tallies = everyone().map(player => counted_tally(morning, minute, player))
+  everyone().map(player => {
+    rivals = everyone().filter(other => profile(other).style == profile(player).style)
+    ahead = number_ahead(tallies[player], rivals.map(rival => tallies[rival]))
+    if tallies[player].drank > 0 and ahead < 3 { [5, 3, 1][ahead] } else { 0 }
+  })
+}
+
+// Everyone's points in each round so far, found by playing back to the start of the season.
+pub fn counted_rounds(number: Int, minute: Int) -> List<List<Int>> {
+  var rounds: List<List<Int>> = [counted_points(simulate_morning(number), minute)]
+  var earlier = number - 1
+  while earlier % 5 != 0 {
+    rounds.insert(0, counted_points(simulate_morning(earlier), 180))
+    earlier -= 1
+  }
+
+  rounds
 }

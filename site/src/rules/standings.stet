@@ -3,7 +3,7 @@ import ./morning { Frame, Tally }
 import ./roster { Player, Team, everyone, field_size, profile }
 
 // Drinking decides. Between equal drinkers, the longer wait wins as a consolation.
-spec fn is_no_worse(tally: Tally, other: Tally) -> Bool {
+pub spec fn is_no_worse(tally: Tally, other: Tally) -> Bool {
   tally.drank > other.drank or (tally.drank == other.drank and tally.waited >= other.waited)
 }
 
@@ -21,7 +21,7 @@ pub fn standings(frame: Frame) -> List<Player> {
 pub data Rank { number: Int, is_shared: Bool }
 
 // `field` includes the tally that's being ranked.
-fn rank_among(tally: Tally, field: [Tally]) -> Rank {
+pub fn rank_among(tally: Tally, field: [Tally]) -> Rank {
   ahead = field.count(other => (other.drank, other.waited) > (tally.drank, tally.waited))
   Rank { number: ahead + 1, is_shared: field.count(other => other == tally) > 1 }
 }
