@@ -1,0 +1,70 @@
+// Who's winning the season.
+import ./roster { Player, Team, everyone, field_size, profile }
+import ./season { Season }
+import ./standings { Rank }
+
+pub fn total_of(season: Season, player: Player) -> Int { season.rounds.sum(round => round[player]) }
+
+// `field` includes the total that's being ranked.
+fn rank_by_points(total: Int, field: [Int]) -> Rank {
+  ahead = field.count(other => other > total)
+  Rank { number: ahead + 1, is_shared: field.count(other => other == total) > 1 }
+}
+
+pub fn season_rank(season: Season, player: Player) -> Rank {
+  spec own = total_of(season, player)
+  claim result.number == 1 + everyone().count(other => total_of(season, other) > own)
+  claim result.is_shared == any other: Player { other != player and total_of(season, other) == own }
+
+  rank_by_points(total_of(season, player), everyone().map(other => total_of(season, other)))
+}
+
+// A team's row in the league table. `rounds` has its points in each round so far.
+pub data Club { key team: Team, players: List<Player>, rounds: List<Int>, total: Int }
+
+// A club has each of its team's players once, best first, and its points are theirs.
+spec fn adds_up(side: Club, season: Season) -> Bool {
+  members = everyone().filter(player => profile(player).team == side.team)
+  is_permutation(side.players, members)
+    and (every i in 1..side.players.size {
+      total_of(season, side.players[i - 1]) >= total_of(season, side.players[i])
+    })
+    and side.rounds == season.rounds.map(round => members.sum(player => round[player]))
+    and side.total == side.rounds.sum()
+    and side.total == side.players.sum(player => total_of(season, player))
+}
+
+fn club(season: Season, team: Team) -> Club {
+  claim result.team == team and adds_up(result, season)
+
+  members = everyone().filter(player => profile(player).team == team)
+  Club {
+    team,
+    players: members.sorted_by(player => -total_of(season, player)),
+    rounds: season.rounds.map(round => members.sum(player => round[player])),
+    total: members.sum(player => total_of(season, player)),
+  }
+}
+
+// Teams with the same total stay in the roster's order, and so do players.
+pub fn league_table(season: Season) -> List<Club> {
+  claim every i in 1..result.size { result[i - 1].total >= result[i].total }
+  claim result.size == Team.all.size and every team: Team {
+    any each in result { each.team == team }
+  }
+
+  claim every each in result { adds_up(each, season) }
+
+  Team.all.map(team => club(season, team)).sorted_by(each => -each.total)
+}
+
+pub fn club_rank(clubs: [Club], row: Size) -> Rank {
+  require row < clubs.size
+
+  spec own = clubs[row].total
+  claim result.number == 1 + clubs.count(other => other.total > own)
+  claim result.is_shared
+    == any other in 0..clubs.size { other != row and clubs[other].total == own }
+
+  rank_by_points(clubs[row].total, clubs.map(each => each.total))
+}
