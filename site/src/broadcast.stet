@@ -1,4 +1,5 @@
 // The state of the broadcast: which morning is on, and how far it has got.
+import router
 import ./chart/flight { Flight }
 import ./chart/formations { Formation, kept_on_screen, spots }
 import ./chart/playhead { Playhead }
@@ -7,13 +8,14 @@ import ./chart/tape { Tape, beats_per_second }
 import ./chart/wings { wings_at }
 import ./rules/morning { full_time }
 import ./rules/roster { everyone, field_size }
-import ./rules/simulation { simulate_morning }
+import ./rules/season { Matchday, MorningNumber, parse_morning }
 
 // Coverage begins once there are wings and ribbons to look at. The slider goes back to the start.
 const first_minute_on_air = 49
 pub const speeds: List<Int> = [1, 2, 4]
 
-pub var morning_number = 1
+pub var morning_number: MorningNumber = morning_in_address() else 1
+pub var is_address_refused = morning_in_address() is none
 pub var is_playing = not prefers_stillness()
 pub var speed = 1
 pub var formation = Formation.queue
@@ -26,7 +28,8 @@ var flights = List.filled(field_size, Flight())
 var place = Playhead { minute: first_minute_on_air }
 pub live now = if @formation == :lap { Playhead { minute: full_time } } else { @place }
 
-pub live morning = simulate_morning(@morning_number)
+pub live matchday = Matchday(@morning_number)
+pub live morning = @matchday.morning
 pub live tape = Tape(@morning)
 pub live minute = @now.minute
 pub live frame = @morning.frames[@minute]
@@ -43,6 +46,8 @@ pub live positions =
 pub live is_moving = @is_playing or not @flights.all(flight => flight.has_landed())
 
 pub fn prefers_stillness() -> Bool { Window.matches_media("(prefers-reduced-motion: reduce)") }
+
+fn morning_in_address() -> MorningNumber? { parse_morning(router.query("morning") else "1") }
 
 pub fn switch_to(chosen: Formation) { cut_to(chosen, @place) }
 
@@ -83,11 +88,13 @@ pub fn let_go() { @is_held = false }
 
 pub fn set_speed(chosen: Int) { @speed = chosen }
 
-pub fn start_next_morning() {
+pub fn start_morning(number: MorningNumber) {
   old_spots = copy @formation_spots
-  @morning_number += 1
+  @morning_number = number
+  @is_address_refused = false
   take_off_from(old_spots)
   watch(0)
+  router.replace(router.with_current_query("?morning={number}"))
 }
 
 task roll {

@@ -3,6 +3,7 @@ import test_tabs { BrowserTab, css, wait }
 import ./audit { Audit }
 import ./chart/playhead { Minute }
 import ./rules/roster { Player }
+import ./rules/simulation { simulate_morning }
 import ./viewer { paused_at, spot_of, text_of, tune_in }
 
 with test_tabs

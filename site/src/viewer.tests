@@ -12,11 +12,16 @@ pub fn tune_in() -> BrowserTab {
 
 pub fn paused_at(minute: Int, morning: Int = 1) -> BrowserTab {
   tab = tune_in()
-  for _ in 1..morning { tab.click("New morning") }
+  if morning > 1 { ask_for_morning(tab, "{morning}") }
   tab.click("Pause")
   tab.type("Time of morning", "{minute}")
   let_everyone_land()
   tab
+}
+
+pub fn ask_for_morning(tab: BrowserTab, entry: Str) {
+  tab.type("Go to morning", entry)
+  tab.click("Go")
 }
 
 pub fn paused_phone() -> BrowserTab {

@@ -9,6 +9,13 @@ pub const last_morning = 100000
 
 pub type MorningNumber = Int where 1 <= it <= last_morning
 
+pub const no_such_morning = "Mornings run from 1 to {last_morning}."
+
+// Reads what was typed, or what an address has.
+pub fn parse_morning(text: Str) -> MorningNumber? {
+  MorningNumber.of(try text.trim().parse_digits(10))
+}
+
 spec fn rivals_ahead(frame: Frame, player: Player) -> Int {
   everyone().count(
     other => profile(other).style == profile(player).style

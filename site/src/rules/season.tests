@@ -44,3 +44,10 @@ test "a season has its earlier rounds at full time, and this one as it stands" {
     expect matchday.season_at(minute).rounds == counted_rounds(number, minute)
   }
 }
+
+test "only a whole number from 1 to 100000 is a morning" {
+  expect ["1", " 12 ", "007", "100000"].filter_map(text => parse_morning(text))
+    == [1, 12, 7, 100000]
+  refused = ["", "0", "-1", "100001", "2.5", "1e3", "1 2", "12th", "soon", "18446744073709551617"]
+  expect refused.all(text => parse_morning(text) is none)
+}

@@ -3,6 +3,7 @@ import icons { Icon }
 import ../broadcast
 import ../rules/morning { full_time, time_of_day }
 import ../rules/roster { color }
+import ../rules/season { MorningNumber, last_morning, no_such_morning, parse_morning }
 
 pub view Controls() {
   // A button that's let go in another window may never be reported.
@@ -46,9 +47,45 @@ pub view Controls() {
     <button disabled={broadcast.next_blink is none} on.click={broadcast.watch_next_blink()}>
       <Icon name={icons.eye_closed}/>"Next blink"
     </button>
-    <button on.click={broadcast.start_next_morning()}>
+    <Mornings/>
+  </div>
+}
+
+view Mornings() {
+  var entry = "{broadcast.morning_number}"
+  var is_refused = false
+  live number = broadcast.morning_number
+
+  fn start(chosen: MorningNumber) {
+    broadcast.start_morning(chosen)
+    @entry = "{chosen}"
+    @is_refused = false
+  }
+
+  <div class="mornings">
+    <button disabled={@number == 1} on.click={start(@number - 1)}>
+      <Icon name={icons.chevron_left}/>"Previous morning"
+    </button>
+    <form
+      on.submit={
+        if parse_morning(@entry) is some(chosen) { start(chosen) } else { @is_refused = true }
+      }
+    >
+      <input
+        aria-label="Go to morning"
+        aria-describedby="morning-refusal"
+        inputmode="numeric"
+        autocomplete="off"
+        value={edit @entry}
+      />
+      <button>"Go"</button>
+    </form>
+    <button disabled={@number == last_morning} on.click={start(@number + 1)}>
       <Icon name={icons.sunrise}/>"New morning"
     </button>
+    <p id="morning-refusal" role="alert">
+      if @is_refused { {no_such_morning} }
+    </p>
   </div>
 }
 

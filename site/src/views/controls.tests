@@ -1,5 +1,5 @@
-import test_tabs { BrowserTab, css, wait }
-import ../viewer { paused_at, text_of }
+import test_tabs { BrowserTab, css, open_tab, wait }
+import ../viewer { ask_for_morning, paused_at, text_of }
 
 with test_tabs
 
@@ -62,4 +62,64 @@ test "however the slider is gripped, dragged and let go, the morning stops for j
 
     expect is_running(tab)
   }
+}
+
+const refusal = "Mornings run from 1 to 100000."
+
+// The clock, the morning, the formation and the address.
+fn bearings(tab: BrowserTab) -> Text {
+  shown = text_of(tab, ".clock *, .score-bug div:last-child dd, [role=tab][aria-selected=true]")
+  "{shown} | {tab.address()}"
+}
+
+test "each way to another morning plays it from its start, and keeps whoever is followed" {
+  set_time_limit(120s)
+  tab = paused_at(100, morning: 12)
+  tab.click(css("#handle-12"))
+  tab.click(each("Teams", "Lap of honor"))
+  (button, number) = each(("Previous morning", 11), ("New morning", 13), ("Go", 12))
+  tab.click(button)
+  expect bearings(tab) == "Live | 7:00 | {number} | The queue | /?morning={number}"
+  expect text_of(tab, ".marker") == "Godot" and tab.value("Go to morning") == "{number}"
+}
+
+test "the button that would leave the range of mornings is disabled" {
+  tab = paused_at(60)
+  expect tab.is_disabled("Previous morning") and tab.is_enabled("New morning")
+  tab.click(css("#handle-12"))
+  tab.type("Go to morning", "100000")
+  tab.press("enter")
+  expect bearings(tab) == "Live | 7:00 | 100000 | The queue | /?morning=100000"
+  expect text_of(tab, ".marker") == "Godot"
+  expect tab.is_enabled("Previous morning") and tab.is_disabled("New morning")
+}
+
+test "an entry that isn't a morning changes nothing, and is answered until the morning changes" {
+  tab = paused_at(75, morning: 12)
+  tab.click("Teams")
+  expect not tab.is_visible(refusal)
+  ask_for_morning(tab, each("0", "100001", "2.5", "soon", ""))
+  expect tab.is_visible(refusal) and bearings(tab) == "Paused | 8:15 | 12 | Teams | /?morning=12"
+  tab.click("New morning")
+  expect not tab.is_visible(refusal) and tab.value("Go to morning") == "13"
+}
+
+test "an address joins its morning at 7:49, or else the first with a message" {
+  (asked, number) = each(("12", 12), ("100000", 100000), ("0", 1), ("soon", 1), ("100001", 1))
+  tab = open_tab("/?morning={asked}")
+  expect bearings(tab) == "Live | 7:49 | {number} | The queue | /?morning={asked}"
+  expect tab.is_visible(refusal) == (number == 1)
+  tab.click(if number == 1 { "New morning" } else { "Previous morning" })
+  expect not tab.is_visible(refusal)
+}
+
+test "changing the morning adds nothing to the history, and survives a reload" {
+  tab = open_tab("/?morning=3")
+  tab.visit("/?morning=20")
+  for button in ["New morning", "New morning", "Previous morning"] { tab.click(button) }
+  ask_for_morning(tab, "40")
+  tab.reload()
+  expect bearings(tab) == "Live | 7:49 | 40 | The queue | /?morning=40"
+  tab.back()
+  expect bearings(tab) == "Live | 7:49 | 3 | The queue | /?morning=3"
 }

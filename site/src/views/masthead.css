@@ -16,6 +16,7 @@ h1 {
 
 h1 em { color: var(--gold) }
 p { margin: 2px 0 0; font-size: 0.85rem; color: var(--mist) }
+.refusal { width: fit-content; padding-inline: 8px; border-radius: 4px; background: var(--gold); font-weight: 700; color: var(--ink) }
 
 /* It fits on one line from 320 pixels up, and wraps only if the viewer's fonts are much wider. */
 .score-bug {

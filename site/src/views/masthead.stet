@@ -2,12 +2,18 @@
 import ../broadcast
 import ../rules/morning { time_of_day }
 import ../rules/roster { color, name }
+import ../rules/season { no_such_morning }
 
 pub view Masthead() {
   <header>
     <hgroup>
       <h1>"Live From the " <em>"Turtle's Eye"</em></h1>
-      <p>"Forty butterflies. One salty tear. No respect for the queue."</p>
+      // This is said up here, since in a small window the controls start out of sight.
+      if broadcast.is_address_refused {
+        <p class="refusal" role="alert">{no_such_morning}</p>
+      } else {
+        <p>"Forty butterflies. One salty tear. No respect for the queue."</p>
+      }
     </hgroup>
     <dl class="score-bug">
       <div class="clock" class.on-air={broadcast.is_playing and not broadcast.is_over}>
