@@ -19,8 +19,8 @@ It's a page of HTML and SVG, written in Stet. Stet's pages are experimental, and
 ## Watching
 
 - The morning runs from 7:00 to 10:00, in about four minutes. Coverage joins it at 7:49. Pause it, drag the slider, skip to the next blink, or ask for a new morning. It stands still while the slider is held.
-- Switch to the **standings** or the **teams**, and the field flies there. The **lap of honor** comes at full time, and choosing it early shows the end.
-- Changing formation never loses your place, so leaving the lap returns to the moment at which you chose it. The slider, a link to a minute and New morning replace that moment with their own.
+- Switch to the **standings**, the **teams** or the **season**, and the field flies there. The **lap of honor** comes at full time, and choosing it early shows the end.
+- Changing formation never loses your place, so leaving the lap returns to the moment at which you chose it. The slider, a link to a minute and a change of morning replace that moment with their own.
 - Point at a butterfly or its ribbon for a card and a slow replay. Click to follow it through every change. The turtle's card lists her blinks.
 - When the pointer leaves the picture, the card goes to whoever is followed, or else stays with whoever was last pointed at. Escape and Unfollow give it back to the leader.
 - Under 992 pixels wide, a strip below the picture has the card's name and figures. Its button brings the full card into view, and starts the replay afresh.

@@ -101,7 +101,7 @@ test "the slider shows the minute that was chosen, whether paused or playing" {
 
 test "a morning that's playing ends in the lap of honor, however it gets to its end" {
   tab = tune_in()
-  tab.click(each("The queue", "Standings"))
+  tab.click(each("The queue", "Standings", "Season"))
   tab.type("Time of morning", each("179", "180"))
   wait(3s)
   expect text_of(tab, "[role=tab][aria-selected=true]") == "Lap of honor"
@@ -186,7 +186,7 @@ test "no control lies over any part of the picture, on a screen of any width" {
   }
 }
 
-test "at 320 pixels wide and full time, the score bug and all four tabs read whole" {
+test "at 320 pixels wide and full time, the score bug and all five tabs read whole" {
   set_time_limit(120s)
   tab = paused_phone()
   tab.resize(320, 640)

@@ -7,29 +7,32 @@ import ./rules/highlights { big_moment }
 import ./rules/morning { Morning, Tally, time_of_day }
 import ./rules/roster { Player, Team, color, everyone, name, profile }
 import ./rules/samples {
-  counted_blinks, counted_champions, counted_tally, is_drinking, rank_on_a_board, rank_on_a_card,
+  as_tally, counted_blinks, counted_champions, counted_rounds, counted_tally, is_drinking,
+  rank_on_a_board, rank_on_a_card,
 }
+import ./rules/simulation { simulate_morning }
 import ./viewer { area_of, text_of }
 
-// What the page should be showing. `tallies` are as of the minute's end, and `earlier` its start.
+// What the page should be showing. `tallies` are as of the minute's end.
 pub type Audit {
+  number: Int,
   morning: Morning,
   minute: Int,
-  earlier: List<Tally>,
   tallies: List<Tally>,
   ranked: List<Player>,
+  rounds: List<List<Int>>,
 }
 
-pub fn Audit.new(morning: Morning, minute: Int) -> Audit {
-  earlier = everyone().map(player => counted_tally(morning, minute - 1, player))
+pub fn Audit.new(number: Int, minute: Int) -> Audit {
+  morning = simulate_morning(number)
   tallies = everyone().map(player => counted_tally(morning, minute, player))
   ranked = everyone().sorted_by(player => (-tallies[player].drank, -tallies[player].waited, player))
-  Audit { morning, minute, earlier, tallies, ranked }
+  Audit { number, morning, minute, tallies, ranked, rounds: counted_rounds(number, minute) }
 }
 
 // This has to hold at any instant, even partway through a minute or a flight.
 pub fn Audit.expect_agreement(self, tab: BrowserTab) {
-  for player in everyone() { @expect_wings(tab, "#player-{player}", player) }
+  for player in everyone() { @expect_wings(tab, "#player-{player}", player, @minute) }
   @expect_score_bug(tab)
   @expect_commentary(tab)
   @expect_box_score(tab)
@@ -38,12 +41,14 @@ pub fn Audit.expect_agreement(self, tab: BrowserTab) {
     "The queue" => @expect_queue(tab)
     "Standings" => @expect_standings(tab)
     "Teams" => @expect_teams(tab)
+    "Season" => @expect_season(tab)
     else => @expect_prizes(tab)
   }
 }
 
-fn Audit.expect_wings(self, tab: BrowserTab, butterfly: Str, player: Player) {
-  (start, end) = (@earlier[player], @tallies[player])
+fn Audit.expect_wings(self, tab: BrowserTab, butterfly: Str, player: Player, minute: Int) {
+  start = counted_tally(@morning, minute - 1, player)
+  end = counted_tally(@morning, minute, player)
   expect start.waited <= -area_of(tab, "{butterfly} .waiting-wing") <= end.waited
   expect start.drank <= area_of(tab, "{butterfly} .drinking-wing") <= end.drank
 }
@@ -55,8 +60,8 @@ fn Audit.drinker(self) -> Player? {
 fn Audit.expect_score_bug(self, tab: BrowserTab) {
   blinks = counted_blinks(@morning, @minute).size
   drinker = if @drinker() is some(player) { name(player) } else { "Nobody" }
-  expect tab.texts(css(".score-bug dd"))[..4].join(", ")
-    == "{time_of_day(@minute)}, {drinker}, {@morning.frames[@minute].line.size()}, {blinks}"
+  expect tab.texts(css(".score-bug dd")).join(", ")
+    == "{time_of_day(@minute)}, {drinker}, {@morning.frames[@minute].line.size()}, {blinks}, {@number}"
   for team in Team.all {
     expect tab.count(css(".sip[fill='{team.color}']")) == @total_of(team).drank
   }
@@ -92,14 +97,13 @@ fn Audit.expect_card(self, tab: BrowserTab) {
   tally = @tallies[@ranked[i]]
   expect text_of(tab, "#card dd")
     == "{tally.waited} min | {tally.drank} min | {rank_on_a_card(tally, @tallies)}"
-  @expect_wings(tab, "#card header", @ranked[i])
+  @expect_wings(tab, "#card header", @ranked[i], @minute)
 
   moment = big_moment(@morning, @ranked[i], @minute) else panic("{title} has no big moment")
   expect text_of(tab, ".slate b").ends_with(" · {time_of_day(moment.minute)}")
   expect text_of(tab, ".replay .call") == moment.call()
-  replayed = Audit(@morning, moment.minute)
   for runner in [moment.hero, moment.rival() else moment.hero] {
-    replayed.expect_wings(tab, "#runner-{runner}", runner)
+    @expect_wings(tab, "#runner-{runner}", runner, moment.minute)
   }
 }
 
@@ -155,6 +159,32 @@ fn Audit.expect_teams(self, tab: BrowserTab) {
     expect text_of(tab, "#team-{team.name} .total") == "drank {total.drank} · waited {total.waited}"
     expect text_of(tab, "#team-{team.name} .podium-rank")
       == rank_on_a_board(total, Team.all.map(each => @total_of(each)))
+  }
+}
+
+fn Audit.points_of(self, player: Player) -> Int { @rounds.sum(round => round[player]) }
+
+fn members_of(team: Team) -> List<Player> {
+  everyone().filter(player => profile(player).team == team)
+}
+
+fn Audit.team_points(self, team: Team) -> Int { members_of(team).sum(player => @points_of(player)) }
+
+fn Audit.expect_season(self, tab: BrowserTab) {
+  caveat = if @minute == 180 { "" } else { ", as it stands" }
+  expect text_of(tab, ".stage .title")
+    == "Season {@number.ceil_div(5)}, round {@rounds.size}{caveat}"
+  totals = Team.all.map(team => as_tally(@team_points(team)))
+  for team in Team.all {
+    played = @rounds.map(round => "{members_of(team).sum(player => round[player])}")
+    expect tab.texts(css("#team-{team.name} .points")).filter(text => text != "")
+      == played + ["{@team_points(team)}"]
+    expect text_of(tab, "#team-{team.name} .podium-rank")
+      == rank_on_a_board(totals[Int(team)], totals)
+  }
+
+  for player in everyone() {
+    expect text_of(tab, "#player-{player} text") == "{name(player)} | {@points_of(player)}"
   }
 }
 

@@ -33,11 +33,12 @@ pub live morning = @matchday.morning
 pub live tape = Tape(@morning)
 pub live minute = @now.minute
 pub live frame = @morning.frames[@minute]
+pub live season = @matchday.season_at(@minute)
 pub live is_over = @now.is_over()
 pub live all_blinks = @morning.blinks_until(full_time)
 pub live next_blink = @all_blinks.first_where(blink => blink > @minute)
 
-live formation_spots = spots(@formation, @morning, @now, @lap_seconds)
+live formation_spots = spots(@formation, @morning, @season, @now, @lap_seconds)
 
 pub live positions =
   everyone().map(player => kept_on_screen(@formation_spots[player] + @flights[player].offset()))
@@ -124,7 +125,7 @@ fn play(seconds: F64) {
   @place = @tape.advanced(@place, seconds * beats_per_second * F64(@speed))
 
   // Spots on the riverbank glide with the ribbons, but those on a board jump when a rank changes.
-  if @formation is :standings | :teams { take_off_from(old_spots) }
+  if @formation.is_board() { take_off_from(old_spots) }
   if @is_over { switch_to(:lap) }
 }
 

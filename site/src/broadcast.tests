@@ -3,13 +3,14 @@ import test_tabs { BrowserTab, css, wait }
 import ./audit { Audit }
 import ./chart/playhead { Minute }
 import ./rules/roster { Player }
-import ./rules/simulation { simulate_morning }
-import ./viewer { paused_at, spot_of, text_of, tune_in }
+import ./viewer { ask_for_morning, paused_at, spot_of, text_of, tune_in }
 
 with test_tabs
 
 type Step =
   | new_morning
+  | previous_morning
+  | go_to(MorningNumber)
   | show(Formation)
   | slide_to(Minute)
   | next_blink
@@ -20,6 +21,8 @@ type Step =
 fn take_step(tab: BrowserTab, step: Step) {
   match step {
     :new_morning => tab.click("New morning")
+    :previous_morning => tab.click("Previous morning")
+    :go_to(number) => ask_for_morning(tab, "{number}")
     :show(chosen) => tab.click(chosen.title)
     :slide_to(chosen) => tab.type("Time of morning", "{chosen}")
     :next_blink => tab.press_in("New morning", "b")
@@ -42,9 +45,11 @@ fn sit_through(steps: [Step]) {
     expect everyone().all(player => (spot_of(tab, player) - before[player]).length() < 0.2)
 
     if step == :new_morning { number += 1 }
+    if step == :previous_morning { number -= 1 }
+    if step is :go_to(chosen) { number = chosen }
     wait(500ms)
     shown = tab.value("Time of morning").to_int() else panic("the slider has no minute")
-    Audit(simulate_morning(number), shown).expect_agreement(tab)
+    Audit(number, shown).expect_agreement(tab)
   }
 }
 
@@ -63,20 +68,25 @@ test "after New morning, every part of the page is about the new one" {
   sit_through(tour + tour)
 }
 
+test "the season is the same whether its earlier rounds were watched, skipped or come back to" {
+  set_time_limit(180s)
+  steps: List<Step> = [:go_to(4), :new_morning, :new_morning, :previous_morning, :go_to(99998)]
+  sit_through(steps.flat_map(step => [step, :slide_to(170), :show(:season)]))
+}
+
 test "the whole page agrees on dead heats, from the lineup to a shared title" {
   set_time_limit(120s)
-  tied = simulate_morning(7)
   tab = paused_at(0, morning: 7)
   for shown in [0, 1, 180] {
     tab.type("Time of morning", "{shown}")
-    for board in ["Standings", "Teams"] {
+    for board in ["Standings", "Teams", "Season"] {
       tab.click(board)
-      Audit(tied, shown).expect_agreement(tab)
+      Audit(7, shown).expect_agreement(tab)
     }
   }
 
   tab.click("Lap of honor")
-  Audit(tied, 180).expect_agreement(tab)
+  Audit(7, 180).expect_agreement(tab)
 }
 
 // An audit is slow, so there are a few long sessions in place of hundreds of generated ones.
@@ -106,7 +116,7 @@ test "no run of formations, by tab or by shortcut, moves the morning or starts o
   if button == "Pause" { tab.click("Play") }
   var moment = moment_on(tab)
   for _ in 0..24 {
-    chosen = Formation.all[min(rng.below(6), 3)]  // Half of them are the lap.
+    chosen = if rng.chance(0.4) { Formation.lap } else { Formation.all[rng.below(5)] }
     if rng.chance(0.5) {
       tab.click(chosen.title)
     } else {

@@ -76,7 +76,9 @@ test "a followed player keeps their ring and their card through every kind of tr
   player = each(15, 39)
   tab = paused_at(60)
   tab.click(css("#handle-{player}"))
-  for cut in ["Standings", "Teams", "The queue", "Next blink", "Lap of honor", "New morning"] {
+  for cut in [
+    "Standings", "Teams", "Season", "The queue", "Next blink", "Lap of honor", "New morning",
+  ] {
     tab.click(cut)
     expect_to_stay_with(tab, player)
   }

@@ -1,6 +1,8 @@
 // Where each formation puts the butterflies, on a screen of 1280 by 760.
+import ../rules/league { league_table }
 import ../rules/morning { Frame, Morning }
-import ../rules/roster { everyone, field_size }
+import ../rules/roster { Player, everyone, field_size }
+import ../rules/season { Season }
 import ../rules/standings { standings, team_standings }
 import ./lap { orbits }
 import ./playhead { Playhead }
@@ -12,12 +14,17 @@ pub table Formation | title: Str {
   standings         | "Standings"
   teams             | "Teams"
   lap               | "Lap of honor"
+  season            | "Season"
 }
+
+// On a board, everyone has a name, and a spot that goes by their rank.
+pub fn Formation.is_board(self) -> Bool { self is :standings | :teams | :season }
 
 // There's a spot for each player, in the roster's order.
 pub fn spots(
   formation: Formation,
   morning: Morning,
+  season: Season,
   now: Playhead,
   lap_seconds: F64,
 ) -> List<Point> {
@@ -26,8 +33,9 @@ pub fn spots(
   match formation {
     :queue => everyone().map(player => riverbank_spot(morning, now, player))
     :standings => standings_spots(morning.frames[now.minute])
-    :teams => team_spots(morning.frames[now.minute])
+    :teams => row_spots(team_standings(morning.frames[now.minute]).map(squad => squad.players))
     :lap => orbits(morning.frames[now.minute]).map(orbit => orbit.spot_at(lap_seconds))
+    :season => row_spots(league_table(season).map(club => club.players))
   }
 }
 
@@ -52,10 +60,10 @@ pub fn standings_spot(position: Int) -> Point {
   }
 }
 
-fn team_spots(frame: Frame) -> List<Point> {
+fn row_spots(rows: [List<Player>]) -> List<Point> {
   var found = List.filled(field_size, Point {})
-  for row, squad in team_standings(frame) {
-    for column, player in squad.players {
+  for row, players in rows {
+    for column, player in players {
       found[player] = Point(440.0 + 110.0 * F64(column), team_row_top(row) + 46.0)
     }
   }

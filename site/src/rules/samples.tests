@@ -115,3 +115,6 @@ pub fn counted_rounds(number: Int, minute: Int) -> List<List<Int>> {
 
   rounds
 }
+
+// A rank by points is written as one by minutes is, and has no wait to break a tie.
+pub fn as_tally(points: Int) -> Tally { Tally { drank: points } }

@@ -19,3 +19,8 @@ text { font: 500 19px var(--font-display); fill: var(--mist) }
 .team-name { font-size: 27px; fill: currentColor }
 .species { font: italic 18px Georgia, serif }
 .total { font-size: 22px; fill: #fff }
+
+.label { font-size: 16px; text-anchor: middle }
+.points { font-size: 22px; text-anchor: middle; fill: #fff }
+.round rect { fill: #fff; opacity: 0.09 }
+.season-total .points { font-size: 38px; font-style: italic; font-weight: 700 }

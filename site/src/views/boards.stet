@@ -1,8 +1,11 @@
-// The boards behind the butterflies in the standings and in the teams.
+// The boards behind the butterflies in the standings, the teams and the season.
 import ../broadcast
 import ../chart/formations { standings_spot, team_row_top }
+import ../rules/league { club_rank, league_table }
+import ../rules/morning { full_time }
 import ../rules/roster { Player, Team }
-import ../rules/standings { Rank, Squad, rank_of, standings, team_rank, team_standings }
+import ../rules/season { rounds_in_a_season }
+import ../rules/standings { Rank, rank_of, standings, team_rank, team_standings }
 
 pub view StandingsBoard() {
   <Heading title="Standings" rule="Most minutes drunk wins, then most waited."/>
@@ -51,25 +54,54 @@ pub view TeamsBoard() {
   // The rows keep their order in the page, so that a transition can slide them past each other.
   for team in Team.all {
     row = @squads.find_where(squad => squad.team == team) else continue
-    <TeamRow row={row} rank={team_rank(@squads, row)} squad={@squads[row]}/>
+    total = @squads[row].total
+    <TeamRow team={team} row={row} rank={team_rank(@squads, row)}>
+      <text class="species" x="108" y="66">{team.species}</text>
+      <text class="total" x="108" y="100">"drank {total.drank} · waited {total.waited}"</text>
+    </TeamRow>
   }
 }
 
-view TeamRow(row: Int, rank: Rank, squad: Squad) {
+pub view SeasonBoard() {
+  live clubs = league_table(broadcast.season)
+  live caveat = if broadcast.minute < full_time { ", as it stands" } else { "" }
+
+  <Heading
+    title="Season {broadcast.season.number}, round {broadcast.season.rounds.size}{@caveat}"
+    rule="Each morning, the best three drinkers of each style earn 5, 3 and 1 points. A longer wait breaks a tie, and equals earn alike."
+  />
+  for team in Team.all {
+    row = @clubs.find_where(club => club.team == team) else continue
+    <TeamRow team={team} row={row} rank={club_rank(@clubs, row)}>
+      for i in 0..rounds_in_a_season {
+        <g class="round" transform="translate({122 + 36 * i} 70)">
+          <text class="label">"R{i + 1}"</text>
+          <rect x="-16" y="8" width="32" height="32" rx="5"/>
+          <text class="points" y="32">
+            if @clubs[row].rounds.get(i) is some(points) { {points} }
+          </text>
+        </g>
+      }
+      <g class="season-total" transform="translate(318 70)">
+        <text class="label">"Total"</text>
+        <text class="points" y="38">{@clubs[row].total}</text>
+      </g>
+    </TeamRow>
+  }
+}
+
+view TeamRow(team: Team, row: Int, rank: Rank, children: view()) {
   <g
-    id="team-{squad.team.name}"
+    id="team-{team.name}"
     class="team"
-    style.color={squad.team.color}
+    style.color={team.color}
     style.translate="0 {team_row_top(row)}px"
   >
     <rect class="plate" x="18" width="1244" height="124" rx="10"/>
     <path fill="currentColor" d="M 28 0 H 92 L 70 124 H 28 q -10 0 -10 -10 V 10 q 0 -10 10 -10"/>
     <text class="podium-rank" x="48" y="76">{rank.in_figures()}</text>
-    <text class="team-name" x="108" y="42">{squad.team.title}</text>
-    <text class="species" x="108" y="66">{squad.team.species}</text>
-    <text class="total" x="108" y="100">
-      "drank {squad.total.drank} · waited {squad.total.waited}"
-    </text>
+    <text class="team-name" x="108" y="42">{team.title}</text>
+    children()
   </g>
 }
 

@@ -1,6 +1,5 @@
 import test_tabs { css }
 import ../audit { Audit }
-import ../rules/simulation { simulate_morning }
 import ../viewer { paused_at, text_of }
 
 with test_tabs
@@ -17,13 +16,12 @@ test "the box score has the final figures, sorts by any of them, and leads to a 
 
 test "every page of the box score keeps up with the clock" {
   set_time_limit(120s)
-  morning = simulate_morning(2)
   tab = paused_at(0, morning: 2)
   for number in 2..=4 {
     tab.click("Page {number}")
     for minute in [150, 40] {
       tab.type("Time of morning", "{minute}")
-      Audit(morning, minute).expect_box_score(tab, page: number)
+      Audit(2, minute).expect_box_score(tab, page: number)
     }
   }
 }

@@ -42,7 +42,7 @@ fn expect_to_scale(tab: BrowserTab, group: Str, tally: Tally, pixels_a_minute: F
   expect wings.waited.is_near(F64(tally.waited), 0.1) and wings.drank.is_near(F64(tally.drank), 0.1)
 }
 
-test "every wing measures its own player's minutes by the key, in all four formations" {
+test "every wing measures its own player's minutes by the key, in all five formations" {
   set_time_limit(180s)
   morning = simulate_morning(1)
   tab = paused_at(120)

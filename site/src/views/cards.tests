@@ -128,7 +128,7 @@ test "the turtle's card is right before, during and after every blink" {
   for start in counted_blinks(morning, 180) {
     for minute in start - 1..=start + 2 {
       tab.type("Time of morning", "{minute}")
-      Audit(morning, minute).expect_turtle_card(tab)
+      Audit(number, minute).expect_turtle_card(tab)
     }
   }
 }

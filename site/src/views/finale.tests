@@ -34,9 +34,12 @@ test "arrowing across the lap's tab comes back to the same minute, unless the sl
   tab = paused_at(75)
   at_the_eye = spot_of(tab, 29)
   tab.press_in("The queue", "left")
+  expect text_of(tab, showing) == "Paused | 8:15 | Season"
+  tab.press("left")
   expect text_of(tab, showing) == "Full time | 10:00 | Lap of honor"
   let_everyone_land()
   on_the_lap = spot_of(tab, 29)
+  tab.press("right")
   tab.press("right")
   expect text_of(tab, showing) == "Paused | 8:15 | The queue"
   expect text_of(tab, ".drinker dd") == "Tiptoe" and spot_of(tab, 29) == on_the_lap

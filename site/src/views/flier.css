@@ -1,10 +1,11 @@
 .dimmed { fill-opacity: 0.6; stroke-opacity: 0.6 }
 
 text { font: 700 17px var(--font-display); text-anchor: middle }
-.name { stroke: var(--ink); stroke-width: 4; stroke-linejoin: round; paint-order: stroke }
+.points { font-size: 24px; fill: #fff }
+.name, .points { stroke: var(--ink); stroke-width: 4; stroke-linejoin: round; paint-order: stroke }
 
 /* The names wait for the field to spread out. */
-.name { animation: appear 500ms 600ms backwards }
+.name, .points { animation: appear 500ms 600ms backwards }
 
 @keyframes appear { from { opacity: 0 } }
 

@@ -2,6 +2,7 @@
 import ../broadcast
 import ../chart/flight { hovering_pose, still_pose }
 import ../chart/wings { wings_at }
+import ../rules/league { total_of }
 import ../rules/roster { Player, color, name }
 import ../spotlight
 import ./butterfly { Butterfly }
@@ -27,8 +28,11 @@ pub view Flier(player: Player) {
     <g class="pose" transform={@pose.svg()}>
       <Butterfly wings={@wings} color={color(player)}/>
     </g>
-    if broadcast.formation is :standings | :teams {
+    if broadcast.formation.is_board() {
       <text class="name" x="-20" y="66" fill={color(player)}>{name(player)}</text>
+    }
+    if broadcast.formation == :season {
+      <text class="points" x="14" y="43">{total_of(broadcast.season, player)}</text>
     }
   </Pointable>
 }

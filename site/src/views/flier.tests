@@ -9,7 +9,9 @@ with test_tabs
 test "nobody jumps at a cut, even one that interrupts a flight" {
   set_time_limit(120s)
   tab = paused_at(90)
-  for cut in ["Standings", "Teams", "The queue", "Next blink", "Lap of honor", "New morning"] {
+  for cut in [
+    "Standings", "Teams", "Season", "The queue", "Next blink", "Lap of honor", "New morning",
+  ] {
     before = everyone().map(player => spot_of(tab, player))
     tab.click(cut)
     expect everyone().all(player => (spot_of(tab, player) - before[player]).length() < 0.2)
@@ -19,7 +21,7 @@ test "nobody jumps at a cut, even one that interrupts a flight" {
 }
 
 test "nobody jumps when the time or the morning changes, in any formation" {
-  formation = Formation.all[each(0..4)]
+  formation = Formation.all[each(0..5)]
   tab = paused_at(90)
   tab.click(formation.title)
   let_everyone_land()
@@ -33,7 +35,7 @@ test "nobody jumps when the time or the morning changes, in any formation" {
 test "wings keep their areas in every formation" {
   tallies = simulate_morning(1).frames[90].tallies
   tab = paused_at(90)
-  tab.click(each("Standings", "Teams"))
+  tab.click(each("Standings", "Teams", "Season"))
   for player in everyone() {
     expect area_of(tab, "#player-{player} .waiting-wing") == -tallies[player].waited
     expect area_of(tab, "#player-{player} .drinking-wing") == tallies[player].drank

@@ -3,7 +3,7 @@ import extra/zoomable { Zoomable }
 import ../broadcast
 import ../rules/roster { everyone }
 import ../spotlight
-import ./boards { StandingsBoard, TeamsBoard }
+import ./boards { SeasonBoard, StandingsBoard, TeamsBoard }
 import ./butterfly { WingShapes }
 import ./finale { Crowns, Finale }
 import ./flier { Flier, Handle, Marker }
@@ -51,6 +51,7 @@ view Picture() {
         :standings => <StandingsBoard/>
         :teams => <TeamsBoard/>
         :lap => <Finale/>
+        :season => <SeasonBoard/>
       }
     </g>
     <WingKey/>
