@@ -25,7 +25,7 @@
   display: grid;
   grid-template-columns: minmax(0, 1fr) max(21rem, 27%);
   gap: 12px;
-  max-width: max(70rem, (100dvh - 290px) * 2.3 + 3rem);
+  max-width: max(70rem, (100dvh - 270px) * 2.3 + 3rem);
   margin: auto;
   padding: 12px 16px 32px;
 }
