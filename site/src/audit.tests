@@ -96,7 +96,8 @@ fn Audit.expect_card(self, tab: BrowserTab) {
   i = @ranked.find_where(player => name(player) == title) else return @expect_turtle_card(tab)
   tally = @tallies[@ranked[i]]
   expect text_of(tab, "#card dd")
-    == "{tally.waited} min | {tally.drank} min | {rank_on_a_card(tally, @tallies)}"
+    == "{tally.waited} min | {tally.drank} min | {rank_on_a_card(tally, @tallies)} | "
+      + @season_on_card(@ranked[i])
   @expect_wings(tab, "#card header", @ranked[i], @minute)
 
   moment = big_moment(@morning, @ranked[i], @minute) else panic("{title} has no big moment")
@@ -105,6 +106,11 @@ fn Audit.expect_card(self, tab: BrowserTab) {
   for runner in [moment.hero, moment.rival() else moment.hero] {
     @expect_wings(tab, "#runner-{runner}", runner, moment.minute)
   }
+}
+
+pub fn Audit.season_on_card(self, player: Player) -> Text {
+  totals = everyone().map(each => as_tally(@points_of(each)))
+  "{@points_of(player).with_noun("point", "points")} | {rank_on_a_card(totals[player], totals)}"
 }
 
 pub fn Audit.expect_turtle_card(self, tab: BrowserTab) {

@@ -19,6 +19,8 @@ h2 { font: italic 700 1.75rem / 1.15 var(--font-display); text-transform: upperc
 .about span { font-size: 0.82rem; font-style: italic; line-height: 1.25; color: var(--mist) }
 
 dl { display: flex; justify-content: space-between; padding: 0 16px 12px }
+.season { margin-inline: 16px; padding: 8px 0 10px; border-top: 1px solid var(--border) }
+.season div:last-child { text-align: end }
 dl div { display: block }
 dt { color: var(--mist) }
 dd { font: 700 1.6rem / 1.15 var(--font-display) }

@@ -4,6 +4,7 @@ import ../broadcast
 import ../chart/riverbank { whereabouts }
 import ../chart/wings { wings_at }
 import ../rules/highlights { big_moment }
+import ../rules/league { season_rank, total_of }
 import ../rules/morning { time_of_day }
 import ../rules/roster { Player, name, profile, turtle_name }
 import ../rules/standings { ordinal, rank_of }
@@ -44,6 +45,13 @@ view PlayerCard(player: Player) {
     <div><dt>"Waited"</dt><dd>"{@tally.waited} min"</dd></div>
     <div><dt>"Drank"</dt><dd>"{@tally.drank} min"</dd></div>
     <div><dt>"Standing"</dt><dd>{rank_of(broadcast.frame, player).in_words()}</dd></div>
+  </dl>
+  <dl class="season">
+    <div>
+      <dt>"Season total"</dt>
+      <dd>{total_of(broadcast.season, player).with_noun("point", "points")}</dd>
+    </div>
+    <div><dt>"Season rank"</dt><dd>{season_rank(broadcast.season, player).in_words()}</dd></div>
   </dl>
   if @moment is some(moment) {
     <Replay key={(moment.hero, moment.minute)} moment={moment}/>

@@ -12,8 +12,9 @@ with test_tabs
 
 test "pointing at anyone shows their own figures" {
   set_time_limit(120s)
-  tallies = simulate_morning(1).frames[120].tallies
-  tab = paused_at(120)
+  tallies = simulate_morning(3).frames[120].tallies
+  audit = Audit(3, 120)
+  tab = paused_at(120, morning: 3)
   tab.click("Standings")
   let_everyone_land()
   for player in everyone() {
@@ -21,9 +22,20 @@ test "pointing at anyone shows their own figures" {
     rank = rank_on_a_card(tallies[player], tallies)
     tab.hover(css("#handle-{player}"))
     expect text_of(tab, "#card h2") == name(player)
-    expect text_of(tab, "#card dd") == "{waited} min | {drank} min | {rank}"
+    expect text_of(tab, "#card dd")
+      == "{waited} min | {drank} min | {rank} | {audit.season_on_card(player)}"
     expect area_of(tab, "#card header .waiting-wing") == -waited
   }
+}
+
+test "a card has its player's season, while their wings show this morning" {
+  tab = paused_at(150, morning: 10)
+  tab.click("Season")
+  tab.hover(css("#handle-12"))
+  expect text_of(tab, "#card h2, .season :is(dt, dd)")
+    == "Godot | Season total | 11 points | Season rank | joint 3rd"
+  expect area_of(tab, "#player-12 .waiting-wing") == -75
+  expect area_of(tab, "#player-12 .drinking-wing") == 2
 }
 
 test "a card says what its player is doing" {
