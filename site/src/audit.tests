@@ -74,11 +74,34 @@ fn Audit.expect_score_bug(self, tab: BrowserTab) {
 // rules/commentary.tests checks that the script is true.
 fn Audit.expect_commentary(self, tab: BrowserTab) {
   said = commentary(@morning).filter(remark => remark.minute <= @minute).reversed()
-  (calls, times) = (said.map(remark => remark.call), said.map(remark => time_of_day(remark.minute)))
+  var calls = said.map(remark => remark.call), times = said.map(each => time_of_day(each.minute))
+  if @is_season_over() {
+    calls.insert(1, @title_call())
+    times.insert(1, "10:00")
+  }
+
   expect tab.texts(css(".transcript .call")) == calls
   expect tab.texts(css(".transcript button")) == times
   expect tab.texts(css(".ticker .call")) == calls[..min(2, said.size)]
   expect tab.texts(css(".ticker time")) == times[..min(2, said.size)]
+}
+
+fn Audit.is_season_over(self) -> Bool { @rounds.size == 5 and @minute == 180 }
+
+fn Audit.champion_teams(self) -> List<Team> {
+  Team.all.filter(team => Team.all.all(other => @team_points(other) <= @team_points(team)))
+}
+
+fn listed(names: [Text]) -> Text {
+  others = if names.size > 1 { "{names[..names.size - 1].join(", ")} and " } else { "" }
+  "{others}{names[names.size - 1]}"
+}
+
+fn Audit.title_call(self) -> Text {
+  teams = @champion_teams()
+  (verb, each) = if teams.size == 1 { ("win", "") } else { ("share", " each") }
+  names = listed(teams.map(team => Text(team.title)))
+  "{names} {verb} season {@number / 5}, with {@team_points(teams[0])} points{each}."
 }
 
 pub fn Audit.expect_box_score(self, tab: BrowserTab, page: Int = 1) {
@@ -199,9 +222,8 @@ fn Audit.expect_prizes(self, tab: BrowserTab) {
   expect @minute == 180
   prizes = awards(@morning).map(prize => {
     names = prize.winners.map(winner => winner.name)
-    others = if names.size > 1 { "{names[..names.size - 1].join(", ")} and " } else { "" }
     dot = if names.size % 2 == 1 { " ·" } else { "" }
-    "{prize.title} | {others}{names[names.size - 1]}{dot} {prize.citation}"
+    "{prize.title} | {listed(names)}{dot} {prize.citation}"
   })
 
   expect text_of(tab, ".award text") == prizes.join(" | ")

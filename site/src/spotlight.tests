@@ -141,7 +141,8 @@ test "Follow follows the player who was pointed at on the way to the card" {
   tab = paused_at(75)
   tab.hover(css("#handle-12"))
   tab.hover(css("#card h2"))
-  expect text_of(tab, "#card :is(h2, dd)") == "Godot | 75 min | 0 min | joint 12th | 0 points | joint 11th"
+  expect text_of(tab, "#card :is(h2, dd)")
+    == "Godot | 75 min | 0 min | joint 12th | 0 points | joint 11th"
   expect tab.count(css(".marker, .dimmed")) == 0
   tab.click("Follow")
   expect text_of(tab, ".marker") == "Godot"

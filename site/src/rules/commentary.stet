@@ -1,16 +1,29 @@
 // Puts the plays into words.
+import ./league { leading_clubs }
 import ./morning { Frame, Morning }
 import ./plays { Play, plays_in }
 import ./roster { Player, name, turtle_name }
+import ./season { Season }
 import ./standings { ordinal }
 
 // The facts are all in the call. A quip is opinion, and has to suit any play of its kind.
 pub data Remark { key number: Int, minute: Int, subject: Player?, call: Text, quip: Text }
 
-pub fn commentary(morning: Morning) -> List<Remark> {
+// `finished` is the season that ends with this morning, if one does.
+pub fn commentary(morning: Morning, finished: Season? = none) -> List<Remark> {
   var remarks = List<Remark>()
   for minute, frame in morning.frames {
     for play in plays_in(morning, minute) {
+      if play is :final_whistle(_) and finished is some(season) {
+        remarks.push(Remark {
+          number: remarks.size,
+          minute,
+          subject: none,
+          call: title_call(season),
+          quip: "Open-top log parade!",
+        })
+      }
+
       // The pundit gets through all of his material before he repeats any.
       stock = quips(play)
       quip = stock[remarks.count(remark => stock.has(remark.quip)) % stock.size]
@@ -38,6 +51,8 @@ fn subject(play: Play) -> Player? {
 
 pub fn minutes(count: Int) -> Text { count.with_noun("minute", "minutes") }
 
+pub fn points(count: Int) -> Text { count.with_noun("point", "points") }
+
 // Names the first of some players, and counts the rest.
 pub fn party(players: [Player]) -> Text {
   first = name(players[0])
@@ -50,13 +65,17 @@ pub fn separator_before(index: Int, count: Int) -> Str {
   if index == 0 { "" } else if index == count - 1 { " and " } else { ", " }
 }
 
-fn roll_call(players: [Player]) -> Text {
-  var names = ""
-  for i, player in players {
-    names.add("{separator_before(i, players.size)}{name(player)}")
-  }
+fn roll_call(names: [Str]) -> Text {
+  var called = ""
+  for i, each in names { called.add("{separator_before(i, names.size)}{each}") }
+  called
+}
 
-  names
+fn title_call(season: Season) -> Text {
+  champions = leading_clubs(season)
+  (names, won) = (roll_call(champions.map(club => club.team.title)), points(champions[0].total))
+  if champions.size == 1 { return "{names} win season {season.number}, with {won}." }
+  "{names} share season {season.number}, with {won} each."
 }
 
 fn call(play: Play, frame: Frame) -> Text {
@@ -73,7 +92,7 @@ fn call(play: Play, frame: Frame) -> Text {
     :overtake(player, passed) => "{name(player)} gets past {party(passed)}."
     :vigil(player) => "{name(player)} has waited {minutes(tallies[player].waited)} without a drop."
     :final_whistle(champions) => {
-      (names, salt) = (roll_call(champions), minutes(tallies[champions[0]].drank))
+      (names, salt) = (roll_call(champions.map(name)), minutes(tallies[champions[0]].drank))
       if champions.size == 1 { return "Full time! {names} wins, with {salt} of salt." }
       "Full time! {names} share the title, with {salt} of salt each."
     }

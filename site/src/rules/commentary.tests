@@ -4,6 +4,7 @@ import ./samples {
   Regular, Scene, counted_blinks, counted_champions, counted_tally, is_drinking, left_behind,
   odd_morning, short_morning,
 }
+import ./season { Matchday }
 import ./simulation { simulate_morning }
 
 test "the short morning is called as it happened" {
@@ -127,4 +128,34 @@ test "the result is that at full time, even in a record that runs on and changes
   scenes = List.filled(full_time - 1, Scene { regulars: [], eye: :open })
     + [Scene { regulars: [0], eye: :open }, Scene { regulars: [1], eye: :open }]
   expect_nothing_but_the_truth(odd_morning(scenes))
+}
+
+fn last_calls(number: Int) -> List<Text> {
+  matchday = Matchday(number)
+  remarks = commentary(matchday.morning, finished: matchday.finished_season())
+  remarks[remarks.size - 2..].map(remark => "{remark.minute} {remark.call}")
+}
+
+test "the call before the last names a season's champions, however many share it" {
+  (number, said) = each(
+    (5, "Azure Saints win season 1, with 62 points."),
+    (40, "Orchid Nudgers and Verdigris Rovers share season 8, with 43 points each."),
+    (100000, "Orchid Nudgers win season 20000, with 51 points."),
+  )
+  expect last_calls(number)[0] == "180 {said}"
+  expect last_calls(number)[1].starts_with("180 Full time!")
+}
+
+test "four champions are called in the roster's order" {
+  expect last_calls(5385)[0]
+    .starts_with("180 Ember Bandits, Azure Saints, Orchid Nudgers and Verdigris Rovers share ")
+}
+
+test "a season adds one call to its fifth round, and none to the others" {
+  number = each(6..=11)
+  matchday = Matchday(number)
+  plain = commentary(matchday.morning).map(remark => remark.call)
+  calls = commentary(matchday.morning, finished: matchday.finished_season()).map(each => each.call)
+  expect calls.size - plain.size == (if number == 10 { 1 } else { 0 })
+  expect calls.filter(said => not said.contains(" season ")) == plain
 }

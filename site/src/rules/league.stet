@@ -68,3 +68,13 @@ pub fn club_rank(clubs: [Club], row: Size) -> Rank {
 
   rank_by_points(clubs[row].total, clubs.map(each => each.total))
 }
+
+// The teams with nobody ahead of them, in the roster's order.
+pub fn leading_clubs(season: Season) -> List<Club> {
+  spec clubs = league_table(season)
+  claim result.size > 0
+  claim result == clubs.filter(each => clubs.all(other => other.total <= each.total))
+
+  ranked = league_table(season)
+  ranked.filter(each => each.total == ranked[0].total)
+}

@@ -96,3 +96,10 @@ pub fn Matchday.season_at(self, minute: Int) -> Season {
     rounds: @earlier_rounds + [scored(@morning.frames[minute])],
   }
 }
+
+// The season at this morning's full time, if this is its last round.
+pub fn Matchday.finished_season(self) -> Season? {
+  claim result == if @number % 5 == 0 { some(@season_at(180)) } else { none }
+
+  if @number % rounds_in_a_season == 0 { @season_at(full_time) } else { none }
+}

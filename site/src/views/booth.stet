@@ -4,7 +4,7 @@ import ../rules/commentary { Remark, commentary }
 import ../rules/morning { time_of_day }
 import ../rules/roster { color }
 
-live script = commentary(broadcast.morning)
+live script = commentary(broadcast.morning, finished: broadcast.matchday.finished_season())
 live newest_first = @script.filter(remark => remark.minute <= broadcast.minute).reversed()
 
 pub view Ticker() {

@@ -32,3 +32,12 @@ test "a time in the transcript plays that minute again" {
   tab.click("Watch 7:18: Dolores BLINKS! That's number 1, and the line is in the air!")
   expect text_of(tab, ".clock *") == "Live | 7:18"
 }
+
+test "a season's champions are called at its last full time, and not a minute sooner" {
+  title = "Azure Saints win season 1, with 62 points."
+  tab = paused_at(180, morning: 5)
+  expect tab.texts(css(".ticker .call"))[1] == title
+  expect tab.texts(css(".ticker .call"))[0].starts_with("Full time!")
+  tab.type("Time of morning", "179")
+  expect not tab.texts(css(".call")).has(title)
+}

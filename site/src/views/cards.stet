@@ -3,6 +3,7 @@ import icons { Icon }
 import ../broadcast
 import ../chart/riverbank { whereabouts }
 import ../chart/wings { wings_at }
+import ../rules/commentary { points }
 import ../rules/highlights { big_moment }
 import ../rules/league { season_rank, total_of }
 import ../rules/morning { time_of_day }
@@ -47,10 +48,7 @@ view PlayerCard(player: Player) {
     <div><dt>"Standing"</dt><dd>{rank_of(broadcast.frame, player).in_words()}</dd></div>
   </dl>
   <dl class="season">
-    <div>
-      <dt>"Season total"</dt>
-      <dd>{total_of(broadcast.season, player).with_noun("point", "points")}</dd>
-    </div>
+    <div><dt>"Season total"</dt><dd>{points(total_of(broadcast.season, player))}</dd></div>
     <div><dt>"Season rank"</dt><dd>{season_rank(broadcast.season, player).in_words()}</dd></div>
   </dl>
   if @moment is some(moment) {
