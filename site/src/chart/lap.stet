@@ -8,6 +8,10 @@ import ./point { Point }
 
 const seconds_per_lap = 36.0
 
+// No wing, crown or name tag comes inside these edges, so the prizes go there.
+pub data Infield { left: F64, top: F64, right: F64, bottom: F64 }
+pub const infield = Infield { left: 286.0, top: 280.0, right: 1026.0, bottom: 546.0 }
+
 // `direction` is 1 for clockwise and -1 otherwise. `start` is a share of the way round.
 pub data Orbit { radii: Point, direction: F64, start: F64, weave: F64 }
 
@@ -17,9 +21,9 @@ pub fn orbits(frame: Frame) -> List<Orbit> {
   inner = ranked.filter(player => frame.tallies[player].drank > frame.tallies[player].waited)
   outer = ranked.filter(player => not inner.has(player))
   everyone().map(player => {
-    if inner.find(player) is some(seat) { return Orbit(Point(486.0, 212.0), 1.0, seat, inner.size) }
+    if inner.find(player) is some(seat) { return Orbit(Point(492.0, 216.0), 1.0, seat, inner.size) }
     seat = outer.find(player) else panic("everyone is on one of the rings")
-    Orbit(Point(558.0, 268.0), -1.0, seat, outer.size)
+    Orbit(Point(562.0, 260.0), -1.0, seat, outer.size)
   })
 }
 
@@ -30,8 +34,12 @@ fn Orbit.new(radii: Point, direction: F64, seat: Int, seats: Int) -> Orbit {
 
 pub fn Orbit.spot_at(self, seconds: F64) -> Point {
   angle = @direction * tau * (@start + seconds / seconds_per_lap) - pi / 2.0
-  swing = 16.0 * (9.0 * angle + @weave).sin()
-  Point(656.0 + (@radii.x + swing) * angle.cos(), 424.0 + (@radii.y + swing) * angle.sin())
+  swing = 12.0 * (9.0 * angle + @weave).sin()
+
+  // The track is squared off like a stadium's, since an ellipse would cut the infield's corners.
+  (cosine, sine) = (angle.cos(), angle.sin())
+  reach = (cosine.powi(6) + sine.powi(6)).pow(-1.0 / 6.0)
+  Point(656.0, 434.0) + Point((@radii.x + swing) * cosine, (@radii.y + swing) * sine) * reach
 }
 
 // The path of the last few seconds.

@@ -1,6 +1,6 @@
 // The scene that the lap of honor goes round.
 import ../broadcast
-import ../chart/lap { orbits }
+import ../chart/lap { infield, orbits }
 import ../rules/awards { Award, awards }
 import ../rules/commentary { separator_before }
 import ../rules/roster { color }
@@ -10,23 +10,38 @@ import ./scenery { Log }
 import ./turtle { Turtle }
 
 const line_height = 30
+const infield_height = infield.bottom - infield.top
 
 pub view Finale() {
   live paths = orbits(broadcast.frame)
   live prizes = awards(broadcast.morning)
-
-  // There's room above the prizes for one more line, and any others go below.
-  live top = max(580 - @prizes.sum(height_of), 286)
 
   <Confetti seconds={broadcast.lap_seconds}/>
   <Heading title="Lap of honor" rule="Everyone turns toward their larger wing."/>
   for player, orbit in @paths key player {
     <path class="streamer" d={orbit.streamer(broadcast.lap_seconds)} stroke={color(player)}/>
   }
-  <g transform="translate(-30 236) scale(0.41)"><Log/><Turtle is_blinking={false}/></g>
-  for row, prize in @prizes {
-    <Prize prize={prize} top={@top + @prizes[..row].sum(height_of)}/>
-  }
+  <Mascot height={infield_height}/>
+  <Column prizes={@prizes} left={660.0} room={infield_height}/>
+}
+
+// The turtle and her log are 644 high as they're drawn, and stand at the foot of the infield.
+view Mascot(height: F64) {
+  <g transform="translate({infield.left} {infield.bottom}) scale({(height / 644.0).to_fixed(3)}) translate(-790 -774)">
+    <Log/>
+    <Turtle is_blinking={false}/>
+  </g>
+}
+
+// Prizes that so many share that they'd overrun their room are written smaller.
+view Column(prizes: List<Award>, left: F64, room: F64) {
+  live scale = min(room / F64(prizes.sum(height_of)), 1.0)
+
+  <g transform="translate({left} {infield.top}) scale({@scale.to_fixed(3)})">
+    for row, prize in prizes {
+      <Prize prize={prize} top={prizes[..row].sum(height_of)}/>
+    }
+  </g>
 }
 
 // These are drawn above all of the wings, any of which could hide one.
@@ -44,7 +59,7 @@ pub view Crowns() {
 view Prize(prize: Award, top: Int) {
   live count = prize.winners.size
 
-  <g class="award" transform="translate(680 {top})">
+  <g class="award" transform="translate(0 {top + 20})">
     <text class="prize">{prize.title}</text>
     <text>
       for i, winner in prize.winners {

@@ -1,4 +1,4 @@
-import test_tabs { css, wait }
+import test_tabs { BrowserTab, css, wait }
 import ../chart/point { Point }
 import ../rules/roster { everyone }
 import ../rules/simulation { simulate_morning }
@@ -103,4 +103,38 @@ test "morning 69 has three crowns, and nobody laps across its champions' names" 
     wait(400ms)
     expect not tab.bounding_boxes(css(".flier")).any(flier => names.any(box => box.overlaps(flier)))
   }
+}
+
+// A few seconds are enough for someone to pass every point of the outer ring, and chart/lap.tests
+// follows the inner one all the way round.
+fn expect_clear_words(tab: BrowserTab) {
+  words = tab.bounding_boxes(css(".scene text, .wing-key text"))
+  picture = tab.bounding_box(css(".stage"))
+  zoom = 1280.0 / picture.width
+  for box in tab.bounding_boxes(css(".award")) {
+    corner = Point(box.x - picture.x, box.y - picture.y) * zoom
+    expect corner.x >= infield.left - 2.0 and corner.x + box.width * zoom <= infield.right
+    expect corner.y >= infield.top and corner.y + box.height * zoom <= infield.bottom
+  }
+
+  pieces = tab.bounding_boxes(css(".award, .stage .turtle"))
+  for i, piece in pieces { expect not pieces[..i].any(other => other.overlaps(piece)) }
+
+  tab.click("Play")
+  for _ in 0..8 {
+    wait(600ms)
+    fliers = tab.bounding_boxes(css(".flier, .crown, .marker"))
+    expect not fliers.any(flier => words.any(box => box.overlaps(flier)))
+  }
+}
+
+test "morning 6740's four champions are all named, and nobody crosses the lap's words" {
+  set_time_limit(180s)
+  tab = paused_at(180, morning: 6740)
+  tab.click("Follow Elbows")
+  tab.click("Lap of honor")
+  let_everyone_land()
+  expect tab.texts(css(".award text"))[1]
+    .starts_with("Lady Barge, Lucky Dip, Elbows and Wrong Way ")
+  expect_clear_words(tab)
 }
