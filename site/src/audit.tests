@@ -217,6 +217,19 @@ fn Audit.expect_season(self, tab: BrowserTab) {
   }
 }
 
+fn Audit.season_honors(self) -> List<Text> {
+  if not @is_season_over() { return [] }
+  teams = @champion_teams()
+  stars = everyone().filter(one => everyone().all(other => @points_of(other) <= @points_of(one)))
+  won = "{@team_points(teams[0])} points{if teams.size > 1 { " each" } else { "" }}"
+  scored = "{@points_of(stars[0])} points{if stars.size > 1 { " each" } else { "" }}"
+  dot = if stars.size % 2 == 1 { " ·" } else { "" }
+  [
+    "Season {@number / 5} champions | {listed(teams.map(team => Text(team.title)))} · {won}",
+    "Player of the Season | {listed(stars.map(star => Text(name(star))))}{dot} {scored}",
+  ]
+}
+
 // rules/awards.tests checks that the prizes are fair.
 fn Audit.expect_prizes(self, tab: BrowserTab) {
   expect @minute == 180
@@ -226,7 +239,7 @@ fn Audit.expect_prizes(self, tab: BrowserTab) {
     "{prize.title} | {listed(names)}{dot} {prize.citation}"
   })
 
-  expect text_of(tab, ".award text") == prizes.join(" | ")
+  expect text_of(tab, ".award text") == (prizes + @season_honors()).join(" | ")
   champions = counted_champions(@morning, @minute)
   expect tab.count(css(".crown")) == champions.size
   for champion in champions {

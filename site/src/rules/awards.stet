@@ -1,8 +1,10 @@
 // The prizes that are given out at full time.
-import ./commentary { minutes }
+import ./commentary { minutes, points }
+import ./league { leading_clubs, top_scorers, total_of }
 import ./line { overtaken_by }
 import ./morning { Morning }
 import ./roster { Player, Team, name, profile }
+import ./season { Season }
 import ./standings { leaders, standings, team_standings }
 
 // A player, or a whole team.
@@ -34,11 +36,25 @@ pub fn awards(morning: Morning) -> List<Award> {
     ),
     award(
       "The Salt Cellar",
-      best_squads.map(squad => Winner { name: squad.team.title, team: squad.team }),
+      best_squads.map(squad => winning_team(squad.team)),
       "drank for {minutes(squads[0].total.drank)}",
     ),
   ]
 }
+
+pub fn season_honors(finished: Season) -> List<Award> {
+  (champions, stars) = (leading_clubs(finished), top_scorers(finished))
+  [
+    award(
+      "Season {finished.number} champions",
+      champions.map(club => winning_team(club.team)),
+      points(champions[0].total),
+    ),
+    award("Player of the Season", stars.map(winner), points(total_of(finished, stars[0]))),
+  ]
+}
+
+fn winning_team(team: Team) -> Winner { Winner { name: team.title, team } }
 
 fn winner(player: Player) -> Winner { Winner { name: name(player), team: profile(player).team } }
 

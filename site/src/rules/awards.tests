@@ -2,6 +2,7 @@ import ./roster { everyone }
 import ./samples {
   Scene, counted_champions, counted_tally, left_behind, odd_morning, short_morning,
 }
+import ./season { Matchday }
 import ./simulation { simulate_morning }
 
 fn names_on(prize: Award) -> Text { prize.winners.map(each => each.name).join(", ") }
@@ -88,4 +89,17 @@ test "a longer wait settles both titles, and a tie for elbows goes to the higher
   ])
   expect overtakes(morning, 0) == 1 and overtakes(morning, 14) == 1
   expect awards(morning).map(names_on) == ["Deacon", "Deacon", "Deacon", "Azure Saints"]
+}
+
+fn honors_after(number: Int) -> List<Text> {
+  season_honors(Matchday(number).season_at(180))
+    .map(prize => "{prize.title}: {names_on(prize)}, {prize.citation}")
+}
+
+test "a season's honors go to the most points, and equals share either" {
+  expect honors_after(5)
+    == ["Season 1 champions: Azure Saints, 62 points", "Player of the Season: Julep, 14 points"]
+  expect honors_after(40)[0]
+    == "Season 8 champions: Orchid Nudgers, Verdigris Rovers, 43 points each"
+  expect honors_after(45)[1] == "Player of the Season: Lucy Fur, Custard, Dawdle, 11 points each"
 }

@@ -78,3 +78,15 @@ pub fn leading_clubs(season: Season) -> List<Club> {
   ranked = league_table(season)
   ranked.filter(each => each.total == ranked[0].total)
 }
+
+// The players with nobody ahead of them, in the roster's order.
+pub fn top_scorers(season: Season) -> List<Player> {
+  claim result.size > 0 and result == everyone().filter(player => result.has(player))
+  claim every player: Player {
+    result.has(player)
+      == every other: Player { total_of(season, other) <= total_of(season, player) }
+  }
+
+  best = everyone().map(player => total_of(season, player)).max() else panic("the field is empty")
+  everyone().filter(player => total_of(season, player) == best)
+}

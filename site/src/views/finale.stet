@@ -1,7 +1,7 @@
 // The scene that the lap of honor goes round.
 import ../broadcast
 import ../chart/lap { infield, orbits }
-import ../rules/awards { Award, awards }
+import ../rules/awards { Award, awards, season_honors }
 import ../rules/commentary { separator_before }
 import ../rules/roster { color }
 import ../rules/standings { leaders }
@@ -15,14 +15,21 @@ const infield_height = infield.bottom - infield.top
 pub view Finale() {
   live paths = orbits(broadcast.frame)
   live prizes = awards(broadcast.morning)
+  live honors = broadcast.matchday.finished_season().map(season => season_honors(season)) else []
+
+  // The season's honors go above the turtle, who makes do with what they leave.
+  live honors_room = min(F64(@honors.sum(height_of)), infield_height - 60.0)
 
   <Confetti seconds={broadcast.lap_seconds}/>
   <Heading title="Lap of honor" rule="Everyone turns toward their larger wing."/>
   for player, orbit in @paths key player {
     <path class="streamer" d={orbit.streamer(broadcast.lap_seconds)} stroke={color(player)}/>
   }
-  <Mascot height={infield_height}/>
+  <Mascot height={infield_height - @honors_room}/>
   <Column prizes={@prizes} left={660.0} room={infield_height}/>
+  if not @honors.is_empty() {
+    <Column prizes={@honors} left={infield.left} room={@honors_room}/>
+  }
 }
 
 // The turtle and her log are 644 high as they're drawn, and stand at the foot of the infield.
@@ -55,7 +62,6 @@ pub view Crowns() {
   }
 }
 
-// The names and then the citation go two to a line, which is what fits inside the lap.
 view Prize(prize: Award, top: Int) {
   live count = prize.winners.size
 
@@ -64,27 +70,40 @@ view Prize(prize: Award, top: Int) {
     <text>
       for i, winner in prize.winners {
         {separator_before(i, @count)}
-        <Phrase index={i} class="winner" fill={winner.team.color}>{winner.name}</Phrase>
+        <Phrase is_new_line={starts_line(prize, i)} class="winner" fill={winner.team.color}>
+          {winner.name}
+        </Phrase>
       }
-      if starts_line(@count) { " " } else { " · " }
-      <Phrase index={@count}>{prize.citation}</Phrase>
+      if starts_line(prize, @count) { " " } else { " · " }
+      <Phrase is_new_line={starts_line(prize, @count)}>{prize.citation}</Phrase>
     </text>
   </g>
 }
 
-view Phrase(index: Int, children: view(), ...tspan) {
+view Phrase(is_new_line: Bool, children: view(), ...tspan) {
   <tspan
-    x={if starts_line(index) { 0 } else { none }}
-    dy={if starts_line(index) { line_height } else { none }}
+    x={if is_new_line { 0 } else { none }}
+    dy={if is_new_line { line_height } else { none }}
     ...
   >
     children()
   </tspan>
 }
 
-fn starts_line(index: Int) -> Bool { index % 2 == 0 }
+// The names and then the citation go two to a line, but a column is too narrow for two teams.
+fn starts_line(prize: Award, phrase: Int) -> Bool {
+  is_for_teams = prize.winners[0].name == prize.winners[0].team.title
+  if is_for_teams { phrase < prize.winners.size } else { phrase % 2 == 0 }
+}
 
-fn height_of(prize: Award) -> Int { 36 + line_height * (prize.winners.size + 1).ceil_div(2) }
+fn height_of(prize: Award) -> Int {
+  var height = 36
+  for phrase in 0..=prize.winners.size {
+    if starts_line(prize, phrase) { height += line_height }
+  }
+
+  height
+}
 
 // The confetti is salt.
 view Confetti(seconds: F64) {

@@ -1,4 +1,5 @@
 import test_tabs { BrowserTab, css, wait }
+import ../audit { Audit }
 import ../chart/point { Point }
 import ../rules/roster { everyone }
 import ../rules/simulation { simulate_morning }
@@ -136,5 +137,34 @@ test "morning 6740's four champions are all named, and nobody crosses the lap's 
   let_everyone_land()
   expect tab.texts(css(".award text"))[1]
     .starts_with("Lady Barge, Lucky Dip, Elbows and Wrong Way ")
+  expect tab.texts(css(".award text"))[8..] == [
+    "Season 1348 champions",
+    "Sulphur Chancers · 47 points",
+    "Player of the Season",
+    "Lucky Dip · 14 points",
+  ]
   expect_clear_words(tab)
+}
+
+// Of all 20000 seasons, these have the most champions, the most Players of the Season, and the
+// most of both together.
+test "the most widely shared honors are all named, and stay clear too" {
+  set_time_limit(180s)
+  number = each(5385, 56405, 47760)
+  tab = paused_at(180, morning: number)
+  tab.click("Lap of honor")
+  let_everyone_land()
+  Audit(number, 180).expect_agreement(tab)
+  expect_clear_words(tab)
+}
+
+test "the lap has the season's honors in round 5 alone, even when it's chosen early" {
+  set_time_limit(120s)
+  tab = paused_at(150, morning: 10)
+  tab.click("Lap of honor")
+  expect tab.texts(css(".award text"))[8..10]
+    == ["Season 2 champions", "Verdigris Rovers · 44 points"]
+  tab.click(each("Previous morning", "New morning"))
+  tab.click("Lap of honor")
+  expect tab.count(css(".award")) == 4
 }
