@@ -1,13 +1,13 @@
 // Where each formation puts the butterflies, on a screen of 1280 by 760.
 import ../rules/league { league_table }
 import ../rules/morning { Frame, Morning }
-import ../rules/roster { Player, everyone, field_size }
+import ../rules/roster { Player, field_size }
 import ../rules/season { Season }
 import ../rules/standings { standings, team_standings }
 import ./lap { orbits }
 import ./playhead { Playhead }
 import ./point { Point }
-import ./riverbank { riverbank_spot }
+import ./riverbank { riverbank_spots }
 
 pub table Formation | title: Str {
   queue             | "The queue"
@@ -31,7 +31,7 @@ pub fn spots(
   claim result.size == field_size
 
   match formation {
-    :queue => everyone().map(player => riverbank_spot(morning, now, player))
+    :queue => riverbank_spots(morning, now)
     :standings => standings_spots(morning.frames[now.minute])
     :teams => row_spots(team_standings(morning.frames[now.minute]).map(squad => squad.players))
     :lap => orbits(morning.frames[now.minute]).map(orbit => orbit.spot_at(lap_seconds))

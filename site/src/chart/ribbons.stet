@@ -4,7 +4,7 @@ import ../rules/morning { Morning }
 import ../rules/roster { Player, everyone, profile }
 import ./playhead { Playhead }
 import ./point { Point }
-import ./riverbank { lane_end, riverbank_spot }
+import ./riverbank { lane_end, riverbank_spots }
 import ./tape { Tape }
 
 // Anything older than this has left the picture.
@@ -51,10 +51,18 @@ pub fn first_minute_in_view(tape: Tape, now: Playhead) -> Int {
 pub fn ribbons(morning: Morning, tape: Tape, now: Playhead) -> List<Ribbon> {
   first = first_minute_in_view(tape, now)
   players = everyone().sorted_by(player => -Int(profile(player).style))
-  players.filter_map(player => ribbon(morning, tape, now, first, player))
+  spots = riverbank_spots(morning, now)
+  players.filter_map(player => ribbon(morning, tape, now, first, player, spots[player]))
 }
 
-fn ribbon(morning: Morning, tape: Tape, now: Playhead, first: Int, player: Player) -> Ribbon? {
+fn ribbon(
+  morning: Morning,
+  tape: Tape,
+  now: Playhead,
+  first: Int,
+  player: Player,
+  spot: Point,
+) -> Ribbon? {
   var curves = List<Curve>()
   for minute in first..=now.minute {
     (from, to) = morning.move_of(player, minute) else continue
@@ -73,7 +81,7 @@ fn ribbon(morning: Morning, tape: Tape, now: Playhead, first: Int, player: Playe
 
   end = (try curves.last()).end
   is_finished = not morning.frames[now.minute].line.has(player)
-  tip = if is_finished { end } else { riverbank_spot(morning, now, player) }
+  tip = if is_finished { end } else { spot }
   Ribbon { player, curves, tip, is_finished }
 }
 

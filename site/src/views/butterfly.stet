@@ -2,7 +2,7 @@
 import ../chart/wings { Wings, wing_scale }
 
 // A right wing, with its root at the origin. The left wing is its mirror image.
-const outline = "M 0 -4 C 12 -42 52 -76 92 -76 C 108 -74 98 -42 88 -22 C 83 -9 72 -3 58 0"
+pub const outline = "M 0 -4 C 12 -42 52 -76 92 -76 C 108 -74 98 -42 88 -22 C 83 -9 72 -3 58 0"
   + " C 80 8 82 30 70 42 C 68 54 58 60 48 60 C 24 68 6 34 0 6 Z"
 
 const panels = "M 5 -7 C 18 -40 48 -64 76 -68 C 84 -54 80 -30 70 -13 C 52 -3 26 -3 5 -3 Z"

@@ -60,10 +60,10 @@ test "someone who has flown to the back of the line isn't said to be in the reed
 fn seen_doing(tab: BrowserTab, spots: [Point], player: Int) -> Text {
   spot = spots[player]
   if spot.x > 880.0 { return "Resting on the shell" }
-  if spot.x > 600.0 and spot.y > 500.0 { return "Warming up in the reeds" }
+  if spot.x > 700.0 and spot.y > 460.0 { return "Warming up in the reeds" }
   if tab.count(css("#ribbon-{player}")) == 0 { return "About to join the line" }
   ahead = spots.count(
-    other => other.y < spot.y and other.x < (if other.y > 500.0 { 600.0 } else { 880.0 })
+    other => other.y < spot.y and other.x < (if other.y > 460.0 { 700.0 } else { 880.0 })
   )
   if ahead == 0 and tab.count(css(".proboscis")) == 1 { return "Drinking now" }
   "{ordinal(ahead + 1)} in line"

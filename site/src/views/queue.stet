@@ -2,7 +2,7 @@
 import ../broadcast
 import ../chart/point { Point }
 import ../chart/ribbons { Ribbon, band_across, first_minute_in_view, lane_point, ribbons }
-import ../chart/riverbank { lane_end }
+import ../chart/riverbank { place_spot }
 import ../rules/morning { time_of_day }
 import ../rules/roster { color }
 import ../rules/standings { ordinal }
@@ -11,7 +11,7 @@ import ./scenery { Log, Reeds, River }
 import ./turtle { Turtle }
 import ./pointable { Pointable }
 
-const numbered_places: List<Int> = [4, 8, 12, 16, 20]
+const numbered_places: List<Int> = [5, 8, 11, 14, 17, 20]
 
 pub view Queue() {
   <River/>
@@ -89,10 +89,10 @@ fn on_top_lane(minute: Int) -> Point {
 view Captions() {
   for number in numbered_places {
     if number > broadcast.frame.line.size() { continue }
-    end = lane_end(number - 1)
-    <text class="place" x={end.x + 90.0} y={end.y + 8.0}>{ordinal(number)}</text>
+    spot = place_spot(number - 1)
+    <text class="place" x={spot.x + 26.0} y={spot.y + 8.0}>{ordinal(number)}</text>
   }
   <text class="caption" x="24" y="744">"← Earlier places in line"</text>
-  <text class="caption" x="726" y="744" text-anchor="middle">"Warming up"</text>
+  <text class="caption" x="774" y="744" text-anchor="middle">"Warming up"</text>
   <text class="caption" x="1150" y="744" text-anchor="middle">"Salted and smug"</text>
 }

@@ -1,4 +1,5 @@
 import test_tabs { BrowserTab, css, wait }
+import ../chart/cover { coverings }
 import ../rules/roster { everyone }
 import ../rules/samples { counted_blinks }
 import ../rules/simulation { simulate_morning }
@@ -65,7 +66,7 @@ test "in a blink the eye is shut and nobody drinks" {
 test "each place's label is beside the butterfly who holds it" {
   line = simulate_morning(1).frames[100].line.players
   tab = paused_at(100)
-  for (label, place) in [("4th", 3), ("8th", 7), ("12th", 11), ("16th", 15)] {
+  for (label, place) in [("5th", 4), ("8th", 7), ("11th", 10), ("14th", 13), ("17th", 16)] {
     [x, y] = ["x", "y"].filter_map(
       axis => tab.attribute(css(".stage .place", text: label), axis)?.to_float()
     ) else panic("{label} has no position")
@@ -133,4 +134,10 @@ test "a blink's label and band are on its tangle, which is stretched out" {
   expect tab.count(css(".blink-band")) == 2
   band = corners_of(tab, ".blink-band:first-of-type")
   expect band.last() == at_the_eye and at_the_eye.x - band[0].x > 60.0
+}
+
+test "at 9:45, no left wing covers anyone else's body or right wing" {
+  tab = paused_at(165)
+  spots = everyone().map(player => spot_of(tab, player))
+  expect coverings(spots, simulate_morning(1).frames[165].tallies) == []
 }

@@ -27,7 +27,7 @@ pub view Log() {
 
 pub view Reeds() {
   for reed in 0..reed_count {
-    top = 486 + reed * 5 % 3 * 9 - reed * 5
+    top = 452 + reed * 5 % 3 * 9 - reed * 5
     <path class="reed" d="M {reed_x(reed)} 722 V {top - 16} M {reed_x(reed)} 722 q 2 -60 18 -96"/>
     <path class="bulrush" d="M {reed_x(reed)} {top} v 22"/>
   }
