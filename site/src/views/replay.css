@@ -8,6 +8,11 @@ figure > svg, .slate { background: #040e13 }
 .extra { stroke-width: 3; opacity: 0.22 }
 .rival { stroke-width: 6 }
 .hero { stroke-width: 10 }
+.halo { fill: #040e13; stroke-width: 4 }
+
+/* The rival is drawn just before the halo, and the hero just after it. */
+g:has(+ .halo) :global(.butterfly) { opacity: 0.65 }
+.halo + g :global(.butterfly > g) { stroke-width: 9; opacity: 1 }
 
 text { font: 700 22px var(--font-display); stroke: #040e13; stroke-width: 5; paint-order: stroke }
 .name { text-anchor: middle }

@@ -87,6 +87,14 @@ view Footage(moment: Highlight, shot: Closeup, seconds: F64) {
     if shot.rival is some(run) {
       <Runner run={run} now={@now} is_named_above={not @is_hero_higher}/>
     }
+
+    // A jumper has hardly any wings when it cuts in, so it needs a plain ground to be seen against.
+    <circle
+      class="halo"
+      transform="translate({@path.until(@now.progress).end.svg()})"
+      r="25"
+      stroke={color(moment.hero)}
+    />
     <Runner run={shot.hero} now={@now} is_named_above={@is_hero_higher}/>
   </svg>
 }

@@ -76,3 +76,19 @@ test "the replay of a move in a blink is slower than the blink was" {
   // The freeze splits the replay in two, and each half may have a part of a frame at both ends.
   expect replayed_frames - 4 > live_frames > 0
 }
+
+test "the hero has a halo of their own color, which lies between them and their rival" {
+  set_time_limit(120s)
+  tab = paused_at(165)
+  expect text_of(tab, ".replay .call").starts_with("Lucy Fur gets past Julep ")
+  tab.click("Again")
+  expect tab.count(css("#runner-34 + .halo + #runner-{lucy}")) == 1
+  expect tab.attribute(css(".halo"), "stroke") == "{color(lucy)}"
+  for _ in 0..8 {
+    wait(1s)
+    halo = tab.bounding_box(css(".halo"))
+    hero = tab.bounding_box(css("#runner-{lucy} .butterfly"))
+    expect halo.x < hero.x and hero.x + hero.width < halo.x + halo.width
+    expect halo.y < hero.y and hero.y + hero.height < halo.y + halo.height
+  }
+}
