@@ -71,11 +71,14 @@ dl.shortcuts dd { margin-right: 14px }
 .channels [role="tablist"] { flex-wrap: wrap; margin: 0; border: 0; box-shadow: none }
 .channels [role="tab"] { font: 700 1.05rem var(--font-display); text-transform: uppercase }
 .channels p { margin: 4px 0; font-size: 0.82rem; color: var(--mist) }
-.big-screen [role="tabpanel"] { display: flex; flex-direction: column; margin: 0; padding: 0 }
+.big-screen { container: big-screen / inline-size }
+.big-screen [role="tabpanel"] { display: flex; flex-wrap: wrap; gap: 0; align-items: center; margin: 0; padding: 0 }
+.big-screen :is(.stage, .zoomable-frame, .strip) { width: 100% }
 
-/* Every corner of the picture is in use, so its buttons go below it, and below the card's strip. */
+/* Every corner of the picture is in use, so its buttons go below the card's strip, beside the key. */
+.big-screen .key-in-words { flex: 1 }
 .big-screen .zoomable { display: contents }
-.big-screen .zoomable .zoomable-buttons { position: static; order: 1; justify-content: end; padding: 6px 12px }
+.big-screen .zoomable .zoomable-buttons { position: static; order: 1; padding: 6px 12px 6px 0 }
 
 @media (width < 62rem) {
   .broadcast { grid-template-columns: minmax(0, 1fr); padding-inline: 8px }
@@ -94,8 +97,9 @@ dl.shortcuts dd { margin-right: 14px }
   .box-score :is(th, td, col):nth-child(3) { display: none }
 }
 
-@media (width < 23rem) {
+/* Small letters are narrower than capitals, which lets five tabs share a row at a readable size. */
+@media (width < 28rem) {
   .channels { padding-inline: 8px }
-  .channels [role="tablist"] { gap: 0 9px }
-  .channels [role="tab"] { font-size: 0.78rem }
+  .channels [role="tablist"] { flex: 1 1 100%; gap: 0 6px; justify-content: space-between }
+  .channels [role="tab"] { font-size: clamp(0.85rem, 4.2vw, 1rem); text-transform: none }
 }

@@ -11,6 +11,7 @@ import ./views/finder { Finder }
 import ./views/masthead { Masthead }
 import ./views/stage { Stage }
 import ./views/strip { Strip }
+import ./views/wing_key { KeyInWords }
 
 view Page() {
   var listener = shortcuts.Listener()
@@ -48,7 +49,7 @@ view BigScreen() {
       </tabs.Tabs>
       <p>"Point at anyone for a card. Click to follow."</p>
     </div>
-    <tabs.Panel id="formations"><Stage/><Strip/></tabs.Panel>
+    <tabs.Panel id="formations"><Stage/><Strip/><KeyInWords/></tabs.Panel>
     <Ticker/>
     <Controls/>
   </section>

@@ -1,5 +1,5 @@
 import random
-import test_tabs { BrowserTab, becomes_true, css, open_blank_tab, wait }
+import test_tabs { BoundingBox, BrowserTab, becomes_true, css, open_blank_tab, wait }
 import ./rules/morning { time_of_day }
 import ./rules/roster { color, name }
 import ./rules/samples { counted_blinks }
@@ -234,6 +234,46 @@ test "the score bug, the tabs and the latest remark read whole at any width" {
     tab.resize(width, 640)
     expect_whole_words(tab)
   }
+}
+
+// How many rows some boxes are in. Those of one row have their middles level.
+fn count_rows(boxes: [BoundingBox]) -> Int {
+  middles = boxes.map(box => (box.y + box.height / 2.0).to_int_clamped()).sorted()
+  var rows = 1
+  for i in 1..middles.size {
+    if middles[i] > middles[i - 1] + 3 { rows += 1 }
+  }
+
+  rows
+}
+
+test "at any width, the morning's number, the tabs and the key can be read, and the controls are tidy" {
+  set_time_limit(180s)
+  tab = paused_at(180, morning: 100000)
+  for width in [320, 360, 390, 447, 448, 511, 512, 575, 576, 767, 768, 826, 827, 992, 1200, 1440] {
+    tab.resize(width, 900)
+    expect_whole_words(tab)
+    expect tab.is_visible(css(".morning dd")) and text_of(tab, ".morning dd") == "100000"
+    tabs = tab.bounding_boxes(css("[role=tab]"))
+    expect tabs.size == 5 and tabs.all(box => box.y == tabs[0].y)
+
+    // The key's own words are 19 high in a picture that's 1280 wide.
+    is_key_legible = 19.0 * tab.bounding_box(css(".stage")).width / 1280.0 >= 12.0
+    expect tab.is_visible("Left wing is time waited") != is_key_legible
+    expect tab.is_visible("Right wing is time drinking") != is_key_legible
+
+    controls = tab.bounding_boxes(css(".controls :is(button, .timeline, form input)"))
+    expect count_rows(controls) == (if width < 576 { 3 } else { 2 })
+    expect not tab.overflows_horizontally(css(".controls, .controls button, .mornings input"))
+  }
+}
+
+test "at 320 by 640, the key's words are in the first screen" {
+  set_time_limit(120s)
+  tab = paused_phone()
+  tab.resize(320, 640)
+  lines = tab.bounding_boxes(css(".key-in-words span"))
+  expect lines.size == 2 and lines.all(box => box.height >= 16.0 and box.y + box.height < 640.0)
 }
 
 test "pressing things at random breaks nothing" {

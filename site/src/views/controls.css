@@ -22,8 +22,19 @@
 .mornings input { width: 5rem; border-radius: var(--radius) 0 0 var(--radius); text-align: center }
 .mornings form button { border-radius: 0 var(--radius) var(--radius) 0 }
 .mornings p { margin: 0; font-size: 0.9rem; color: var(--gold) }
+.mornings p:not(:empty) { padding-block: 4px }
 
-@media (width < 48rem) {
-  .controls { justify-content: space-between }
-  .controls button:not(.icon) :global(svg) { display: none }
+@media (width < 48rem) { .controls button:not(.icon) :global(svg) { display: none } }
+
+/* A phone has three full rows: the time, the pace and the mornings. */
+@media (width < 36rem) {
+  .timeline { flex-basis: calc(100% - 4rem) }
+  .segmented, .segmented + button { flex: 1 1 40% }
+  .segmented button { flex: 1 }
+
+  .mornings { gap: 0 6px }
+  .mornings > button { flex: 1; height: auto; padding: 2px 4px; line-height: 1.1; white-space: normal }
+  .mornings input { width: 4.4rem; padding-inline: 2px }
+  .mornings form button { padding-inline: 8px }
+  .mornings p { flex-basis: 100%; text-align: center }
 }

@@ -48,6 +48,20 @@ dt {
 .clock dt { color: #fff }
 dd { margin: 0; font: 700 1.4rem / 1.1 var(--font-display) }
 
+/* A phone has no room for six more digits, so there the morning has a line of its own. */
+@media (width < 32rem) {
+  .score-bug .morning {
+    display: flex;
+    flex-basis: 100%;
+    gap: 8px;
+    align-items: baseline;
+    padding-block: 2px;
+    background: var(--secondary);
+  }
+
+  .morning dd { font-size: 1.05rem }
+}
+
 @media (width < 25rem) {
   .score-bug div { padding-inline: 6px }
   .score-bug .clock { min-width: 4.4rem }

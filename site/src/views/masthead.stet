@@ -40,7 +40,7 @@ pub view Masthead() {
       </div>
       <div><dt>"In line"</dt><dd>{broadcast.frame.line.size()}</dd></div>
       <div><dt>"Blinks"</dt><dd>{broadcast.morning.blinks_until(broadcast.minute).size}</dd></div>
-      <div class="wide-only"><dt>"Morning"</dt><dd>{broadcast.morning_number}</dd></div>
+      <div class="morning"><dt>"Morning"</dt><dd>{broadcast.morning_number}</dd></div>
     </dl>
   </header>
 }

@@ -21,3 +21,11 @@ pub view WingKey() {
     </text>
   </g>
 }
+
+// The key shrinks with the picture, so a small picture has its meaning spelled out below it.
+pub view KeyInWords() {
+  <p class="key-in-words">
+    <span><b>"Left wing"</b>" is time waited"</span>
+    <span><b>"Right wing"</b>" is time drinking"</span>
+  </p>
+}
