@@ -1,14 +1,17 @@
 // Who's winning the season.
 import ./roster { Player, Team, everyone, field_size, profile }
-import ./season { Season }
+import ./season { Round, Season }
 import ./standings { Rank }
 
 pub fn total_of(season: Season, player: Player) -> Int { season.rounds.sum(round => round[player]) }
 
-// `field` includes the total that's being ranked.
-fn rank_by_points(total: Int, field: [Int]) -> Rank {
-  ahead = field.count(other => other > total)
-  Rank { number: ahead + 1, is_shared: field.count(other => other == total) > 1 }
+fn rank_by_points(totals: [Int], own: Size) -> Rank {
+  require own < totals.size
+  claim result.is_shared
+    == any other in 0..totals.size { other != own and totals[other] == totals[own] }
+
+  ahead = totals.count(other => other > totals[own])
+  Rank { number: ahead + 1, is_shared: totals.count(other => other == totals[own]) > 1 }
 }
 
 pub fn season_rank(season: Season, player: Player) -> Rank {
@@ -16,7 +19,15 @@ pub fn season_rank(season: Season, player: Player) -> Rank {
   claim result.number == 1 + everyone().count(other => total_of(season, other) > own)
   claim result.is_shared == any other: Player { other != player and total_of(season, other) == own }
 
-  rank_by_points(total_of(season, player), everyone().map(other => total_of(season, other)))
+  totals = everyone().map(other => total_of(season, other))
+  prove every other: Player { totals[other] == total_of(season, other) }
+  rank_by_points(totals, player)
+}
+
+// Nobody is ranked below an equal, or level with someone who has more or fewer points.
+pub proof fn only_equals_share_a_season_rank(season: Season, one: Player, other: Player) {
+  claim (season_rank(season, one).number == season_rank(season, other).number)
+    == (total_of(season, one) == total_of(season, other))
 }
 
 // A team's row in the league table. `rounds` has its points in each round so far.
@@ -34,10 +45,31 @@ spec fn adds_up(side: Club, season: Season) -> Bool {
     and side.total == side.players.sum(player => total_of(season, player))
 }
 
+// Points add up the same way by round as by player.
+proof fn sums_agree(rounds: [Round], players: [Player]) {
+  claim rounds.map(round => players.sum(player => round[player])).sum()
+    == players.sum(player => rounds.sum(round => round[player]))
+
+  if rounds.size > 0 {
+    sums_agree(rounds[1..], players)
+    first_round_splits_off(rounds, players)
+  }
+}
+
+proof fn first_round_splits_off(rounds: [Round], players: [Player]) {
+  require rounds.size > 0
+  claim players.sum(player => rounds.sum(round => round[player]))
+    == players.sum(player => rounds[0][player])
+      + players.sum(player => rounds[1..].sum(round => round[player]))
+
+  if players.size > 0 { first_round_splits_off(rounds, players[1..]) }
+}
+
 fn club(season: Season, team: Team) -> Club {
   claim result.team == team and adds_up(result, season)
 
   members = everyone().filter(player => profile(player).team == team)
+  proof sums_agree(season.rounds, members)
   Club {
     team,
     players: members.sorted_by(player => -total_of(season, player)),
@@ -66,7 +98,7 @@ pub fn club_rank(clubs: [Club], row: Size) -> Rank {
   claim result.is_shared
     == any other in 0..clubs.size { other != row and clubs[other].total == own }
 
-  rank_by_points(clubs[row].total, clubs.map(each => each.total))
+  rank_by_points(clubs.map(each => each.total), row)
 }
 
 // The teams with nobody ahead of them, in the roster's order.

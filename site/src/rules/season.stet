@@ -87,8 +87,10 @@ pub fn Matchday.season_at(self, minute: Int) -> Season {
   spec opening = 5 * result.number - 4
   claim 1 <= result.rounds.size <= 5 and opening + result.rounds.size - 1 == @number
   claim every i, round in result.rounds {
-    frame = simulate_morning(opening + i).frames[if opening + i < @number { 180 } else { minute }]
-    every player: Player { round[player] == points_in(frame, player) }
+    if simulate_morning(opening + i) returns played {
+      frame = played.frames[if opening + i < @number { 180 } else { minute }]
+      every player: Player { round[player] == points_in(frame, player) }
+    }
   }
 
   Season {

@@ -32,6 +32,8 @@ type Riverbank { rng: Rng, line: Line, arrivals: List<Arrival>, thirst: List<Int
 
 // About one morning in five is a dud, and another is played in its place.
 pub fn simulate_morning(seed: Int) -> Morning {
+  claim result.frames.size == full_time + 1
+
   // Nobody who's billed as a queue jumper ends up with a patient loser's wings.
   claim every player in everyone() {
     tally = result.frames[full_time].tallies[player]
