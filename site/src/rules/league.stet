@@ -50,19 +50,7 @@ proof fn sums_agree(rounds: [Round], players: [Player]) {
   claim rounds.map(round => players.sum(player => round[player])).sum()
     == players.sum(player => rounds.sum(round => round[player]))
 
-  if rounds.size > 0 {
-    sums_agree(rounds[1..], players)
-    first_round_splits_off(rounds, players)
-  }
-}
-
-proof fn first_round_splits_off(rounds: [Round], players: [Player]) {
-  require rounds.size > 0
-  claim players.sum(player => rounds.sum(round => round[player]))
-    == players.sum(player => rounds[0][player])
-      + players.sum(player => rounds[1..].sum(round => round[player]))
-
-  if players.size > 0 { first_round_splits_off(rounds, players[1..]) }
+  if rounds.size > 0 { sums_agree(rounds[1..], players) }
 }
 
 fn club(season: Season, team: Team) -> Club {
