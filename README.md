@@ -23,8 +23,8 @@ It's a page of HTML and SVG, written in Stet. Stet's pages are experimental, and
 - Changing formation never loses your place, so leaving the lap returns to the moment at which you chose it. The slider, a link to a minute and a change of morning replace that moment with their own.
 - Point at a butterfly or its ribbon for a card and a slow replay. Click to follow it through every change. The turtle's card lists her blinks.
 - When the pointer leaves the picture, the card goes to whoever is followed, or else stays with whoever was last pointed at. Escape and Unfollow give it back to the leader.
-- Under 992 pixels wide, a strip below the picture has the card's name and figures. Its button brings the full card into view, and starts the replay afresh.
-- With a keyboard, use the finder, the box score and the shortcuts at the foot of the page. On a phone, the picture zooms.
+- Under 992 pixels wide, a strip below the picture has the card's name and this morning's figures. Its button brings the full card into view, and starts the replay afresh.
+- With a keyboard, use the finder, the box score and the shortcuts at the foot of the page. On a phone, the picture zooms. Where the picture is too small for its key to be read, a line below it says what each wing means.
 
 ## The season
 
@@ -57,6 +57,9 @@ These hold for any morning that can be recorded.
 - Everyone who's ever in line after the lineup has a big moment. It's their own, it happened at those places and with those rivals, and it gives away nothing of the future but their first minute in line. It shows an overtaking if they have been in one. Choosing the most dramatic is only tested.
 - The standings have each player once, in order of drinking and then waiting. Each team is listed once, with just its own players, best first, and the sum of their figures. Teams are ordered in the same way by those totals.
 - **Two players, or two teams, have the same rank exactly when both their figures are equal.** A rank is one more than the number ahead, and is marked as shared just when someone else has it. The result that's handed to the commentary has everyone with nobody ahead of them, in the roster's order. Writing ranks on the page, and giving out crowns and prizes, are only tested.
+- **A morning's points are as the season's rules say:** 5, 3 or 1 by the number ahead in a player's style, and none without a drink. Nobody earns less than someone of their style who did no better.
+- **A season depends only on the morning's number and the minute.** Its rounds are its own mornings, once each, with the earlier ones at full time, this one at that minute, and none that's later. That the page asks for the morning and the minute that it shows is only tested.
+- **Each team's total is both the sum of its rounds and the sum of its players' totals.** The league table lists each team once, most points first, with just its own players, best first. A season rank is one more than the number with more points, and is marked as shared just when someone else has as many. The leading teams and the top scorers are exactly those with nobody ahead of them. Listing equals in the roster's order in the table, and putting champions into words and prizes, are only tested.
 - At the end of a minute, the figures that a player's wings are sized from are their own, and during it they lie between those and the last minute's. The formula gives any two wings of up to 180 minutes the same area for each minute, to within rounding. Drawing them at that size is only tested.
 
 ### Checked as each morning is made
@@ -67,17 +70,20 @@ In every morning that's shown, every jumper ends up heavier on the right, most p
 
 No claim covers what's drawn, so page tests read it back and compare it with the morning.
 
-- **Wing areas share one scale.** Chromium measures both wings of all forty players against the key, in each of the four formations, both paused and in play, where it allows for the wingbeat. The two wings are checked to have one shape. A card and a replay each show wings through a lens of their own, which measures the same for every player.
+- **Wing areas share one scale.** Chromium measures both wings of all forty players against the key, in each of the five formations, both paused and in play, where it allows for the wingbeat. The two wings are checked to have one shape. A card and a replay each show wings through a lens of their own, which measures the same for every player.
 - **The commentary is true.** Every name and figure in it is checked against a plain count of who stood where, in simulated mornings and in nonsensical ones. So are the prizes.
-- **Wings, ribbons and commentary agree with one morning.** An audit compares the wings, the commentary, the score bug, the boards, the card, every rank on them, the prizes, the crowns, the box score's first page and who has a ribbon with the morning that's on. It runs after each step of several sessions that change the formation, the time and the morning. Another test reads the box score's other pages. Ribbons are stacked in the order of the line and end at their butterflies once those have landed, on later mornings too. A card says what its butterfly is seen to be doing.
+- **Wings, ribbons and commentary agree with one morning.** An audit compares the wings, the commentary, the score bug, the boards, the card, every rank on them, the season's points, call and honors, the prizes, the crowns, the box score's first page and who has a ribbon with the morning that's on. It runs after each step of several sessions that change the formation, the time and the morning. Another test reads the box score's other pages. Ribbons are stacked in the order of the line and end at their butterflies once those have landed, on later mornings too. A card says what its butterfly is seen to be doing.
 - **Anyone can be followed.** Nobody jumps when the formation, the time or the morning changes, even in mid-flight, and nobody shares a spot. A click follows whoever was pressed, though they move on, and no control covers the picture. A followed player keeps their ring and their card. Everyone's butterfly, ribbon, streamer, tag and replay have their team's color. That's read from the markup for all forty. To catch a style sheet that overrides it, test/team_colors.py counts the pixels that Chromium paints for one player from each team.
 - **Butterflies fly lopsided.** They tilt toward their larger wing whether paused or playing, and on cards and in replays. They swerve and lap that way too.
 - **Changing formation never loses your place,** to a part of a minute, and never starts or stops the morning. Holding the slider stops it for just that long, with a mouse or a finger.
-- **Narrow windows.** At a range of widths from 320 pixels up, the score bug, the tabs and the latest remark read whole. The strip says what the card does, lies against the picture, and never covers or moves it.
+- **Left wings cover nobody once all have landed on the riverbank.** The line is checked with the largest wing in every place, and the shell in generated mornings and the two that fill it most. Both use the wing's real outline, held still. Butterflies do cross while they change places, and a hover may brush a neighbor.
+- **The lap's words stay clear** of wings, crowns and name tags for a whole lap. Chromium checks that the prizes fit inside the track on the mornings with the most champions and Players of the Season.
+- A replay's hero has a halo that lies in front of their rival.
+- **Narrow windows.** At a range of widths from 320 pixels up, the score bug with the morning's number, the five tabs, what each wing means and the latest remark read whole, and the controls take at most three rows. The strip says what the card does, lies against the picture, and never covers or moves it.
 - The card and the rings are the right player's after random runs of pointing, following and letting go.
 - All forty get into the game, and the line fits the riverbank. The first hundred mornings keep their lines and their figures.
 - The pundit's circle is where the two ribbons cross, and a replay is slower than its minute was live.
-- The controls, the finder and the shortcuts.
+- The controls, the field, the address, the finder and the shortcuts.
 
 ## What the brief left open
 
@@ -91,10 +97,14 @@ No claim covers what's drawn, so page tests read it back and compare it with the
 - Equals are listed in the roster's order, each with a spot of their own. The boards and the box score write "=12", a card writes "joint 12th", and a podium step has the medal of its rank. Joint firsts share the Golden Tear or the Salt Cellar, and each champion wears a crown.
 - The other two prizes have one winner each. A tie for Patience of a Saint goes to whoever is listed lower in the standings, and one for Sharpest Elbows to whoever is listed higher. Between equals, that's the later in the roster for patience, and the earlier for elbows.
 - The strip shows without scrolling in a window that's about 700 pixels high or more. In a shorter one it may take a scroll, since it never covers the picture.
+- "As it stands" goes once the clock names 10:00, along with the last calls, since the figures are then final.
+- A morning's number is written in digits, so "007" is morning 7, and "2.0" and "1,000" are refused. Going to the morning that's on starts it again. The message is beside the field for an entry, and under the title for an address. It stays until the next change of morning.
+- The ticker has the season's call as its second line. On a phone, or if the last call takes two lines, it's only in the commentary box.
+- The line stands in trios, and the shell's perches go by the length of each wait. After a very busy morning, the last to finish hover above the shell.
 - Mornings are numbered, and the same number is always the same morning. The page starts paused for anyone who prefers reduced motion.
 
 ## The code
 
-In site/src, rules/ has the morning and what can be said about it, and chart/ has the geometry. Neither has any vars or views. broadcast.stet and spotlight.stet hold the state, and views/ draws it. Among the tests, rules/samples.tests has the plain count, and audit.tests has the audit, which should learn about any figure that's added to the page.
+In site/src, rules/ has the morning, the season and what can be said about them, and chart/ has the geometry. Neither has any vars or views. broadcast.stet and spotlight.stet hold the state, and views/ draws it. Among the tests, rules/samples.tests has the plain count, and audit.tests has the audit, which should learn about any figure that's added to the page.
 
-The page uses Stet's look, icons, tabs, combobox, shortcuts, data_table and zoomable. It leaves out the hover cards of tooltips, and dialog, since a card would chase a moving butterfly or cover the ribbons that it explains. The standings on the big screen aren't a data_table because they're a formation of the butterflies themselves. zoomable is only used on narrow screens, since elsewhere the whole picture can be read.
+The page uses Stet's look, icons, tabs, combobox, shortcuts, data_table and zoomable. It leaves out the hover cards of tooltips, and dialog, since a card would chase a moving butterfly or cover the ribbons that it explains. The standings and the league table aren't a data_table because they're formations of the butterflies themselves. The message about a morning's number isn't one of toasts, since it should stay until it's put right, and mustn't cover the picture. zoomable is only used on narrow screens, since elsewhere the whole picture can be read.
