@@ -26,6 +26,16 @@ It's a page of HTML and SVG, written in Stet. Stet's pages are experimental, and
 - Under 992 pixels wide, a strip below the picture has the card's name and this morning's figures. Its button brings the full card into view, and starts the replay afresh.
 - With a keyboard, use the finder, the box score and the shortcuts at the foot of the page. On a phone, the picture zooms. Where the picture is too small for its key to be read, a line below it says what each wing means.
 
+## Showing one team
+
+- **Show team** is a choice of All teams, which the page opens with, or one of the five.
+- With a team chosen, the queue draws just that team's butterflies and ribbons, in the line, in the reeds and on the shell. A proboscis goes with its butterfly. Nobody closes up, and the turtle, the key and the marks for places, times and blinks stay.
+- **Whoever you follow is drawn too, even from another team,** with their ring, ribbon and proboscis, until you let them go. The brief says that you can follow any individual through every transition, and that outranks the choice.
+- Those who aren't drawn can't be pointed at or clicked. Where a gap uncovers the turtle or a teammate's ribbon, that answers as it does anywhere else.
+- The other four formations always show all forty. The score bug, the strip above the slider, the commentary, the box score, the finder and the cards still cover the whole field.
+- The choice lasts through changes of time, formation and morning, and isn't in the address. Making it never moves the clock, starts or stops the morning, or changes the formation.
+- It changes no figure, rank, call or place in line, and going back to All teams gives the picture that you'd have had without it.
+
 ## The season
 
 - A season is five mornings, its rounds: mornings 1 to 5, 6 to 10, and so on.
