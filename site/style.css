@@ -80,6 +80,16 @@ dl.shortcuts dd { margin-right: 14px }
 .big-screen .zoomable { display: contents }
 .big-screen .zoomable .zoomable-buttons { position: static; order: 1; padding: 6px 12px 6px 0 }
 
+.team-choice {
+  display: flex;
+  gap: 8px;
+  align-items: center;
+  padding: 4px 12px 8px;
+  white-space: nowrap;
+}
+
+.team-choice select { width: auto }
+
 @media (width < 62rem) {
   .broadcast { grid-template-columns: minmax(0, 1fr); padding-inline: 8px }
 }

@@ -11,6 +11,7 @@ import ./views/finder { Finder }
 import ./views/masthead { Masthead }
 import ./views/stage { Stage }
 import ./views/strip { Strip }
+import ./views/team_choice { TeamChoice }
 import ./views/wing_key { KeyInWords }
 
 view Page() {
@@ -50,6 +51,7 @@ view BigScreen() {
       <p>"Point at anyone for a card. Click to follow."</p>
     </div>
     <tabs.Panel id="formations"><Stage/><Strip/><KeyInWords/></tabs.Panel>
+    <TeamChoice/>
     <Ticker/>
     <Controls/>
   </section>

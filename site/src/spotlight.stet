@@ -1,6 +1,7 @@
 // Who the viewer is interested in.
 import ./broadcast
-import ./rules/roster { Player, everyone }
+import ./chart/cast { is_drawn }
+import ./rules/roster { Player, Team, everyone }
 import ./rules/standings { standings }
 
 pub type Subject = butterfly(Player) | turtle
@@ -19,9 +20,16 @@ pub var replay_requests = 0
 pub live on_card =
   @pointed else @followed else @last_pointed else Subject.butterfly(standings(broadcast.frame)[0])
 
+// The team that the queue shows, or none for all of them.
+pub var shown_team: Team? = none
+
+pub live drawn_players = everyone().filter(
+  player => is_drawn(player, broadcast.formation, @shown_team, @followed == :butterfly(player))
+)
+
 // Someone who's followed stays marked while the viewer points at someone else.
 pub live marked_players =
-  everyone().filter(player => @pointed == :butterfly(player) or @followed == :butterfly(player))
+  @drawn_players.filter(player => @pointed == :butterfly(player) or @followed == :butterfly(player))
 
 pub fn point_at(subject: Subject) {
   @pointed = subject
@@ -44,5 +52,7 @@ pub fn clear() {
 pub fn toggle(subject: Subject) {
   if @followed == subject { clear() } else { follow(subject) }
 }
+
+pub fn show_team(team: Team?) { @shown_team = team }
 
 pub fn request_replay() { @replay_requests += 1 }

@@ -22,7 +22,7 @@ pub view Queue() {
     <TimeAxis/>
     <Streamers/>
     <Captions/>
-    if broadcast.frame.drinker() is some(drinker) {
+    if broadcast.frame.drinker() is some(drinker) and spotlight.drawn_players.has(drinker) {
       head = broadcast.positions[drinker] + Point(0.0, -8.0)
       <path class="proboscis" d="M {head.svg()} Q 872 150 876 218"/>
     }
@@ -32,6 +32,7 @@ pub view Queue() {
 // A marked player's ribbon is lifted out of the tangle.
 view Streamers() {
   live all = ribbons(broadcast.morning, broadcast.tape, broadcast.now)
+    .filter(ribbon => spotlight.drawn_players.has(ribbon.player))
 
   <g class="ribbons" class.dimmed={@all.any(ribbon => spotlight.marked_players.has(ribbon.player))}>
     for ribbon in @all if not spotlight.marked_players.has(ribbon.player) {

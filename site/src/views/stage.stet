@@ -1,7 +1,7 @@
 // The big screen.
 import extra/zoomable { Zoomable }
 import ../broadcast
-import ../rules/roster { everyone }
+import ../rules/roster { name, profile }
 import ../spotlight
 import ./boards { SeasonBoard, StandingsBoard, TeamsBoard }
 import ./butterfly { WingShapes }
@@ -33,14 +33,15 @@ view Picture() {
   // Small butterflies go on top, where they can be seen. Moving an element can lose a click on it,
   // so the pile is only sorted every ten minutes.
   live sorted_at = broadcast.minute / 10 * 10
-  live pile =
-    everyone().sorted_by(player => -broadcast.morning.frames[@sorted_at].tallies[player].waited)
+  live pile = spotlight.drawn_players.sorted_by(
+    player => -broadcast.morning.frames[@sorted_at].tallies[player].waited
+  )
 
   <svg
     class="stage"
     viewBox="0 0 1280 760"
     role="img"
-    aria-label="{broadcast.formation.title}: forty butterflies, whose figures are in the box score"
+    aria-label="{broadcast.formation.title}: {who_is_drawn()}, whose figures are in the box score"
     on.pointerleave={spotlight.look_away()}
   >
     <WingShapes/>
@@ -57,7 +58,16 @@ view Picture() {
     <WingKey/>
     for player in @pile { <Flier player={player}/> }
     if broadcast.formation == :lap { <Crowns/> }
-    for player in everyone() { <Handle player={player}/> }
+    for player in spotlight.drawn_players { <Handle player={player}/> }
     for player in spotlight.marked_players { <Marker player={player}/> }
   </svg>
+}
+
+fn who_is_drawn() -> Text {
+  if spotlight.shown_team is some(team) and broadcast.formation == :queue {
+    guests = spotlight.drawn_players.filter(player => profile(player).team != team)
+    (["the {team.title}"] + guests.map(guest => Text(name(guest)))).join(" and ")
+  } else {
+    "forty butterflies"
+  }
 }

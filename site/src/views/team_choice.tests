@@ -1,0 +1,213 @@
+import test_tabs { BrowserTab, css, wait }
+import ../chart/point { Point }
+import ../chart/riverbank { place_spot }
+import ../rules/roster { Player, everyone, name, profile }
+import ../viewer { let_everyone_land, paused_at, spot_of, text_of }
+
+with test_tabs
+
+const choice = "Show team"
+
+fn on_a_desktop(minute: Int, morning: Int = 1) -> BrowserTab {
+  tab = paused_at(minute, morning: morning)
+  tab.resize(1440, 900)
+  tab
+}
+
+fn named(wanted: Str) -> Player {
+  everyone().first_where(player => name(player) == wanted) else panic("{wanted} isn't playing")
+}
+
+// `part` is "player", "handle" or "ribbon".
+fn those_with(tab: BrowserTab, part: Str) -> List<Player> {
+  everyone().filter(player => tab.count(css("#{part}-{player}")) > 0)
+}
+
+fn expect_just(tab: BrowserTab, team: Team, guests: [Player] = []) {
+  wanted = everyone().filter(player => profile(player).team == team or guests.has(player))
+  expect those_with(tab, "player") == wanted and those_with(tab, "handle") == wanted
+  ribbons = those_with(tab, "ribbon")
+  expect not ribbons.is_empty() and ribbons.all(player => wanted.has(player))
+}
+
+fn expect_places(tab: BrowserTab, places: [(Str, Int)]) {
+  for (who, place) in places {
+    expect (spot_of(tab, named(who)) - place_spot(place - 1)).length() < 0.1
+  }
+}
+
+// Those who are drawn, and whose cards say this.
+fn those_who_are(tab: BrowserTab, doing: Str) -> List<Text> {
+  var found = List<Text>()
+  for player in those_with(tab, "player") {
+    tab.hover(css("#handle-{player}"))
+    if text_of(tab, ".doing") == doing { found.push(name(player)) }
+  }
+
+  found
+}
+
+// The clock and the formation.
+fn bearings(tab: BrowserTab) -> Text { text_of(tab, ".clock *, [role=tab][aria-selected=true]") }
+
+test "the Saints have the queue to themselves at 7:49, though a Bandit is drinking" {
+  set_time_limit(120s)
+  tab = on_a_desktop(49)
+  expect tab.value(choice) == "" and tab.count(css(".flier")) == 40
+  expect tab.count(css(".proboscis")) == 1
+  tab.type(choice, "Azure Saints")
+  expect_just(tab, :saints)
+  expect_places(tab, [("Afteryou", 4), ("Godot", 17), ("Old Cobalt", 20)])
+  expect those_who_are(tab, "Resting on the shell") == ["Prudence", "Deacon"]
+  expect those_who_are(tab, "Warming up in the reeds") == ["Sister Sky", "Bluebell", "Lucy Fur"]
+  expect tab.count(css(".proboscis")) == 0
+  expect text_of(tab, ".score-bug dd") == "7:49 | Vin Sidle | 21 | 2 | 1"
+  expect tab.name_of(css(".stage"))
+    == "The queue: the Azure Saints, whose figures are in the box score"
+}
+
+// Everyone's spot, wings and ribbon.
+fn marks(tab: BrowserTab) -> List<Text?> {
+  butterflies = everyone().flat_map(
+    player => ["", ".pose", ".waiting-wing", ".drinking-wing"].map(
+      part => tab.attribute(css("#player-{player} {part}"), "transform")
+    )
+  )
+
+  butterflies + those_with(tab, "ribbon").map(player => tab.attribute(css("#ribbon-{player}"), "d"))
+}
+
+fn click_at(tab: BrowserTab, spot: Point) {
+  tab.point_at(css(".stage"), spot.x, spot.y)
+  tab.pointer_down()
+  tab.pointer_up()
+}
+
+test "at 9:45 the Bandits answer the pointer and a gap doesn't, and All teams brings back the rest" {
+  set_time_limit(120s)
+  tab = on_a_desktop(165)
+  expect_places(tab, [("Bluebell", 5)])
+  before = marks(tab)
+  tab.type(choice, "Ember Bandits")
+  expect_just(tab, :bandits)
+  expect_places(tab, [("Zip Malone", 1), ("Cinders", 14)])
+  expect tab.count(css(".proboscis")) == 1 and those_who_are(tab, "Resting on the shell").size == 6
+  tab.hover(css("#handle-{named("Cinders")}"))
+  expect text_of(tab, "#card :is(h2, dd)").starts_with("Cinders | 12 min | 0 min | ")
+
+  // These are where Bluebell's body, wing and ribbon would be.
+  for behind in [0.0, 25.0, 120.0] {
+    click_at(tab, place_spot(4) - Point(behind, 0.0))
+    expect text_of(tab, "#card h2, .about button") == "Cinders | Follow"
+  }
+
+  tab.type(choice, "All teams")
+  expect marks(tab) == before
+  click_at(tab, place_spot(4))
+  expect text_of(tab, "#card h2, .about button") == "Bluebell | Unfollow"
+}
+
+test "the choice and the ring last into a new morning, and the address has only the morning" {
+  set_time_limit(120s)
+  tab = on_a_desktop(165)
+  tab.type(choice, "Azure Saints")
+  tab.click(css("#handle-{named("Godot")}"))
+  expect text_of(tab, ".marker, .doing") == "Godot | Resting on the shell"
+  tab.click("New morning")
+  tab.click("Pause")
+  tab.type("Time of morning", "60")
+  let_everyone_land()
+  expect_just(tab, :saints)
+  expect_places(tab, [("Bluebell", 12), ("Afteryou", 15), ("Old Cobalt", 17), ("Godot", 20)])
+  expect text_of(tab, ".marker") == "Godot" and tab.address() == "/?morning=2"
+  tab.reload()
+  expect tab.value(choice) == "" and tab.count(css(".flier")) == 40
+}
+
+test "the other formations show all forty, and the Rovers are alone again back in the queue" {
+  set_time_limit(120s)
+  tab = on_a_desktop(150, morning: 10)
+  tab.type(choice, "Verdigris Rovers")
+  for formation in ["Standings", "Teams", "Lap of honor", "Season"] {
+    tab.click(formation)
+    expect those_with(tab, "player") == everyone() and those_with(tab, "handle") == everyone()
+    expect tab.name_of(css(".stage")).starts_with("{formation}: forty butterflies")
+  }
+
+  expect text_of(tab, "#team-rovers .podium-rank") == "1"
+  expect text_of(tab, "#team-saints .podium-rank") == "2"
+  expect text_of(tab, "#team-rovers .points").ends_with(" | 48")
+  expect text_of(tab, "#team-saints .points").ends_with(" | 44")
+  tab.click("The queue")
+  let_everyone_land()
+  expect bearings(tab) == "Paused | 9:30 | The queue"
+  expect_just(tab, :rovers)
+  expect_places(tab, [("Fern Gully", 4), ("Just Kevin", 5), ("Dawdle", 13), ("Lichen", 16)])
+  expect those_who_are(tab, "Resting on the shell").size == 4
+}
+
+test "a team that's chosen in Season waits for the queue" {
+  set_time_limit(120s)
+  tab = on_a_desktop(179, morning: 10)
+  tab.click("Season")
+  tab.type(choice, "Orchid Nudgers")
+  wait(2s)
+  expect bearings(tab) == "Paused | 9:59 | Season" and tab.count(css(".flier")) == 40
+  expect text_of(tab, ".stage .title") == "Season 2, round 5, as it stands"
+  tab.click("The queue")
+  expect_just(tab, :nudgers)
+}
+
+test "someone who's followed from another team is drawn until they're let go" {
+  set_time_limit(120s)
+  vin = named("Vin Sidle")
+  tab = paused_at(49)
+  match each("before", "in the standings", "from the box score") {
+    "before" => {
+      tab.click(css("#handle-{vin}"))
+      tab.type(choice, "Azure Saints")
+    }
+    "in the standings" => {
+      tab.type(choice, "Azure Saints")
+      tab.click("Standings")
+      let_everyone_land()
+      tab.click(css("#handle-{vin}"))
+      tab.click("The queue")
+    }
+    else => {
+      tab.type(choice, "Azure Saints")
+      tab.click("Follow Vin Sidle")
+    }
+  }
+
+  expect_just(tab, :saints, guests: [vin])
+  expect text_of(tab, ".marker, #card h2") == "Vin Sidle | Vin Sidle"
+  expect tab.count(css(".lit #ribbon-{vin}")) == 1 and tab.count(css(".proboscis")) == 1
+  expect tab.name_of(css(".stage")).starts_with("The queue: the Azure Saints and Vin Sidle,")
+  tab.press("escape")
+  expect_just(tab, :saints)
+  expect tab.count(css(".marker, .dimmed, .proboscis")) == 0
+}
+
+test "someone who's hidden from under the pointer leaves no ring, and dims nobody" {
+  set_time_limit(120s)
+  tab = paused_at(49)
+  tab.type(choice, "Azure Saints")
+  tab.click("Standings")
+  let_everyone_land()
+  tab.hover(css("#handle-{named("Vin Sidle")}"))
+  expect text_of(tab, ".marker") == "Vin Sidle"
+  tab.press("1")
+  expect_just(tab, :saints)
+  expect tab.count(css(".marker, .dimmed")) == 0
+}
+
+test "a gap on the shell uncovers the turtle, who answers as ever" {
+  set_time_limit(120s)
+  tab = paused_at(49)
+  gap = spot_of(tab, named("Inchy"))
+  tab.type(choice, "Azure Saints")
+  click_at(tab, gap)
+  expect text_of(tab, "#card h2, .about button") == "Dolores | Unfollow"
+  expect_just(tab, :saints)
+}
