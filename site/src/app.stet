@@ -51,8 +51,6 @@ view BigScreen() {
       <p>"Point at anyone for a card. Click to follow."</p>
     </div>
     <tabs.Panel id="formations"><Stage/><Strip/><KeyInWords/></tabs.Panel>
-    <TeamChoice/>
-    <Ticker/>
-    <Controls/>
+    <div class="desk"><TeamChoice/><Ticker/><Controls/></div>
   </section>
 }

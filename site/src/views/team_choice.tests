@@ -2,7 +2,9 @@ import test_tabs { BrowserTab, css, wait }
 import ../chart/point { Point }
 import ../chart/riverbank { place_spot }
 import ../rules/roster { Player, everyone, name, profile }
-import ../viewer { let_everyone_land, paused_at, spot_of, text_of }
+import ../viewer {
+  ask_for_morning, let_everyone_land, paused_at, paused_phone, spot_of, text_of, tune_in,
+}
 
 with test_tabs
 
@@ -210,4 +212,70 @@ test "a gap on the shell uncovers the turtle, who answers as ever" {
   click_at(tab, gap)
   expect text_of(tab, "#card h2, .about button") == "Dolores | Unfollow"
   expect_just(tab, :saints)
+}
+
+test "at 320 by 640, the keyboard chooses the Chancers while the morning plays on" {
+  set_time_limit(120s)
+  tab = tune_in()
+  tab.resize(320, 640)
+  tab.focus(choice)
+
+  // In the choice, "p" is part of a name, and mustn't pause.
+  for key in each(["down", "down", "down"], ["s", "u", "l", "p"]) { tab.press(key) }
+  expect tab.value(choice) == "chancers" and bearings(tab) == "Live | 7:49 | The queue"
+  expect not tab.overflows_horizontally(css("html, .team-choice"))
+  wait(2500ms)
+  expect bearings(tab) == "Live | 7:52 | The queue"
+  tab.click("Next blink")
+  expect_just(tab, :chancers)
+  expect bearings(tab) == "Live | 7:56 | The queue"
+  expect tab.texts(css(".ticker .call"))[0].starts_with("Dolores BLINKS! That's number 3")
+}
+
+test "on a phone, a finger reaches the choice, and then the team's butterflies" {
+  set_time_limit(120s)
+  tab = paused_phone()
+  tab.resize(320, 640)
+  tab.tap(choice)
+  expect tab.is_focused(choice)
+  tab.type(choice, "Azure Saints")
+  expect_just(tab, :saints)
+  tab.tap(css("#handle-{named("Godot")}"))
+  expect text_of(tab, ".marker") == "Godot"
+}
+
+test "at any width, the choice reads whole and covers nothing, even a refusal" {
+  set_time_limit(180s)
+  tab = if each(true, false) { paused_phone() } else { paused_at(49) }
+  tab.type(choice, "Sulphur Chancers")
+  ask_for_morning(tab, "soon")
+  for width in [320, 390, 575, 576, 753, 754, 767, 768, 991, 992, 1117, 1118, 1440, 1920] {
+    tab.resize(width, 900)
+    (box, panel) = (tab.bounding_box(css(".team-choice")), tab.bounding_box(css(".big-screen")))
+    expect panel.x < box.x and box.x + box.width < panel.x + panel.width
+    expect not tab.overflows_horizontally(css("html, .team-choice, .team-choice select"))
+
+    // A select cuts its words off without overflowing. The longest name needs this much.
+    expect tab.bounding_box(choice).width >= 150.0
+    others = css(".stage, .ticker, .timeline, .big-screen button, .mornings :is(input, p)")
+    expect tab.bounding_boxes(others).count(other => other.overlaps(box)) == 0
+    mornings = tab.bounding_boxes(css(".mornings button"))
+    expect mornings.all(button => button.y < mornings[0].y + mornings[0].height)
+  }
+}
+
+test "on a desktop, the choice and all of the controls are in the first screen" {
+  set_time_limit(120s)
+  tab = paused_at(49)
+  for (width, height) in [(1024, 768), (1280, 800), (1440, 900), (1920, 1080)] {
+    tab.resize(width, height)
+    boxes = tab.bounding_boxes(css(".team-choice, .controls button"))
+    expect boxes.all(box => box.y + box.height <= F64(height))
+  }
+
+  // This window is too short for the mornings' row as it is, and the choice doesn't add another.
+  tab.resize(1280, 720)
+  expect tab.bounding_box(choice).y == tab.bounding_box("New morning").y
+  tab.click(choice)
+  expect tab.is_focused(choice)
 }
