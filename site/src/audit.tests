@@ -30,15 +30,17 @@ pub fn Audit.new(number: Int, minute: Int) -> Audit {
   Audit { number, morning, minute, tallies, ranked, rounds: counted_rounds(number, minute) }
 }
 
-// This has to hold at any instant, even partway through a minute or a flight.
-pub fn Audit.expect_agreement(self, tab: BrowserTab) {
-  for player in everyone() { @expect_wings(tab, "#player-{player}", player, @minute) }
+// This has to hold at any instant, even partway through a minute or a flight. `drawn` is who
+// should be on the big screen.
+pub fn Audit.expect_agreement(self, tab: BrowserTab, drawn: List<Player> = everyone()) {
+  expect tab.count(css(".flier")) == drawn.size
+  for player in drawn { @expect_wings(tab, "#player-{player}", player, @minute) }
   @expect_score_bug(tab)
   @expect_commentary(tab)
   @expect_box_score(tab)
   @expect_card(tab)
   match text_of(tab, "[role=tab][aria-selected=true]") {
-    "The queue" => @expect_queue(tab)
+    "The queue" => @expect_queue(tab, drawn)
     "Standings" => @expect_standings(tab)
     "Teams" => @expect_teams(tab)
     "Season" => @expect_season(tab)
@@ -155,14 +157,14 @@ fn Audit.account_of_blink(self, start: Int) -> Text {
   "{time_of_day(start)} · displaced {displaced} of {after.size}"
 }
 
-fn Audit.expect_queue(self, tab: BrowserTab) {
+fn Audit.expect_queue(self, tab: BrowserTab, drawn: [Player]) {
   frame = @morning.frames[@minute]
-  expect tab.count(css(".proboscis")) == (if @drinker() is none { 0 } else { 1 })
+  expect tab.count(css(".proboscis")) == drawn.count(player => @drinker() == player)
   expect tab.count(css(".stage .shut")) == (if frame.eye == :shut { 1 } else { 0 })
 
   // A ribbon that has ended is followed by a dot.
   running = everyone().filter(player => tab.count(css("#ribbon-{player}:last-child")) == 1)
-  expect running == frame.line.players.sorted()
+  expect running == frame.line.players.filter(player => drawn.has(player)).sorted()
 }
 
 fn Audit.expect_standings(self, tab: BrowserTab) {

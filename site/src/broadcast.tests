@@ -2,7 +2,7 @@ import random
 import test_tabs { BrowserTab, css, wait }
 import ./audit { Audit }
 import ./chart/playhead { Minute }
-import ./rules/roster { Player }
+import ./rules/roster { Player, Team, name, profile }
 import ./viewer { ask_for_morning, paused_at, spot_of, text_of, tune_in }
 
 with test_tabs
@@ -101,6 +101,65 @@ test "whatever the viewer does, nobody jumps and the page agrees with itself" {
 
   rng.shuffle(edit steps)
   sit_through(steps)
+}
+
+// A player's spot, pose and wings, and their ribbon if they have one.
+fn marks_of(tab: BrowserTab, player: Player) -> List<Text?> {
+  parts = ["", ".pose", ".waiting-wing", ".drinking-wing"]
+  marks = parts.map(part => tab.attribute(css("#player-{player} {part}"), "transform"))
+  ribbon = css("#ribbon-{player}")
+  if tab.count(ribbon) == 0 { marks } else { marks + [tab.attribute(ribbon, "d")] }
+}
+
+// All that a choice of team has to leave alone, apart from the butterflies and their ribbons.
+fn surroundings(tab: BrowserTab) -> List<Text> {
+  words = tab.texts(css(".score-bug, .stage text, #card, .ticker, .box-score td, .transcript li"))
+  counts = [".turtle", ".blink-band", ".sip"].map(part => "{tab.count(css(part))}")
+  words + counts + [tab.address()]
+}
+
+// The two tabs share a clock, so they can be compared in play and in mid-flight.
+test "a viewer who keeps changing team sees just a part of what one who never does sees" {
+  set_time_limit(240s)
+  var rng = random.new(each(1..=2))
+  var steps = Formation.all.flat_map(chosen => [Step.show(chosen), Step.show(:queue)])
+  steps.extend([:new_morning, :next_blink, :play_or_pause, :play_or_pause])
+  steps.extend([:slide_to(rng.below(180)), :slide_to(rng.below(180))])
+  rng.shuffle(edit steps)
+  (picky, plain) = (tune_in(), tune_in())
+  var number = 1, followed: Player? = none
+  for i, step in steps {
+    team = if i % 4 == 3 { none } else { Team.all.get(rng.below(5)) }
+    picky.type("Show team", team?.title else "All teams")
+    if i == 8 { followed = rng.below(40) }
+    for tab in [picky, plain] {
+      if i == 8 and followed is some(player) {
+        tab.type("Find a player", "{name(player)},")
+        tab.press("enter")
+      }
+
+      take_step(tab, step)
+    }
+
+    if step == :new_morning { number += 1 }
+    wait(600ms)
+    is_queue = text_of(plain, "[role=tab][aria-selected=true]") == "The queue"
+    drawn = everyone().filter(
+      player => not is_queue or team is none or team == profile(player).team or followed == player
+    )
+
+    for player in everyone() {
+      if drawn.has(player) {
+        expect marks_of(picky, player) == marks_of(plain, player)
+      } else {
+        expect picky.count(css("#player-{player}, #handle-{player}, #ribbon-{player}")) == 0
+      }
+    }
+
+    expect surroundings(picky) == surroundings(plain)
+    shown = plain.value("Time of morning").to_int() else panic("the slider has no minute")
+    Audit(number, shown).expect_agreement(picky, drawn: drawn)
+  }
 }
 
 // Just Kevin waits all through morning 1, so his left wing tells the time to a part of a minute.
