@@ -28,7 +28,7 @@ It's a page of HTML and SVG, written in Stet. Stet's pages are experimental, and
 
 ## Showing one team
 
-- **Show team** is a choice of All teams, which the page opens with, or one of the five.
+- **Show team** is a choice of All teams, which the page opens with, or one of the five. It's after New morning, or on a line above the ticker where the big screen is narrow. While it has the focus, letters pick a team by name and aren't shortcuts.
 - With a team chosen, the queue draws just that team's butterflies and ribbons, in the line, in the reeds and on the shell. A proboscis goes with its butterfly. Nobody closes up, and the turtle, the key and the marks for places, times and blinks stay.
 - **Whoever you follow is drawn too, even from another team,** with their ring, ribbon and proboscis, until you let them go. The brief says that you can follow any individual through every transition, and that outranks the choice.
 - Those who aren't drawn can't be pointed at or clicked. Where a gap uncovers the turtle or a teammate's ribbon, that answers as it does anywhere else.
@@ -70,6 +70,7 @@ These hold for any morning that can be recorded.
 - **A morning's points are as the season's rules say:** 5, 3 or 1 by the number ahead in a player's style, and none without a drink. Nobody earns less than someone of their style who did no better.
 - **A season depends only on the morning's number and the minute.** Its rounds are its own mornings, once each, with the earlier ones at full time, this one at that minute, and none that's later. That the page asks for the morning and the minute that it shows is only tested.
 - **Each team's total is both the sum of its rounds and the sum of its players' totals.** The league table lists each team once, most points first, with just its own players, best first. A season rank is one more than the number with more points, and is marked as shared just when someone else has as many. The leading teams and the top scorers are exactly those with nobody ahead of them. Listing equals in the roster's order in the table, and putting champions into words and prizes, are only tested.
+- **The rule for who's drawn** leaves out exactly those who are outside the chosen team and aren't followed, and only in the queue. That the page draws by it is only tested.
 - At the end of a minute, the figures that a player's wings are sized from are their own, and during it they lie between those and the last minute's. The formula gives any two wings of up to 180 minutes the same area for each minute, to within rounding. Drawing them at that size is only tested.
 
 ### Checked as each morning is made
@@ -84,12 +85,13 @@ No claim covers what's drawn, so page tests read it back and compare it with the
 - **The commentary is true.** Every name and figure in it is checked against a plain count of who stood where, in simulated mornings and in nonsensical ones. So are the prizes.
 - **Wings, ribbons and commentary agree with one morning.** An audit compares the wings, the commentary, the score bug, the boards, the card, every rank on them, the season's points, call and honors, the prizes, the crowns, the box score's first page and who has a ribbon with the morning that's on. It runs after each step of several sessions that change the formation, the time and the morning. Another test reads the box score's other pages. Ribbons are stacked in the order of the line and end at their butterflies once those have landed, on later mornings too. A card says what its butterfly is seen to be doing.
 - **Anyone can be followed.** Nobody jumps when the formation, the time or the morning changes, even in mid-flight, and nobody shares a spot. A click follows whoever was pressed, though they move on, and no control covers the picture. A followed player keeps their ring and their card. Everyone's butterfly, ribbon, streamer, tag and replay have their team's color. That's read from the markup for all forty. To catch a style sheet that overrides it, test/team_colors.py counts the pixels that Chromium paints for one player from each team.
+- **Choosing a team only hides the others.** Two tabs go through the same changes of formation, time and morning, paused and in play, and one of them keeps changing team. Each butterfly and ribbon that it draws is just as in the other, and so are the figures, ranks and calls. The choice is tried by keyboard and by touch, and reads whole from 320 pixels up. A test can't tap the browser's own list of options, so it taps the choice and then sets it.
 - **Butterflies fly lopsided.** They tilt toward their larger wing whether paused or playing, and on cards and in replays. They swerve and lap that way too.
 - **Changing formation never loses your place,** to a part of a minute, and never starts or stops the morning. Holding the slider stops it for just that long, with a mouse or a finger.
 - **Left wings cover nobody once all have landed on the riverbank.** The line is checked with the largest wing in every place, and the shell in generated mornings and the two that fill it most. Both use the wing's real outline, held still. Butterflies do cross while they change places, and a hover may brush a neighbor.
 - **The lap's words stay clear** of wings, crowns and name tags for a whole lap. Chromium checks that the prizes fit inside the track on the mornings with the most champions and Players of the Season.
 - A replay's hero has a halo that lies in front of their rival.
-- **Narrow windows.** At a range of widths from 320 pixels up, the score bug with the morning's number, the five tabs, what each wing means and the latest remark read whole, and the controls take at most three rows. The strip says what the card does, lies against the picture, and never covers or moves it.
+- **Narrow windows.** At a range of widths from 320 pixels up, the score bug with the morning's number, the five tabs, what each wing means and the latest remark read whole, and the playback controls take at most three rows. The strip says what the card does, lies against the picture, and never covers or moves it.
 - The card and the rings are the right player's after random runs of pointing, following and letting go.
 - All forty get into the game, and the line fits the riverbank. The first hundred mornings keep their lines and their figures.
 - The pundit's circle is where the two ribbons cross, and a replay is slower than its minute was live.
@@ -117,4 +119,4 @@ No claim covers what's drawn, so page tests read it back and compare it with the
 
 In site/src, rules/ has the morning, the season and what can be said about them, and chart/ has the geometry. Neither has any vars or views. broadcast.stet and spotlight.stet hold the state, and views/ draws it. Among the tests, rules/samples.tests has the plain count, and audit.tests has the audit, which should learn about any figure that's added to the page.
 
-The page uses Stet's look, icons, tabs, combobox, shortcuts, data_table and zoomable. It leaves out the hover cards of tooltips, and dialog, since a card would chase a moving butterfly or cover the ribbons that it explains. The standings and the league table aren't a data_table because they're formations of the butterflies themselves. The message about a morning's number isn't one of toasts, since it should stay until it's put right, and mustn't cover the picture. zoomable is only used on narrow screens, since elsewhere the whole picture can be read.
+The page uses Stet's look, icons, tabs, combobox, shortcuts, data_table and zoomable. It leaves out the hover cards of tooltips, and dialog, since a card would chase a moving butterfly or cover the ribbons that it explains. The standings and the league table aren't a data_table because they're formations of the butterflies themselves. The message about a morning's number isn't one of toasts, since it should stay until it's put right, and mustn't cover the picture. Show team is a plain select and not the one in menus, since its options need no markup and a phone has its own picker for it. zoomable is only used on narrow screens, since elsewhere the whole picture can be read.
