@@ -57,25 +57,46 @@ The simulation decides only who stands where and when the eye is shut. A `Mornin
 
 ### Proved
 
-These hold for any morning that can be recorded.
+These rules hold on every morning. The proofs cover working out the answers, and stop short of the page. Asking for the right morning, minute and team, and turning the answers into pictures, words, crowns and prizes, are only tested.
 
-- **Only one butterfly drinks at a time.** No two gain drinking time in the same minute, and the whole field never has more of it than the minutes that have passed.
-- A minute at the front of the line with the eye open adds one to a butterfly's drinking. Any other minute in line adds one to its waiting. Nothing else changes either figure.
+**The line**
+
+- **Only one butterfly drinks at a time.** The whole field never has more drinking time than the minutes that have passed.
+- A minute at the front with the eye open adds one to a butterfly's drinking. Any other minute in line adds one to its waiting. Nothing else changes either figure.
 - Nobody holds two places in line.
-- A butterfly counts as overtaking exactly those who were in line, weren't behind it, and now are, each of them once. Two can't overtake each other at once.
-- Each play that's handed to the commentary really happened in that minute. No sip, blink or departure after a drink is left out, and nor is the result. Unless a blink begins, a minute's biggest overtaking is called, or failing that an arrival. Blinks are numbered in order, and a lull goes to the longest wait without a drink. The wording, and that no arrival is missed, are only tested.
-- Everyone who's ever in line after the lineup has a big moment. It's their own, it happened at those places and with those rivals, and it gives away nothing of the future but their first minute in line. It shows an overtaking if they have been in one. Choosing the most dramatic is only tested.
-- The standings have each player once, in order of drinking and then waiting. Each team is listed once, with just its own players, best first, and the sum of their figures. Teams are ordered in the same way by those totals.
-- **Two players, or two teams, have the same rank exactly when both their figures are equal.** A rank is one more than the number ahead, and is marked as shared just when someone else has it. The result that's handed to the commentary has everyone with nobody ahead of them, in the roster's order. Writing ranks on the page, and giving out crowns and prizes, are only tested.
+- A butterfly overtakes exactly those who were in line and not behind it a minute ago, and are behind it now. Each counts once, and two can't overtake each other at once.
+
+**The wings, and who's drawn**
+
+- At the end of a minute, the figures for a player's wings are that player's own. During it, they lie between those and the last minute's.
+- The formula for a wing's size gives every minute the same area, to within rounding, up to the full 180.
+- The rule for Show team hides exactly those who are on another team and aren't followed, and only in the queue.
+
+**The commentary and the replays**
+
+- Every event that's picked for the commentary really happened in that minute, and blinks are numbered in order.
+- It always picks the start of a drink, the start of a blink, a drinker's departure and the result. The result has everyone with nobody ahead of them, in the roster's order.
+- Unless a blink starts in that minute, it also picks the biggest overtaking, or an arrival if nobody overtook. That no arrival is missed is only tested.
+- If it picks someone to fill a lull, they've waited longest of those in line who haven't drunk.
+- Everyone who's in line at any time from 7:01 has a big moment of their own, with the true minute, places and rivals. It's an overtaking if they've been in one so far. It's never from the future, except to preview their first minute in line. That it's their most dramatic moment is only tested.
+
+**The standings**
+
+- Each player is listed once, in order of drinking and then waiting.
+- Each team is listed once, with just its own players, best first. Its figures are the sums of theirs, and teams are ordered as players are.
+- **Two players, or two teams, share a rank exactly when both their figures are equal.** A rank is one more than the number ahead, and is marked as shared only when it is.
+
+**The season**
+
 - **A morning's points are as the season's rules say:** 5, 3 or 1 by the number ahead in a player's style, and none without a drink. Nobody earns less than someone of their style who did no better.
-- **A season depends only on the morning's number and the minute.** Its rounds are its own mornings, once each, with the earlier ones at full time, this one at that minute, and none that's later. That the page asks for the morning and the minute that it shows is only tested.
-- **Each team's total is both the sum of its rounds and the sum of its players' totals.** The league table lists each team once, most points first, with just its own players, best first. A season rank is one more than the number with more points, and is marked as shared just when someone else has as many. The leading teams and the top scorers are exactly those with nobody ahead of them. Listing equals in the roster's order in the table, and putting champions into words and prizes, are only tested.
-- **The rule for who's drawn** leaves out exactly those who are outside the chosen team and aren't followed, and only in the queue. That the page draws by it is only tested.
-- At the end of a minute, the figures that a player's wings are sized from are their own, and during it they lie between those and the last minute's. The formula gives any two wings of up to 180 minutes the same area for each minute, to within rounding. Drawing them at that size is only tested.
+- **A season depends only on the morning's number and the minute.** It counts each of its earlier mornings once, at full time, this one up to that minute, and none that's later.
+- **A team's total is both the sum of its rounds and the sum of its players' totals.** Adding up one player's rounds into their total is only tested.
+- The league table lists each team once, most points first, with just its own players, best first. That equals are in the roster's order there is only tested.
+- A season rank is one more than the number with more points, and is marked as shared exactly when someone else has as many. The leading teams and the top scorers are exactly those with nobody ahead of them.
 
 ### Checked as each morning is made
 
-In every morning that's shown, every jumper ends up heavier on the right, most patient souls end up heavier on the left, and every blink reorders the line. The simulation checks its own morning for these, and plays another in the one case in five that falls short. A claim keeps the check on jumpers in place, and the tests check all three rules separately. That it always finds a morning is only tested.
+In every morning that's shown, every jumper ends up heavier on the right, most patient souls end up heavier on the left, and every blink reorders the line. The simulation checks each morning for these, and plays another in the one case in five that falls short. It's proved that no morning gets past that check with a jumper the wrong way round. The other two checks are only tested, and so is that a good morning is always found.
 
 ### Only tested
 
