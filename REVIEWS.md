@@ -27,3 +27,43 @@ README.md gives both as deliberate, and both depart from the Show team ticket. T
 - **Odd morning numbers** in the field and the address: both ends of the range, empty, signed, forty digits, other scripts' digits, broken escapes, and the same one twice.
 
 No other browser was tried, nor a real phone or a screen reader.
+
+## 2027-01-08, again, at 6d38f0a
+
+This looked where the review above didn't, and what that one found is still open. There are three more bugs, worst first, and two things for the owner to decide. All were seen on the built page, in headless Chromium.
+
+### Bug: a click on a ribbon is lost if the mouse moves a pixel
+
+- **Input:** on morning 1, paused at 7:49, point at Julep's ribbon and press Escape, so that it isn't lit. Press the mouse button, move one pixel, and let go. In play it needs no Escape: rest the pointer in the tangle, and click that way on a ribbon that has slid under it.
+- **Right answer:** you're following Julep, as you are if the mouse stays quite still. README.md says "A click follows whoever was pressed, though they move on".
+- **What it did:** Julep got the ring and the card, so it looked as if it had worked. But nobody was followed, the card's button still said Follow, and the ring lasts only until the pointer leaves the picture.
+- In play, with the pointer resting for 0.4 seconds before each click, this lost 4 of 28 clicks on ribbons: every one whose ribbon wasn't lit yet. With a still mouse it lost none of 33.
+
+### Bug: the morning can stay frozen after the slider is let go
+
+- **Input:** in play, hold the slider with the left button, and press the middle or the right one too. Let go of the left, move off the slider, and let go of the other.
+- **Right answer:** the morning plays on. README.md says that holding the slider "stops it for just that long".
+- **What it did:** the score bug said Live, but the clock stayed at 8:22 with no button down. Pause and Play didn't free it. New morning then stuck at 7:00, and Next blink at 7:19. Clicking the slider again freed it.
+- It also froze when the window went from 1440 pixels wide to 600 during a hold, and the button came up off the slider.
+
+### Bug, very small: the longest last call is cut off
+
+- **Input:** open `?morning=21420` in a window 992 pixels wide, and choose Lap of honor.
+- **Right answer:** the ticker has the whole remark. README.md says that the latest one reads whole, and 992 is among the widths that it's tested at.
+- **What it did:** it stops at "They think it's all sodium. It", without "is now!". It fits from 996 pixels, and the other five mornings with four champions fit at 992.
+
+### For the owner to decide
+
+1. **Zooming by a double tap can lose the player that you follow.** On morning 1 at 390 by 800, tap Godot, and then double-tap the turtle's head or Lady Barge. The picture zooms, and you're following nobody. A double tap on the sky zooms and keeps Godot. Should a zoom's taps count as clicks?
+2. **The league table needs a narrow font, and the page brings none.** With only Liberation Sans and Serif installed, open morning 10 at 10:00 in Season. The rule's last words run under the key, and Marge's wing covers the end of "Sulphur Chancers". Do such machines matter?
+
+### What was tried, and found right
+
+- **All 100000 mornings,** through the rules alone: no blink's second minute puts the line back in order, and no left wing covers anyone at 9:45, 9:52 or 10:00. Morning 17603, whose shell is piled highest, was looked at too.
+- **Replays:** all forty, at five times of five mornings. Each has one, and no word of a finished replay leaves its screen.
+- **Presses:** on wings as the clock passes a tenth minute, and by mouse on the zoomed picture. Holding the slider through Tab, the lap's shortcut, the wheel, a second finger and turning the phone.
+- **Keys and the address:** shortcuts while the slider has the focus, Escape in the finder, holding Enter on New morning, the box score's page size and its focus as rows move, Back, and an address with other parts.
+- **Long use:** a whole morning took 231 seconds and ended in the lap. Through 240 changes of morning, with constant pointing, the page didn't slow, and its heap reached only 7 MB.
+- **Settings:** forced colors, where all can be read though the blink marks above the slider vanish, and an Arabic locale.
+
+Again, no other browser was tried, nor a real phone or a screen reader.
