@@ -1,7 +1,9 @@
-import test_tabs { BrowserTab, css }
+import random
+import test_tabs { BrowserTab, css, wait }
 import ../chart/point { Point }
 import ../rules/roster { Player, name }
-import ../viewer { numbers_in, paused_at, text_of }
+import ../rules/simulation { simulate_morning }
+import ../viewer { let_everyone_land, numbers_in, paused_at, spot_of, text_of }
 
 with test_tabs
 
@@ -48,4 +50,88 @@ test "a click on Julep's unlit ribbon follows her though it slips a pixel, and a
   click_and_slip(tab, spot)
   tab.hover("New morning")
   expect focus_of(tab) == "Lady Barge | Follow"
+}
+
+type Part = ribbon | butterfly | turtle
+
+// What happens while the button is down. Most of these redraw or remove the part that was pressed.
+type Upset = slip | slip_in_play | change_of_formation | skip_to_a_blink
+
+fn upset_press(tab: BrowserTab, upset: Upset, slipped_to: Point) {
+  match upset {
+    :slip => point_to(tab, slipped_to)
+    :slip_in_play => {
+      tab.press("p")
+      wait(400ms)
+      point_to(tab, slipped_to)
+    }
+    :change_of_formation => tab.press("2")
+    :skip_to_a_blink => tab.press("b")
+  }
+
+  wait(400ms)
+}
+
+// Goes back to the queue, paused at 7:49, with nobody followed.
+fn start_over(tab: BrowserTab) {
+  tab.press("escape")
+  tab.press("1")
+  if text_of(tab, ".clock dt") == "Live" { tab.press("p") }
+  tab.type("Time of morning", "49")
+  let_everyone_land()
+}
+
+test "a click follows whoever was pressed, or lets them go, whatever happens during the press" {
+  set_time_limit(240s)
+  (width, part) = (each(1440, 600), Part.all[each(0..3)])
+  var rng = random.new(width), lost_to = List<Upset>()
+  line = simulate_morning(1).frames[49].line.players
+  tab = paused_at(49)
+  tab.resize(width, 900)
+  for upset in Upset.all {
+    for was_followed in [false, true] {
+      start_over(tab)
+      player = line[rng.below(line.size)]
+      (pressed, spot) = match part {
+        :ribbon => (name(player), rest_on_ribbon(tab, player))
+        :butterfly => (name(player), spot_of(tab, player))
+        :turtle => ("Dolores", Point(1000.0, 240.0))
+      }
+
+      point_to(tab, spot)
+      tab.press("escape")
+      if was_followed {
+        tab.type("Find a player", pressed)
+        tab.press("enter")
+      }
+
+      tab.pointer_down()
+      upset_press(tab, upset, spot + Point(2.5, 0.0).turned(6.3 * rng.float()))
+      tab.pointer_up()
+      tab.hover("Next blink")
+      followed = if tab.is_visible("Unfollow") { text_of(tab, "#card h2") } else { "nobody" }
+      if followed != (if was_followed { "nobody" } else { pressed }) { lost_to.push(upset) }
+    }
+  }
+
+  expect lost_to == []
+}
+
+test "only a click follows anyone, and not another button, a pan or a press that began elsewhere" {
+  set_time_limit(120s)
+  (eye, sky) = (Point(903.0, 196.0), Point(700.0, 30.0))
+  tab = paused_at(49)
+  tab.right_click(css(".turtle .pupil"))
+  expect not tab.is_visible("Unfollow")
+  for (width, from, to) in [(1440, sky, eye), (600, eye, Point(1000.0, 240.0)), (600, sky, sky)] {
+    tab.resize(width, 900)
+    point_to(tab, from)
+    tab.pointer_down()
+    point_to(tab, to)
+    tab.pointer_up()
+    expect not tab.is_visible("Unfollow")
+  }
+
+  tab.click(css("#handle-{julep}"))
+  expect tab.is_visible("Unfollow")
 }
