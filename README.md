@@ -22,6 +22,7 @@ It's a page of HTML and SVG, written in Stet. Stet's pages are experimental, and
 - Switch to the **standings**, the **teams** or the **season**, and the field flies there. The **lap of honor** comes at full time, and choosing it early shows the end.
 - Changing formation never loses your place, so leaving the lap returns to the moment at which you chose it. The slider, a link to a minute and a change of morning replace that moment with their own.
 - Point at a butterfly or its ribbon for a card and a slow replay. Click to follow it through every change. The turtle's card lists her blinks.
+- A click follows whoever was pressed, or lets them go if they were followed, even if the mouse slips or the picture changes before the button comes up.
 - When the pointer leaves the picture, the card goes to whoever is followed, or else stays with whoever was last pointed at. Escape and Unfollow give it back to the leader.
 - Under 992 pixels wide, a strip below the picture has the card's name and this morning's figures. Its button brings the full card into view, and starts the replay afresh.
 - With a keyboard, use the finder, the box score and the shortcuts at the foot of the page. On a phone, the picture zooms. Where the picture is too small for its key to be read, a line below it says what each wing means.
@@ -105,7 +106,7 @@ No claim covers what's drawn, so page tests read it back and compare it with the
 - **Wing areas share one scale.** Chromium measures both wings of all forty players against the key, in each of the five formations, both paused and in play, where it allows for the wingbeat. The two wings are checked to have one shape. A card and a replay each show wings through a lens of their own, which measures the same for every player.
 - **The commentary is true.** Every name and figure in it is checked against a plain count of who stood where, in simulated mornings and in nonsensical ones. So are the prizes.
 - **Wings, ribbons and commentary agree with one morning.** An audit compares the wings, the commentary, the score bug, the boards, the card, every rank on them, the season's points, call and honors, the prizes, the crowns, the box score's first page and who has a ribbon with the morning that's on. It runs after each step of several sessions that change the formation, the time and the morning. Another test reads the box score's other pages. Ribbons are stacked in the order of the line and end at their butterflies once those have landed, on later mornings too. A card says what its butterfly is seen to be doing.
-- **Anyone can be followed.** Nobody jumps when the formation, the time or the morning changes, even in mid-flight, and nobody shares a spot. A click follows whoever was pressed, though they move on, and no control covers the picture. A followed player keeps their ring and their card. Everyone's butterfly, ribbon, streamer, tag and replay have their team's color. That's read from the markup for all forty. To catch a style sheet that overrides it, test/team_colors.py counts the pixels that Chromium paints for one player from each team.
+- **Anyone can be followed.** Nobody jumps when the formation, the time or the morning changes, even in mid-flight, and nobody shares a spot. A click follows whoever was pressed, though they move on, the mouse slips or the formation changes, and no control covers the picture. A followed player keeps their ring and their card. Everyone's butterfly, ribbon, streamer, tag and replay have their team's color. That's read from the markup for all forty. To catch a style sheet that overrides it, test/team_colors.py counts the pixels that Chromium paints for one player from each team.
 - **Choosing a team only hides the others.** Two tabs go through the same changes of formation, time and morning, paused and in play, and one of them keeps changing team. Each butterfly and ribbon that it draws is just as in the other, and so are the figures, ranks and calls. The choice is tried by keyboard and by touch, and reads whole from 320 pixels up. A test can't tap the browser's own list of options, so it taps the choice and then sets it.
 - **Butterflies fly lopsided.** They tilt toward their larger wing whether paused or playing, and on cards and in replays. They swerve and lap that way too.
 - **Changing formation never loses your place,** to a part of a minute, and never starts or stops the morning. Holding the slider stops it for just that long, with a mouse or a finger.

@@ -13,6 +13,10 @@ pub var followed: Subject? = none
 // This outlasts the pointing, so that the viewer can reach the card without losing it.
 var last_pointed: Subject? = none
 
+// A press on the picture reaches the part that it's on, if any, and then the picture as a whole.
+var under_new_press: Subject? = none
+var under_press: Subject? = none
+
 // The card's replay starts afresh each time that this goes up.
 pub var replay_requests = 0
 
@@ -52,6 +56,15 @@ pub fn clear() {
 pub fn toggle(subject: Subject) {
   if @followed == subject { clear() } else { follow(subject) }
 }
+
+pub fn aim_press_at(subject: Subject) { @under_new_press = subject }
+
+pub fn begin_press() { @under_press = @under_new_press.take() }
+
+pub fn cancel_press() { @under_press = none }
+
+// A press counts once, however many events report its end.
+pub fn finish_press() { toggle(@under_press.take() else return) }
 
 pub fn show_team(team: Team?) { @shown_team = team }
 

@@ -3,7 +3,7 @@ import test_tabs { BrowserTab, css, wait }
 import ../chart/point { Point }
 import ../rules/roster { Player, name }
 import ../rules/simulation { simulate_morning }
-import ../viewer { let_everyone_land, numbers_in, paused_at, spot_of, text_of }
+import ../viewer { let_everyone_land, numbers_in, paused_at, paused_phone, spot_of, text_of }
 
 with test_tabs
 
@@ -115,6 +115,18 @@ test "a click follows whoever was pressed, or lets them go, whatever happens dur
   }
 
   expect lost_to == []
+}
+
+test "a tap follows whoever was touched, though they've flown off before the finger lifts" {
+  set_time_limit(120s)
+  tab = paused_phone()
+  tab.click("Lap of honor")
+  spot = spot_of(tab, julep)
+  tab.finger_down(css(".stage"), spot.x, spot.y)
+  wait(1s)
+  expect (spot_of(tab, julep) - spot).length() > 100.0
+  tab.finger_up()
+  expect focus_of(tab) == "Julep | Julep | Unfollow"
 }
 
 test "only a click follows anyone, and not another button, a pan or a press that began elsewhere" {

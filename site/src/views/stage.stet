@@ -7,6 +7,7 @@ import ./boards { SeasonBoard, StandingsBoard, TeamsBoard }
 import ./butterfly { WingShapes }
 import ./finale { Crowns, Finale }
 import ./flier { Flier, Handle, Marker }
+import ./pointable { Pressable, lift }
 import ./queue { Queue }
 import ./scenery { Backdrop }
 import ./wing_key { WingKey }
@@ -23,7 +24,8 @@ pub view Stage() {
   }
 
   if @window_width < 768 {
-    <Zoomable label="The big screen" most={4.0}><Picture/></Zoomable>
+    // The frame keeps a lift from reaching the picture.
+    <Zoomable label="The big screen" most={4.0} on.pointerup={lift(event)}><Picture/></Zoomable>
   } else {
     <Picture/>
   }
@@ -45,21 +47,23 @@ view Picture() {
     on.pointerleave={spotlight.look_away()}
   >
     <WingShapes/>
-    <Backdrop/>
-    <g class="scene" key={broadcast.formation}>
-      match broadcast.formation {
-        :queue => <Queue/>
-        :standings => <StandingsBoard/>
-        :teams => <TeamsBoard/>
-        :lap => <Finale/>
-        :season => <SeasonBoard/>
-      }
-    </g>
-    <WingKey/>
-    for player in @pile { <Flier player={player}/> }
-    if broadcast.formation == :lap { <Crowns/> }
-    for player in spotlight.drawn_players { <Handle player={player}/> }
-    for player in spotlight.marked_players { <Marker player={player}/> }
+    <Pressable>
+      <Backdrop/>
+      <g class="scene" key={broadcast.formation}>
+        match broadcast.formation {
+          :queue => <Queue/>
+          :standings => <StandingsBoard/>
+          :teams => <TeamsBoard/>
+          :lap => <Finale/>
+          :season => <SeasonBoard/>
+        }
+      </g>
+      <WingKey/>
+      for player in @pile { <Flier player={player}/> }
+      if broadcast.formation == :lap { <Crowns/> }
+      for player in spotlight.drawn_players { <Handle player={player}/> }
+      for player in spotlight.marked_players { <Marker player={player}/> }
+    </Pressable>
   </svg>
 }
 
