@@ -4,15 +4,11 @@
 Stet's page tests can read the markup, but not what a style sheet makes of it. So this has Chromium
 photograph each mark by itself, and counts its pixels.
 """
-import http.server
 import json
-import os
-import shutil
-import signal
-import subprocess
 import sys
-import tempfile
-import threading
+
+sys.dont_write_bytecode = True
+from chromium import open_tab
 
 # The roster has eight of each team, in this order.
 TEAM_COLORS = ["#ff8542", "#4cc3ff", "#ffdf4f", "#ff74c3", "#62eab0"]
@@ -25,8 +21,6 @@ PLAYERS = [4, 12, 19, 29, 33]
 LEAST_SHARE = 0.2
 
 HELPERS = """
-const find = selector => document.querySelector(selector);
-const drawn = () => new Promise(requestAnimationFrame);
 const mask = new CSSStyleSheet();
 document.adoptedStyleSheets = [mask];
 
@@ -57,71 +51,11 @@ async function shareOf(color, png) {
   return painted && matching / painted;
 }
 
-async function until(condition) {
-  while (!condition()) await drawn();
-}
-
-// Butterflies stop swaying once the last of them has landed.
-const landed = () => until(() => !find(".pose:not([transform^='translate(0.0 0.0)'])"));
-
-function slideTo(minute) {
-  find("[type=range]").value = minute;
-  find("[type=range]").dispatchEvent(new Event("input", { bubbles: true }));
-  return drawn();
-}
-
 function pointAt(player) {
   find(`#handle-${player}`).dispatchEvent(new PointerEvent("pointermove", { bubbles: true }));
   return drawn();
 }
-
-function press(key) {
-  find("main").dispatchEvent(new KeyboardEvent("keydown", { key, bubbles: true }));
-  return drawn();
-}
 """
-
-
-class Tab:
-    """A tab that's driven by the DevTools protocol, over Chromium's descriptors 3 and 4."""
-
-    def __init__(self, chromium, profile):
-        flags = ["--headless", "--remote-debugging-pipe", f"--user-data-dir={profile}"]
-        flags += ["--disable-gpu", "--disable-background-networking", "--window-size=1440,1100"]
-        flags += ["--force-prefers-reduced-motion"]  # The page starts paused, and replays finished.
-        if os.geteuid() == 0:
-            flags.append("--no-sandbox")  # Chromium has no sandbox for root.
-        self.process = subprocess.Popen(
-            ["sh", "-c", 'exec "$@" 3<&0 4>&1 >/dev/null 2>&1', "sh", chromium, *flags],
-            stdin=subprocess.PIPE,
-            stdout=subprocess.PIPE,
-        )
-        self.session = {}
-        target = self.call("Target.createTarget", url="about:blank")
-        self.session = self.call("Target.attachToTarget", **target, flatten=True)
-
-    def call(self, method, **params):
-        request = {"id": 1, "method": method, "params": params, **self.session}
-        self.process.stdin.write(json.dumps(request).encode() + b"\0")
-        self.process.stdin.flush()
-        while True:
-            message = bytearray()
-            while (byte := self.process.stdout.read(1)) != b"\0":
-                message += byte or sys.exit("Chromium has gone")
-            reply = json.loads(message)
-            if "id" not in reply:
-                continue
-            if "error" in reply or "exceptionDetails" in reply["result"]:
-                sys.exit(f"{method} {params} failed: {reply}")
-            return reply["result"]
-
-    def run(self, code):
-        reply = self.call("Runtime.evaluate", expression=code, awaitPromise=True, returnByValue=True)
-        return reply["result"].get("value")
-
-    def close(self):
-        self.process.stdin.close()
-        self.process.wait()
 
 
 def expect_color(tab, player, selector, frame=None):
@@ -157,42 +91,17 @@ def check_lap(tab, player):
         expect_color(tab, player, f"#player-{player} {part}")
 
 
-def find_chromium():
-    names = [os.environ.get("CHROME"), os.environ.get("CHROME_PATH")]
-    names += ["chrome-headless-shell", "chromium", "chromium-browser", "google-chrome"]
-    for name in filter(None, names):
-        if shutil.which(name):
-            return name
-    sys.exit("this needs Chromium, on PATH or at CHROME_PATH")
-
-
-class Site(http.server.SimpleHTTPRequestHandler):
-    def __init__(self, *args):
-        super().__init__(*args, directory=os.environ["SITE"])
-
-    def log_message(self, *args):
-        pass
-
-
 def main():
-    signal.signal(signal.SIGALRM, lambda *_: sys.exit("timed out"))
-    signal.alarm(300)
-    server = http.server.ThreadingHTTPServer(("127.0.0.1", 0), Site)
-    threading.Thread(target=server.serve_forever, daemon=True).start()
-    with tempfile.TemporaryDirectory(ignore_cleanup_errors=True) as profile:
-        tab = Tab(find_chromium(), profile)
-        try:
-            tab.call("Page.navigate", url=f"http://127.0.0.1:{server.server_port}/")
-            tab.call("Emulation.setDefaultBackgroundColorOverride", color=dict(r=0, g=0, b=0, a=0))
-            tab.run(HELPERS)
-            tab.run("until(() => find('.flier')).then(() => slideTo(75)).then(landed)")
-            for player in PLAYERS:
-                check_queue(tab, player)
-            tab.run("press('4').then(landed)")
-            for player in PLAYERS:
-                check_lap(tab, player)
-        finally:
-            tab.close()
+    with open_tab() as tab:
+        tab.visit()
+        tab.call("Emulation.setDefaultBackgroundColorOverride", color=dict(r=0, g=0, b=0, a=0))
+        tab.run(HELPERS)
+        tab.run("slideTo(75).then(landed)")
+        for player in PLAYERS:
+            check_queue(tab, player)
+        tab.run("press('4').then(landed)")
+        for player in PLAYERS:
+            check_lap(tab, player)
 
 
 if __name__ == "__main__":
