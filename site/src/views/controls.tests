@@ -64,6 +64,22 @@ test "however the slider is gripped, dragged and let go, the morning stops for j
   }
 }
 
+test "letting go off the slider frees the morning, though the window narrowed during the hold" {
+  set_time_limit(120s)
+  was_playing = each(true, false)
+  tab = paused_at(75)
+  tab.resize(1440, 900)
+  if was_playing { tab.click("Play") }
+  tab.point_at(slider, tab.bounding_box(slider).width / 2.0, 10.0)
+  tab.pointer_down()
+  tab.resize(600, 900)
+  tab.point_at(slider, tab.bounding_box(slider).width / 2.0, -200.0)
+  tab.pointer_up()
+  expect text_of(tab, ".clock dd") == "8:30"
+  wait(5s)
+  expect text_of(tab, ".clock *") == (if was_playing { "Live | 8:31" } else { "Paused | 8:30" })
+}
+
 const refusal = "Mornings run from 1 to 100000."
 
 // The clock, the morning, the formation and the address.
