@@ -7,7 +7,7 @@ It's a page of HTML and SVG, written in Stet. Stet's pages are experimental, and
     stet run             # serves the page, and prints its address
     stet prove
     stet test            # some of the tests need Chromium
-    stet test --scripts  # adds a check of the painted colors, which needs Python too
+    stet test --scripts  # adds the checks in test/, which need Python too
 
 ## The owner's decisions
 
@@ -18,7 +18,7 @@ It's a page of HTML and SVG, written in Stet. Stet's pages are experimental, and
 
 ## Watching
 
-- The morning runs from 7:00 to 10:00, in about four minutes. Coverage joins it at 7:49. Pause it, drag the slider, skip to the next blink, or ask for a new morning. It stands still while the slider is held.
+- The morning runs from 7:00 to 10:00, in about four minutes. Coverage joins it at 7:49. Pause it, drag the slider, skip to the next blink, or ask for a new morning. It stands still while the slider is held, and the right button opens no menu then. While the score bug says Live and no button or finger is down, the morning moves.
 - Switch to the **standings**, the **teams** or the **season**, and the field flies there. The **lap of honor** comes at full time, and choosing it early shows the end.
 - Changing formation never loses your place, so leaving the lap returns to the moment at which you chose it. The slider, a link to a minute and a change of morning replace that moment with their own.
 - Point at a butterfly or its ribbon for a card and a slow replay. Click to follow it through every change. The turtle's card lists her blinks.
@@ -109,7 +109,7 @@ No claim covers what's drawn, so page tests read it back and compare it with the
 - **Anyone can be followed.** Nobody jumps when the formation, the time or the morning changes, even in mid-flight, and nobody shares a spot. A click follows whoever was pressed, though they move on, the mouse slips or the formation changes, and no control covers the picture. A followed player keeps their ring and their card. Everyone's butterfly, ribbon, streamer, tag and replay have their team's color. That's read from the markup for all forty. To catch a style sheet that overrides it, test/team_colors.py counts the pixels that Chromium paints for one player from each team.
 - **Choosing a team only hides the others.** Two tabs go through the same changes of formation, time and morning, paused and in play, and one of them keeps changing team. Each butterfly and ribbon that it draws is just as in the other, and so are the figures, ranks and calls. The choice is tried by keyboard and by touch, and reads whole from 320 pixels up. A test can't tap the browser's own list of options, so it taps the choice and then sets it.
 - **Butterflies fly lopsided.** They tilt toward their larger wing whether paused or playing, and on cards and in replays. They swerve and lap that way too.
-- **Changing formation never loses your place,** to a part of a minute, and never starts or stops the morning. Holding the slider stops it for just that long, with a mouse or a finger.
+- **Changing formation never loses your place,** to a part of a minute, and never starts or stops the morning. Holding the slider stops it for just that long, with a mouse or a finger. test/slider.py tries that with other buttons pressed too, the window resized, and the button let go elsewhere.
 - **Left wings cover nobody once all have landed on the riverbank.** The line is checked with the largest wing in every place, and the shell in generated mornings and the two that fill it most. Both use the wing's real outline, held still. Butterflies do cross while they change places, and a hover may brush a neighbor.
 - **The lap's words stay clear** of wings, crowns and name tags for a whole lap. Chromium checks that the prizes fit inside the track on the mornings with the most champions and Players of the Season.
 - A replay's hero has a halo that lies in front of their rival.

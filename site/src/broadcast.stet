@@ -21,7 +21,7 @@ pub var speed = 1
 pub var formation = Formation.queue
 pub var animation_seconds = 0.0
 pub var lap_seconds = 0.0
-var is_held = false
+pub var holder: Int? = none  // The id of the mouse or finger that's holding the slider.
 var flights = List.filled(field_size, Flight())
 
 // The viewer's place in the morning. The lap of honor shows full time, and leaves this where it is.
@@ -83,9 +83,9 @@ pub fn play_or_pause() {
 }
 
 // The morning stands still while the slider is held, without being paused.
-pub fn hold() { @is_held = true }
+pub fn hold(pointer: Int) { @holder = pointer }
 
-pub fn let_go() { @is_held = false }
+pub fn let_go() { @holder = none }
 
 pub fn set_speed(chosen: Int) { @speed = chosen }
 
@@ -114,7 +114,7 @@ task roll {
 fn advance(seconds: F64) {
   @animation_seconds += seconds
   if @is_playing and @formation == :lap { @lap_seconds += seconds }
-  if @is_playing and not @is_over and not @is_held { play(seconds) }
+  if @is_playing and not @is_over and @holder is none { play(seconds) }
   for player in everyone() {
     @flights[player].advance(seconds, player, wings_at(@morning, @now, player))
   }

@@ -1,4 +1,5 @@
 // The playback controls under the big screen.
+import browser
 import icons { Icon }
 import ../broadcast
 import ../rules/morning { full_time, time_of_day }
@@ -6,8 +7,16 @@ import ../rules/roster { color }
 import ../rules/season { MorningNumber, last_morning, no_such_morning, parse_morning }
 
 pub view Controls() {
-  // A button that's let go in another window may never be reported.
-  task let_go_on_leaving {
+  // The slider isn't always told that it's been let go, so the whole window is watched.
+  task watch_for_letting_go {
+    window.on_pointermove(pointer => let_go_if_up(pointer), capture: true)
+    window.on_pointerup(pointer => let_go_if_up(pointer), capture: true)
+    window.on_pointercancel(pointer => let_go_if_up(pointer), capture: true)
+
+    // A menu would swallow the release.
+    window.on_contextmenu(menu => if broadcast.holder is not none { menu.prevent_default() })
+
+    // A button that's let go in another window may never be reported.
     loop {
       await Window.wait_for(["blur"])
       broadcast.let_go()
@@ -32,9 +41,7 @@ pub view Controls() {
         max={full_time}
         value={Int(broadcast.minute)}
         on.input={broadcast.seek(value)}
-        on.pointerdown={if event.button == 0 { broadcast.hold() }}
-        on.pointerup={broadcast.let_go()}
-        on.pointercancel={broadcast.let_go()}
+        on.pointerdown={if event.button == 0 { broadcast.hold(event.id) }}
       />
     </div>
     <div class="segmented" role="group" aria-label="Speed">
@@ -49,6 +56,12 @@ pub view Controls() {
     </button>
     <Mornings/>
   </div>
+}
+
+// While another button is down, letting go of the main one is reported only as a move.
+fn let_go_if_up(pointer: browser.PointerEvent) {
+  is_main_button_down = pointer.buttons % 2 == 1
+  if broadcast.holder == pointer.pointer_id and not is_main_button_down { broadcast.let_go() }
 }
 
 view Mornings() {
