@@ -1,3 +1,4 @@
+import random
 import test_tabs { BrowserTab, css, wait }
 import ../chart/point { Point }
 import ../viewer { paused_phone, spot_of, text_of }
@@ -47,4 +48,89 @@ test "a double tap on Godot zooms, follows nobody and leaves the card with the l
   tab = paused_phone()
   double_tap_at(tab, spot_of(tab, godot))
   expect scale_of(tab) == 2 and focus_of(tab) == "Lady Barge | Follow"
+}
+
+type Zooming = double_tap | scattered_taps | double_click | pinch | button | key
+
+// Each of these changes the scale. The spot stays in sight, if it was in the first place.
+fn zoom_by(tab: BrowserTab, zooming: Zooming, spot: Point) {
+  stage = css(".stage")
+  match zooming {
+    :double_tap => double_tap_at(tab, spot)
+    :scattered_taps => {
+      tap_at(tab, spot)
+      tap_at(tab, spot + Point(24.0, -24.0) * (1.0 / F64(scale_of(tab))))
+    }
+    :double_click => {
+      tab.point_at(stage, spot.x, spot.y)
+      tab.double_click(stage)
+    }
+    :pinch => {
+      tab.finger_down(stage, spot.x, spot.y)
+      tab.finger_down(stage, spot.x + 60.0, spot.y, finger: 2)
+      tab.finger_move(stage, spot.x + 160.0, spot.y, finger: 2)
+      tab.finger_up(finger: 2)
+      tab.finger_up()
+    }
+    :button => tab.tap("Zoom in")
+    :key => tab.press_in(css(".zoomable-frame"), "+")
+  }
+
+  wait(1s)
+}
+
+test "no way of zooming, anywhere in the picture, changes who's followed or whose card shows" {
+  set_time_limit(240s)
+  zooming = Zooming.all[each(0..6)]
+  var rng = random.new(Int(zooming))
+  tab = paused_phone()
+  for round in 0..8 {
+    // Godot is a Saint, so with the Bandits chosen he's only drawn while he's followed.
+    tab.type("Show team", "All teams")
+    tab.press("escape")
+    if round % 4 == 1 { tab.hover(css("#handle-{godot}")) }
+    if round % 4 >= 2 { tab.tap(css("#handle-{godot}")) }
+    if round % 4 == 3 { tab.type("Show team", "Ember Bandits") }
+    tab.hover(css("h1"))
+    wait(1s)
+
+    // The first rounds are on Godot, and the rest are among the ribbons.
+    spot = if round < 4 {
+      spot_of(tab, godot)
+    } else {
+      Point(200.0 + 300.0 * rng.float(), 200.0 + 200.0 * rng.float())
+    }
+
+    // Pointing takes the card, before any click.
+    if zooming == :double_click { tab.point_at(css(".stage"), spot.x, spot.y) }
+    before = focus_of(tab)
+
+    // A double tap at the largest scale zooms all the way out.
+    is_double = zooming is :double_tap | :scattered_taps | :double_click
+    for scale in if is_double { [2, 4, 1] } else { [0] } {
+      zoom_by(tab, zooming, spot)
+      expect if is_double { scale_of(tab) == scale } else { scale_of(tab) > 1 }
+      expect focus_of(tab) == before
+    }
+
+    tab.press_in(css(".zoomable-frame"), "0")
+    wait(1s)
+  }
+}
+
+test "a tap or a click that doesn't zoom still counts, though a zoom comes just after or during it" {
+  set_time_limit(120s)
+  tab = paused_phone()
+  tap_at(tab, spot_of(tab, godot))
+  zoom_by(tab, each(Zooming.pinch, Zooming.button), turtles_head)
+  expect scale_of(tab) > 1 and focus_of(tab) == "Godot | Godot | Unfollow"
+
+  tab.press_in(css(".zoomable-frame"), "0")
+  wait(1s)
+  tab.point_at(css(".stage"), turtles_head.x, turtles_head.y)
+  tab.pointer_down()
+  tab.press("+")
+  tab.pointer_up()
+  wait(1s)
+  expect scale_of(tab) > 1 and focus_of(tab) == "Dolores | Unfollow"
 }
