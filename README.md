@@ -23,6 +23,7 @@ It's a page of HTML and SVG, written in Stet. Stet's pages are experimental, and
 - Changing formation never loses your place, so leaving the lap returns to the moment at which you chose it. The slider, a link to a minute and a change of morning replace that moment with their own.
 - Point at a butterfly or its ribbon for a card and a slow replay. Click to follow it through every change. The turtle's card lists her blinks.
 - A click follows whoever was pressed, or lets them go if they were followed, even if the mouse slips or the picture changes before the button comes up.
+- Zooming never changes whom you follow. A tap counts at once, so if it turns out to be half of a double tap or double click that zooms, it's taken back: whoever is followed and whose card shows are as before it.
 - When the pointer leaves the picture, the card goes to whoever is followed, or else stays with whoever was last pointed at. Escape and Unfollow give it back to the leader.
 - Under 992 pixels wide, a strip below the picture has the card's name and this morning's figures. Its button brings the full card into view, and starts the replay afresh.
 - With a keyboard, use the finder, the box score and the shortcuts at the foot of the page. On a phone, the picture zooms. Where the picture is too small for its key to be read, a line below it says what each wing means.
@@ -114,7 +115,7 @@ No claim covers what's drawn, so page tests read it back and compare it with the
 - **The lap's words stay clear** of wings, crowns and name tags for a whole lap. Chromium checks that the prizes fit inside the track on the mornings with the most champions and Players of the Season.
 - A replay's hero has a halo that lies in front of their rival.
 - **Narrow windows.** At a range of widths from 320 pixels up, the score bug with the morning's number, the five tabs, what each wing means and the latest remark read whole, and the playback controls take at most three rows. The strip says what the card does, lies against the picture, and never covers or moves it.
-- The card and the rings are the right player's after random runs of pointing, following and letting go.
+- The card and the rings are the right player's after random runs of pointing, following and letting go, and after zooming by taps, clicks, a pinch, the button or a key.
 - All forty get into the game, and the line fits the riverbank. The first hundred mornings keep their lines and their figures.
 - The pundit's circle is where the two ribbons cross, and a replay is slower than its minute was live.
 - The controls, the field, the address, the finder and the shortcuts.

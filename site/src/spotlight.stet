@@ -17,6 +17,11 @@ var last_pointed: Subject? = none
 var under_new_press: Subject? = none
 var under_press: Subject? = none
 
+// How things stood as each of the last two presses began, in case they turn out to be a zoom.
+data Interest { pointed: Subject? = none, followed: Subject? = none, last_pointed: Subject? = none }
+var before_this_press = Interest {}
+var before_last_press = Interest {}
+
 // The card's replay starts afresh each time that this goes up.
 pub var replay_requests = 0
 
@@ -59,12 +64,25 @@ pub fn toggle(subject: Subject) {
 
 pub fn aim_press_at(subject: Subject) { @under_new_press = subject }
 
-pub fn begin_press() { @under_press = @under_new_press.take() }
+pub fn begin_press() {
+  @under_press = @under_new_press.take()
+  @before_last_press = @before_this_press
+  @before_this_press =
+    Interest { pointed: @pointed, followed: @followed, last_pointed: @last_pointed }
+}
 
 pub fn cancel_press() { @under_press = none }
 
 // A press counts once, however many events report its end.
 pub fn finish_press() { toggle(@under_press.take() else return) }
+
+// A tap counts at once, so the first of a double tap has to be taken back.
+pub fn cancel_double_press() {
+  cancel_press()
+  @pointed = @before_last_press.pointed
+  @followed = @before_last_press.followed
+  @last_pointed = @before_last_press.last_pointed
+}
 
 pub fn show_team(team: Team?) { @shown_team = team }
 

@@ -1,5 +1,6 @@
 // The big screen.
-import extra/zoomable { Zoomable }
+import browser
+import extra/zoomable { Zoom, Zoomable }
 import ../broadcast
 import ../rules/roster { name, profile }
 import ../spotlight
@@ -23,12 +24,30 @@ pub view Stage() {
     }
   }
 
-  if @window_width < 768 {
-    // The frame keeps a lift from reaching the picture.
-    <Zoomable label="The big screen" most={4.0} on.pointerup={lift(event)}><Picture/></Zoomable>
-  } else {
-    <Picture/>
+  if @window_width < 768 { <ZoomablePicture/> } else { <Picture/> }
+}
+
+// The frame has its own idea of a double tap, which isn't the browser's, and doesn't report one.
+// But nothing else changes the scale at the very moment that a finger or a button lifts.
+view ZoomablePicture() {
+  var zoom = Zoom()
+  var scale_before_lift = 1.0
+
+  task note_scale {
+    window.on_pointerup(_ => @scale_before_lift = @zoom.scale, capture: true)
   }
+
+  <Zoomable
+    label="The big screen"
+    most={4.0}
+    zoom={edit @zoom}
+    // The frame keeps a lift from reaching the picture, so it's passed on from here.
+    on.pointerup={
+      if @zoom.scale == @scale_before_lift { lift(event) } else { spotlight.cancel_double_press() }
+    }
+  >
+    <Picture/>
+  </Zoomable>
 }
 
 view Picture() {
