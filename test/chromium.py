@@ -73,8 +73,8 @@ class Tab:
         reply = self.call("Runtime.evaluate", expression=code, awaitPromise=True, returnByValue=True)
         return reply["result"].get("value")
 
-    def visit(self, morning=1):
-        self.call("Page.navigate", url=f"{self.address}?morning={morning}")
+    def visit(self):
+        self.call("Page.navigate", url=self.address)
         self.run(HELPERS)
         self.run("until(() => find('.flier'))")
 

@@ -1,8 +1,9 @@
 #!/usr/bin/env python3
-"""Checks that words read whole and stay clear on a machine that has no narrow font.
+"""Checks that words read whole and stay clear, both with a narrow font and without one.
 
 Stet's page tests get whatever fonts are installed. This gives Chromium just the ones that it names.
 """
+import concurrent.futures
 import os
 import subprocess
 import sys
@@ -12,11 +13,30 @@ sys.dont_write_bytecode = True
 from chromium import open_tab
 
 ORDINARY_FONTS = ["Liberation Sans", "Liberation Serif"]
+FONT_SETS = {"no narrow font": ORDINARY_FONTS, "a narrow font": ORDINARY_FONTS + ["Liberation Sans Narrow"]}
+
+# The narrowest window, and those on both sides of each change of layout.
+WIDTHS = [320, 367, 368, 399, 400, 447, 448, 511, 512, 575, 576, 767, 768, 991, 992, 996, 1440]
+
+# These have the most champions, or the most widely shared honors of any season.
+CROWDED_LAPS = [69, 6740, 21420, 5385, 56405, 47760]
+
+# This is morning 21420's, which README.md allows to be cut off at a few widths.
+LONGEST_CALL = "Full time! Zip Malone, Lady Barge, Elbows and Wrong Way share the title"
 
 HELPERS = """
 const all = selector => [...document.querySelectorAll(selector)];
 const box = element => element.getBoundingClientRect();
 const overlap = (a, b) => a.left < b.right && b.left < a.right && a.top < b.bottom && b.top < a.bottom;
+
+async function pauseAt(morning, minute) {
+  find(".mornings input").value = morning;
+  find(".mornings input").dispatchEvent(new Event("input", { bubbles: true }));
+  find(".mornings form").requestSubmit();
+  await until(() => find(".clock dt").textContent == "Live");
+  await press("p");
+  await slideTo(minute);
+}
 
 // The box round the real outline of a butterfly's wings, with their dark edge.
 function wingBox(flier) {
@@ -33,6 +53,72 @@ function coveredWords() {
   return all(".scene > text, .team-name")
     .filter(words => covers.some(cover => overlap(cover, box(words))))
     .map(words => `"${words.textContent}" is covered`);
+}
+
+// Anyone may come first in their team, so every name has to end short of the longest wing there.
+function namesWithinReach() {
+  const spotOf = flier => flier.getScreenCTM().e;
+  const reach = Math.max(...all(".flier").map(flier => spotOf(flier) - wingBox(flier).left));
+  const firstColumn = Math.min(...all(".flier").map(spotOf));
+  return all(".team-name")
+    .filter(name => box(name).right > firstColumn - reach)
+    .map(name => `"${name.textContent}" is within a wing's reach`);
+}
+
+// chart/lap.tests checks that nobody flies into this infield.
+function strayPrizes() {
+  const at = (x, y) => new DOMPoint(x, y).matrixTransform(find(".stage").getScreenCTM());
+  const [corner, farCorner] = [at(284, 280), at(1026, 546)];
+  const pieces = all(".award, .stage .turtle");
+  return all(".award")
+    .filter(prize => {
+      const { left, top, right, bottom } = box(prize);
+      return left < corner.x || top < corner.y || right > farCorner.x || bottom > farCorner.y
+        || pieces.some(other => other != prize && overlap(box(other), box(prize)));
+    })
+    .map(prize => `"${prize.textContent}" isn't clear`);
+}
+
+function layoutFaults() {
+  const parts = "html, .score-bug, .score-bug *, .channels, [role=tablist], [role=tab], .key-in-words, "
+    + ".strip, .strip *, .team-choice, .controls, .controls button, .mornings input";
+  const faults = all(parts)
+    .filter(part => part.scrollWidth > part.clientWidth + 1)
+    .map(part => `${part.className || part.tagName} overflows`);
+
+  const rows = selector => all(selector)
+    .map(part => box(part).top + box(part).height / 2)
+    .sort((a, b) => a - b)
+    .filter((middle, i, middles) => i == 0 || middle > middles[i - 1] + 3).length;
+  // A scroll bar can leave the page less than the 320 pixels that one row of tabs needs.
+  if (rows("[role=tab]") > 1 && find("html").clientWidth >= 320) faults.push("the tabs take two rows");
+  if (rows(".controls :is(button, .timeline, form input)") > 3) faults.push("the controls take four rows");
+
+  const key = box(find(".wing-key rect"));
+  if (all(".wing-key text").some(words => box(words).left < key.left || box(words).right > key.right)) {
+    faults.push("the key's words leave it");
+  }
+
+  return faults;
+}
+
+// Sliding to every minute at every width would be slow, so the ticker's lines are copied and put back.
+const savedLines = new Map();
+
+async function saveLines(minutes) {
+  for (const minute of minutes) {
+    await slideTo(minute);
+    savedLines.set(find(".ticker li").textContent, find(".ticker li").cloneNode(true));
+  }
+}
+
+function cutSavedRemarks() {
+  return [...savedLines.values()].flatMap(line => {
+    find(".ticker").prepend(line);
+    const faults = cutRemark();
+    line.remove();
+    return faults;
+  });
 }
 
 function cutRemark() {
@@ -58,15 +144,25 @@ def font_settings(folder, families):
 
 
 def show(tab, morning, minute, width):
-    tab.visit(morning)
     tab.resize(width, 900)
-    tab.run(HELPERS)
-    tab.run(f"slideTo({minute})")
+    tab.run(f"pauseAt({morning}, {minute})")
 
 
-def check_league_table(tab):
+def check_boards(tab):
+    # Morning 10 has a butterfly who waits all morning, and so has the longest wing there can be.
     show(tab, 10, 180, 1440)
+    for formation in "235":
+        yield from tab.run(f"press('{formation}').then(landed).then(coveredWords)")
+    yield from tab.run("namesWithinReach()")
+
+    show(tab, 100000, 179, 1440)  # This has the longest heading.
     yield from tab.run("press('5').then(landed).then(coveredWords)")
+
+
+def check_laps(tab):
+    for morning in CROWDED_LAPS:
+        show(tab, morning, 180, 1440)
+        yield from tab.run("press('4').then(strayPrizes)")
 
 
 def check_remark(tab):
@@ -74,10 +170,34 @@ def check_remark(tab):
     yield from tab.run("cutRemark()")
 
 
-def main():
+def check_widths(tab):
+    show(tab, 1, 0, 320)
+    tab.run(f"saveLines({list(range(181))})")
+    for morning in [7, *CROWDED_LAPS]:
+        show(tab, morning, 180, 320)
+        tab.run("saveLines([180])")
+
+    show(tab, 56405, 180, 320)  # Pardon Mimi, who has the widest name, is the last to drink.
+    tab.run("find('#handle-25').dispatchEvent(new PointerEvent('pointermove', { bubbles: true }))")
+    for width in WIDTHS:
+        tab.resize(width, 900)
+        for fault in tab.run("[...layoutFaults(), ...cutSavedRemarks()]"):
+            if not (992 <= width <= 995 and LONGEST_CALL in fault):
+                yield f"at {width} pixels, {fault}"
+
+
+def faults_with(machine):
     with tempfile.TemporaryDirectory(ignore_cleanup_errors=True) as folder:
-        with open_tab(FONTCONFIG_FILE=font_settings(folder, ORDINARY_FONTS)) as tab:
-            faults = [*check_league_table(tab), *check_remark(tab)]
+        with open_tab(FONTCONFIG_FILE=font_settings(folder, FONT_SETS[machine])) as tab:
+            tab.visit()
+            tab.run(HELPERS)
+            checks = [check_boards, check_laps, check_remark, check_widths]
+            return [f"With {machine}: {fault}" for check in checks for fault in check(tab)]
+
+
+def main():
+    with concurrent.futures.ProcessPoolExecutor(len(FONT_SETS)) as pool:
+        faults = sum(pool.map(faults_with, FONT_SETS), [])
     sys.exit("\n".join(faults) or None)
 
 
