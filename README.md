@@ -27,6 +27,7 @@ It's a page of HTML and SVG, written in Stet. Stet's pages are experimental, and
 - When the pointer leaves the picture, the card goes to whoever is followed, or else stays with whoever was last pointed at. Escape and Unfollow give it back to the leader.
 - Under 992 pixels wide, a strip below the picture has the card's name and this morning's figures. Its button brings the full card into view, and starts the replay afresh.
 - With a keyboard, use the finder, the box score and the shortcuts at the foot of the page. On a phone, the picture zooms. Where the picture is too small for its key to be read, a line below it says what each wing means.
+- Words are laid out for a narrow font. A machine that has none uses Liberation Sans or Arial at a smaller size, except in the key. **Fonts wider than Liberation Sans and Serif aren't covered** by what's said here about words reading whole or staying clear.
 
 ## Showing one team
 
@@ -113,8 +114,10 @@ No claim covers what's drawn, so page tests read it back and compare it with the
 - **Changing formation never loses your place,** to a part of a minute, and never starts or stops the morning. Holding the slider stops it for just that long, with a mouse or a finger. test/slider.py tries that with other buttons pressed too, the window resized, and the button let go elsewhere.
 - **Left wings cover nobody once all have landed on the riverbank.** The line is checked with the largest wing in every place, and the shell in generated mornings and the two that fill it most. Both use the wing's real outline, held still. Butterflies do cross while they change places, and a hover may brush a neighbor.
 - **The lap's words stay clear** of wings, crowns and name tags for a whole lap. Chromium checks that the prizes fit inside the track on the mornings with the most champions and Players of the Season.
+- **The boards' headings and team names stay clear** of the key, and of the wings once all have landed.
 - A replay's hero has a halo that lies in front of their rival.
-- **Narrow windows.** At a range of widths from 320 pixels up, the score bug with the morning's number, the five tabs, what each wing means and the latest remark read whole, and the playback controls take at most three rows. The strip says what the card does, lies against the picture, and never covers or moves it.
+- **Narrow windows.** At a range of widths from 320 pixels up, the score bug with the morning's number, the five tabs, what each wing means and the latest remark read whole, and the playback controls take at most three rows. The strip says what the card does, lies against the picture, and never covers or moves it. The exception is morning 21420's last call, which with a narrow font can lose its last words at 992 to 995 pixels wide.
+- **Fonts.** test/words.py checks the prizes, the boards and the narrow windows with only Liberation Sans and Serif, and again with Liberation Sans Narrow added. It needs those three installed.
 - The card and the rings are the right player's after random runs of pointing, following and letting go, and after zooming by taps, clicks, a pinch, the button or a key.
 - All forty get into the game, and the line fits the riverbank. The first hundred mornings keep their lines and their figures.
 - The pundit's circle is where the two ribbons cross, and a replay is slower than its minute was live.

@@ -16,8 +16,39 @@
   --gold: #ffd45e;
   --tear: #b8f4ff;
   --on-air: #d92f45;
-  --font-display: "Avenir Next Condensed", "Roboto Condensed", "Bahnschrift SemiCondensed",
-    "Arial Narrow", "Liberation Sans Narrow", sans-serif-condensed, sans-serif;
+  --narrow-fonts: "Avenir Next Condensed", "Roboto Condensed", "Bahnschrift SemiCondensed",
+    "Arial Narrow", "Liberation Sans Narrow", sans-serif-condensed;
+  --font-display: var(--narrow-fonts), "Small Sans", sans-serif;
+}
+
+/* The page is laid out for a narrow font. Liberation Sans and Arial stand in for one at a smaller
+   size. At 82% they'd be as wide as their narrow versions, but a browser may round a size up. */
+@font-face {
+  font-family: "Small Sans";
+  src: local("Liberation Sans"), local("Arial");
+  size-adjust: 80%;
+}
+
+@font-face {
+  font-family: "Small Sans";
+  src: local("Liberation Sans Bold"), local("Arial Bold");
+  font-weight: 700;
+  size-adjust: 80%;
+}
+
+@font-face {
+  font-family: "Small Sans";
+  src: local("Liberation Sans Italic"), local("Arial Italic");
+  font-style: italic;
+  size-adjust: 80%;
+}
+
+@font-face {
+  font-family: "Small Sans";
+  src: local("Liberation Sans Bold Italic"), local("Arial Bold Italic");
+  font-weight: 700;
+  font-style: italic;
+  size-adjust: 80%;
 }
 
 /* The page narrows in a short window, so that the big screen and its controls fit together. */

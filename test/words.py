@@ -38,10 +38,11 @@ async function pauseAt(morning, minute) {
   await slideTo(minute);
 }
 
+const outline = find("#wing-outline"), stride = outline.getTotalLength() / 40;
+const edge = Array.from({ length: 40 }, (_, i) => outline.getPointAtLength(stride * i));
+
 // The box round the real outline of a butterfly's wings, with their dark edge.
 function wingBox(flier) {
-  const outline = find("#wing-outline");
-  const edge = Array.from({ length: 40 }, (_, i) => outline.getPointAtLength(outline.getTotalLength() * i / 40));
   const points = [...flier.querySelectorAll(".waiting-wing, .drinking-wing")].flatMap(wing =>
     edge.map(({ x, y }) => new DOMPoint(x * 1.08, y * 1.08).matrixTransform(wing.getScreenCTM())));
   const xs = points.map(point => point.x), ys = points.map(point => point.y);
@@ -143,41 +144,50 @@ def font_settings(folder, families):
     return settings
 
 
-def show(tab, morning, minute, width):
-    tab.resize(width, 900)
+def show(tab, morning, minute):
     tab.run(f"pauseAt({morning}, {minute})")
+
+
+def at_each_size(tab, checks):
+    # Words only keep in scale with the picture if the browser doesn't round their letters' widths.
+    for width in [320, 992, 1440]:
+        tab.resize(width, 900)
+        yield from (f"at {width} pixels, {fault}" for fault in tab.run(checks))
 
 
 def check_boards(tab):
     # Morning 10 has a butterfly who waits all morning, and so has the longest wing there can be.
-    show(tab, 10, 180, 1440)
+    show(tab, 10, 180)
     for formation in "235":
-        yield from tab.run(f"press('{formation}').then(landed).then(coveredWords)")
-    yield from tab.run("namesWithinReach()")
+        tab.run(f"press('{formation}').then(landed)")
+        yield from at_each_size(tab, "[...coveredWords(), ...namesWithinReach()]")
 
-    show(tab, 100000, 179, 1440)  # This has the longest heading.
-    yield from tab.run("press('5').then(landed).then(coveredWords)")
+    show(tab, 100000, 179)  # This has the longest heading.
+    tab.run("press('5').then(landed)")
+    yield from at_each_size(tab, "coveredWords()")
 
 
 def check_laps(tab):
     for morning in CROWDED_LAPS:
-        show(tab, morning, 180, 1440)
-        yield from tab.run("press('4').then(strayPrizes)")
+        show(tab, morning, 180)
+        tab.run("press('4')")
+        yield from at_each_size(tab, "strayPrizes()")
 
 
 def check_remark(tab):
-    show(tab, 1, 73, 320)
+    tab.resize(320, 900)
+    show(tab, 1, 73)
     yield from tab.run("cutRemark()")
 
 
 def check_widths(tab):
-    show(tab, 1, 0, 320)
+    show(tab, 1, 0)
     tab.run(f"saveLines({list(range(181))})")
     for morning in [7, *CROWDED_LAPS]:
-        show(tab, morning, 180, 320)
+        show(tab, morning, 180)
         tab.run("saveLines([180])")
 
-    show(tab, 56405, 180, 320)  # Pardon Mimi, who has the widest name, is the last to drink.
+    show(tab, 56405, 180)  # Pardon Mimi, who has the widest name, is the last to drink.
     tab.run("find('#handle-25').dispatchEvent(new PointerEvent('pointermove', { bubbles: true }))")
     for width in WIDTHS:
         tab.resize(width, 900)

@@ -1,5 +1,7 @@
 rect { fill: var(--ink); opacity: 0.55 }
-text { font: 500 19px var(--font-display); fill: var(--chalk) }
+
+/* The key has room for an ordinary font at full size, and has to stay large enough to read. */
+text { font: 500 19px var(--narrow-fonts), sans-serif; fill: var(--chalk) }
 .side { font-weight: 700; text-transform: uppercase; fill: var(--gold) }
 .footnote { font-size: 17px; text-anchor: middle; fill: var(--mist) }
 
@@ -9,7 +11,7 @@ text { font: 500 19px var(--font-display); fill: var(--chalk) }
   gap: 0 16px;
   margin: 0;
   padding: 4px 0 4px 12px;
-  font: 500 0.9rem / 1.25 var(--font-display);
+  font: 500 0.9rem / 1.25 var(--narrow-fonts), sans-serif;
   color: var(--chalk);
 }
 
