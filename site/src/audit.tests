@@ -7,7 +7,7 @@ import ./rules/highlights { big_moment }
 import ./rules/morning { Morning, Tally, time_of_day }
 import ./rules/roster { Player, Team, color, everyone, name, profile }
 import ./rules/samples {
-  as_tally, counted_blinks, counted_champions, counted_rounds, counted_tally, is_drinking,
+  as_tally, counted_blinks, counted_champions, counted_last_drinker, counted_rounds, counted_tally, is_drinking,
   rank_on_a_board, rank_on_a_card,
 }
 import ./rules/simulation { simulate_morning }
@@ -61,7 +61,10 @@ fn Audit.drinker(self) -> Player? {
 
 fn Audit.expect_score_bug(self, tab: BrowserTab) {
   blinks = counted_blinks(@morning, @minute).size
-  drinker = if @drinker() is some(player) { name(player) } else { "Nobody" }
+  is_over = text_of(tab, ".clock dt") == "Full time"
+  expect text_of(tab, ".drinker dt") == (if is_over { "Last to drink" } else { "Drinking" })
+  named = if is_over { counted_last_drinker(@morning, 180) } else { @drinker() }
+  drinker = if named is some(player) { name(player) } else { "Nobody" }
   expect tab.texts(css(".score-bug dd")).join(", ")
     == "{time_of_day(@minute)}, {drinker}, {@morning.frames[@minute].line.size()}, {blinks}, {@number}"
   for team in Team.all {

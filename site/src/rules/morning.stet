@@ -115,6 +115,30 @@ pub fn Morning.move_of(self, player: Player, minute: Int) -> (Int, Int)? {
   (before.place_of(player) else before.size(), to)
 }
 
+// Whether a player's figure for drinking went up in a minute.
+spec fn drank_in(morning: Morning, minute: Int, player: Player) -> Bool {
+  morning.frames[minute].tallies[player].drank > morning.frames[minute - 1].tallies[player].drank
+}
+
+// Whoever drank most recently, up to and including `minute`.
+pub fn Morning.last_drinker(self, minute: Int) -> Player? {
+  require 0 <= minute < @frames.size
+  claim if result is some(player) {
+    any sip in 1..=minute {
+      drank_in(self, sip, player) and every later in sip + 1..=minute {
+        every other: Player { not drank_in(self, later, other) }
+      }
+    }
+  }
+
+  // It's never nobody once somebody has had a drop.
+  claim if result is none {
+    every player: Player { @frames[minute].tallies[player].drank == 0 }
+  }
+
+  @frames[minute].drinker()
+}
+
 pub fn Morning.blink_begins(self, minute: Int) -> Bool {
   @frames[minute].eye == :shut and @frame_before(minute).eye == :open
 }

@@ -1,4 +1,6 @@
-import ./samples { cinders, godot, kevin, prudence, short_morning, zip }
+import ./samples {
+  Scene, cinders, counted_last_drinker, godot, kevin, odd_morning, prudence, short_morning, zip,
+}
 
 test "the tallies are those worked out by hand" {
   tallies = short_morning().frames[7].tallies
@@ -19,6 +21,13 @@ test "a blink is counted once however long it lasts, and waking up isn't one" {
   expect short_morning().blinks_until(3) == []
   expect short_morning().blinks_until(4) == [4]
   expect short_morning().blinks_until(7) == [4]
+}
+
+test "the last drinker is the plain count's, through blinks and empty lines" (scenes: List<Scene>) {
+  morning = odd_morning(scenes)
+  for minute in 0..morning.frames.size {
+    expect morning.last_drinker(minute) == counted_last_drinker(morning, minute)
+  }
 }
 
 expect [0, 65, full_time].map(time_of_day) == ["7:00", "8:05", "10:00"]

@@ -59,6 +59,17 @@ pub fn counted_tally(morning: Morning, minute: Int, player: Player) -> Tally {
   tally
 }
 
+pub fn counted_last_drinker(morning: Morning, minute: Int) -> Player? {
+  var last: Player? = none
+  for past in 1..=minute {
+    for player in everyone() {
+      if is_drinking(morning, past, player) { last = player }
+    }
+  }
+
+  last
+}
+
 fn number_ahead(tally: Tally, field: [Tally]) -> Int {
   field.count(other => (other.drank, other.waited) > (tally.drank, tally.waited))
 }

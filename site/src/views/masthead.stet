@@ -5,6 +5,12 @@ import ../rules/roster { color, name }
 import ../rules/season { no_such_morning }
 
 pub view Masthead() {
+  live named = if broadcast.is_over {
+    broadcast.morning.last_drinker(broadcast.minute)
+  } else {
+    broadcast.frame.drinker()
+  }
+
   <header>
     <hgroup>
       <h1>"Live From the " <em>"Turtle's Eye"</em></h1>
@@ -32,7 +38,7 @@ pub view Masthead() {
         <dt>
           if broadcast.is_over { "Last to drink" } else { "Drinking" }
         </dt>
-        if broadcast.frame.drinker() is some(drinker) {
+        if @named is some(drinker) {
           <dd style.color={color(drinker)}>{name(drinker)}</dd>
         } else {
           <dd>"Nobody"</dd>

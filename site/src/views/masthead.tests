@@ -1,4 +1,5 @@
 import test_tabs
+import ../audit { Audit }
 import ../viewer { paused_at, text_of, wears_color }
 
 with test_tabs
@@ -21,4 +22,5 @@ test "the lap of honor names the last to drink in their team's color, even if th
   tab.click("Lap of honor")
   expect text_of(tab, ".drinker *") == "Last to drink | {last}"
   expect wears_color(tab, ".drinker dd", player)
+  Audit(number, 180).expect_agreement(tab)
 }
