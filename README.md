@@ -20,6 +20,7 @@ It's a page of HTML and SVG, written in Stet. Stet's pages are experimental, and
 
 - The morning runs from 7:00 to 10:00, in about four minutes. Coverage joins it at 7:49. Pause it, drag the slider, skip to the next blink, or ask for a new morning. It stands still while the slider is held, and the right button opens no menu then. While the score bug says Live and no button or finger is down, the morning moves.
 - Switch to the **standings**, the **teams** or the **season**, and the field flies there. The **lap of honor** comes at full time, and choosing it early shows the end.
+- The score bug names whoever is drinking, or says Nobody. At full time it names whoever drank most recently, in their team's color, even if the line has emptied.
 - Changing formation never loses your place, so leaving the lap returns to the moment at which you chose it. The slider, a link to a minute and a change of morning replace that moment with their own.
 - Point at a butterfly or its ribbon for a card and a slow replay. Click to follow it through every change. The turtle's card lists her blinks.
 - A click follows whoever was pressed, or lets them go if they were followed, even if the mouse slips or the picture changes before the button comes up.
@@ -67,6 +68,7 @@ These rules hold on every morning. The proofs cover working out the answers, and
 - **Only one butterfly drinks at a time.** The whole field never has more drinking time than the minutes that have passed.
 - A minute at the front with the eye open adds one to a butterfly's drinking. Any other minute in line adds one to its waiting. Nothing else changes either figure.
 - Nobody holds two places in line.
+- The last to drink is the player whose drinking rose most recently. It's nobody only if nobody has drunk.
 - A butterfly overtakes exactly those who were in line and not behind it a minute ago, and are behind it now. Each counts once, and two can't overtake each other at once.
 
 **The wings, and who's drawn**
@@ -143,6 +145,6 @@ No claim covers what's drawn, so page tests read it back and compare it with the
 
 ## The code
 
-In site/src, rules/ has the morning, the season and what can be said about them, and chart/ has the geometry. Neither has any vars or views. broadcast.stet and spotlight.stet hold the state, and views/ draws it. Among the tests, rules/samples.tests has the plain count, and audit.tests has the audit, which should learn about any figure that's added to the page.
+In site/src, rules/ has the morning, the season and what can be said about them, and chart/ has the geometry. Neither has any vars or views. broadcast.stet and spotlight.stet hold the state, and views/ draws it. Among the tests, rules/samples.tests has the plain count, and audit.tests has the audit, which should learn about any figure that's added to the page. The scripts in test/ drive Chromium through test/chromium.py, for what page tests can't do.
 
 The page uses Stet's look, icons, tabs, combobox, shortcuts, data_table and zoomable. It leaves out the hover cards of tooltips, and dialog, since a card would chase a moving butterfly or cover the ribbons that it explains. The standings and the league table aren't a data_table because they're formations of the butterflies themselves. The message about a morning's number isn't one of toasts, since it should stay until it's put right, and mustn't cover the picture. Show team is a plain select and not the one in menus, since its options need no markup and a phone has its own picker for it. zoomable is only used on narrow screens, since elsewhere the whole picture can be read.

@@ -7,8 +7,8 @@ import ./rules/highlights { big_moment }
 import ./rules/morning { Morning, Tally, time_of_day }
 import ./rules/roster { Player, Team, color, everyone, name, profile }
 import ./rules/samples {
-  as_tally, counted_blinks, counted_champions, counted_last_drinker, counted_rounds, counted_tally, is_drinking,
-  rank_on_a_board, rank_on_a_card,
+  as_tally, counted_blinks, counted_champions, counted_last_drinker, counted_rounds, counted_tally,
+  is_drinking, rank_on_a_board, rank_on_a_card,
 }
 import ./rules/simulation { simulate_morning }
 import ./viewer { area_of, text_of }

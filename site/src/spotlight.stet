@@ -67,8 +67,11 @@ pub fn aim_press_at(subject: Subject) { @under_new_press = subject }
 pub fn begin_press() {
   @under_press = @under_new_press.take()
   @before_last_press = @before_this_press
-  @before_this_press =
-    Interest { pointed: @pointed, followed: @followed, last_pointed: @last_pointed }
+  @before_this_press = Interest {
+    pointed: @pointed,
+    followed: @followed,
+    last_pointed: @last_pointed,
+  }
 }
 
 pub fn cancel_press() { @under_press = none }

@@ -136,7 +136,15 @@ pub fn Morning.last_drinker(self, minute: Int) -> Player? {
     every player: Player { @frames[minute].tallies[player].drank == 0 }
   }
 
-  @frames[minute].drinker()
+  for earlier in reverse 1..=minute {
+    invariant every player: Player {
+      @frames[earlier].tallies[player].drank == @frames[minute].tallies[player].drank
+    }
+
+    if @frames[earlier].drinker() is some(player) { return player }
+  }
+
+  none
 }
 
 pub fn Morning.blink_begins(self, minute: Int) -> Bool {
