@@ -118,7 +118,7 @@ No claim covers what's drawn, so page tests read it back and compare it with the
 - **The lap's words stay clear** of wings, crowns and name tags for a whole lap. Chromium checks that the prizes fit inside the track on the mornings with the most champions and Players of the Season.
 - **The boards' headings and team names stay clear** of the key, and of the wings once all have landed.
 - A replay's hero has a halo that lies in front of their rival.
-- **Narrow windows.** At a range of widths from 320 pixels up, the score bug with the morning's number, the five tabs, what each wing means and the latest remark read whole, and the playback controls take at most three rows. The strip says what the card does, lies against the picture, and never covers or moves it. The exception is morning 21420's last call, which with a narrow font can lose its last words at 992 to 995 pixels wide.
+- **Narrow windows.** At a range of widths from 320 pixels up, the score bug with the morning's number, the five tabs, what each wing means and the latest remark read whole, and the playback controls take at most three rows. The one exception is morning 21420's last call, which with a narrow font can lose its last words at 992 to 995 pixels wide. The strip says what the card does, lies against the picture, and never covers or moves it.
 - **Fonts.** test/words.py checks the prizes, the boards and the narrow windows with only Liberation Sans and Serif, and again with Liberation Sans Narrow added. It needs those three installed.
 - The card and the rings are the right player's after random runs of pointing, following and letting go, and after zooming by taps, clicks, a pinch, the button or a key.
 - All forty get into the game, and the line fits the riverbank. The first hundred mornings keep their lines and their figures.
