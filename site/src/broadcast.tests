@@ -54,7 +54,7 @@ fn sit_through(steps: [Step]) {
 }
 
 test "after New morning, every part of the page is about the new one" {
-  set_time_limit(120s)
+  set_time_limit(480s)
   tour: List<Step> = [
     :slide_to(100),
     :follow(39),

@@ -6,6 +6,7 @@ import ../viewer { area_of, paused_at, text_of }
 with test_tabs
 
 test "at every first sip, the wait that's called is the one on the drinker's wing" {
+  set_time_limit(120s)
   tab = paused_at(0)
   for frame in simulate_morning(1).frames[2..] {
     drinker = frame.drinker() else continue
