@@ -2,7 +2,7 @@ import random
 import test_tabs { BoundingBox, BrowserTab, becomes_true, css, open_blank_tab, wait }
 import ./rules/morning { time_of_day }
 import ./rules/roster { color, name }
-import ./rules/samples { counted_blinks }
+import ./rules/samples { counted_blinks, kevin, lichen, mimi }
 import ./rules/simulation { simulate_morning }
 import ./viewer { area_of, let_everyone_land, paused_at, paused_phone, text_of, tune_in }
 
@@ -158,12 +158,12 @@ test "on a phone the page fits, and a tap follows a butterfly" {
   tab = paused_phone()
   expect not tab.overflows_horizontally(css("html"))
   expect not tab.overflows_horizontally(css("[role=tablist]"))
-  tab.tap(css("#handle-39"))
+  tab.tap(css("#handle-{kevin}"))
   expect text_of(tab, "#card h2") == "Just Kevin"
-  width = tab.bounding_box(css("#handle-39")).width
+  width = tab.bounding_box(css("#handle-{kevin}")).width
   tab.click("Zoom in")
   wait(1s)
-  expect tab.bounding_box(css("#handle-39")).width.is_near(2.0 * width, 1.0)
+  expect tab.bounding_box(css("#handle-{kevin}")).width.is_near(2.0 * width, 1.0)
 }
 
 test "on a phone, a tap reaches a player in the bottom corner of the teams" {
@@ -172,7 +172,7 @@ test "on a phone, a tap reaches a player in the bottom corner of the teams" {
   tab.type("Time of morning", "170")
   tab.click("Teams")
   let_everyone_land()
-  tab.tap(css("#handle-38"))
+  tab.tap(css("#handle-{lichen}"))
   expect text_of(tab, "#card h2") == "Lichen"
 }
 
@@ -227,8 +227,8 @@ test "the score bug, the tabs and the latest remark read whole at any width" {
   set_time_limit(180s)
 
   // Pardon Mimi has the widest name, and morning 7 has a long last call.
-  mimi = simulate_morning(3).frames.find_where(frame => frame.drinker() == 25) else panic("no sip")
-  (number, minute) = each((3, mimi), (7, 180))
+  sip = simulate_morning(3).frames.find_where(frame => frame.drinker() == mimi) else panic("no sip")
+  (number, minute) = each((3, sip), (7, 180))
   tab = paused_at(minute, morning: number)
   for width in [320, 340, 367, 368, 384, 399, 400, 447, 448, 600, 767, 768, 850, 991, 992, 1920] {
     tab.resize(width, 640)

@@ -3,6 +3,7 @@ import test_tabs { BrowserTab, css, wait }
 import ./audit { Audit }
 import ./chart/playhead { Minute }
 import ./rules/roster { Player, Team, name, profile }
+import ./rules/samples { kevin }
 import ./viewer { ask_for_morning, paused_at, spot_of, text_of, tune_in }
 
 with test_tabs
@@ -57,7 +58,7 @@ test "after New morning, every part of the page is about the new one" {
   set_time_limit(480s)
   tour: List<Step> = [
     :slide_to(100),
-    :follow(39),
+    :follow(kevin),
     :show(:standings),
     :show(:teams),
     :follow_turtle,
@@ -164,7 +165,7 @@ test "a viewer who keeps changing team sees just a part of what one who never do
 
 // Just Kevin waits all through morning 1, so his left wing tells the time to a part of a minute.
 fn moment_on(tab: BrowserTab) -> (Text, Text?) {
-  (text_of(tab, ".clock dd"), tab.attribute(css("#player-39 .waiting-wing"), "transform"))
+  (text_of(tab, ".clock dd"), tab.attribute(css("#player-{kevin} .waiting-wing"), "transform"))
 }
 
 test "no run of formations, by tab or by shortcut, moves the morning or starts or stops it" {

@@ -2,6 +2,7 @@ import random
 import test_tabs { BrowserTab, css, wait }
 import ./chart/point { Point }
 import ./rules/roster { color, name }
+import ./rules/samples { afteryou, fern_gully, godot, kevin, lady_barge, lucy, paprika }
 import ./rules/simulation { simulate_morning }
 import ./viewer { let_everyone_land, paused_at, spot_of, text_of, wears_color }
 
@@ -54,7 +55,7 @@ test "in the lap of honor, everyone trails a streamer of their own color" {
 
 test "a remark is edged in the color of the player that it's about" {
   tab = paused_at(100)
-  for (row, player) in [(1, 5), (2, 9), (3, 36)] {
+  for (row, player) in [(1, paprika), (2, afteryou), (3, fern_gully)] {
     remark = ".transcript li:nth-child({row}) p"
     expect text_of(tab, remark).starts_with(name(player)) and wears_color(tab, remark, player)
   }
@@ -73,7 +74,7 @@ fn expect_to_stay_with(tab: BrowserTab, player: Player) {
 
 test "a followed player keeps their ring and their card through every kind of transition" {
   set_time_limit(120s)
-  player = each(15, 39)
+  player = each(lucy, kevin)
   tab = paused_at(60)
   tab.click(css("#handle-{player}"))
   for cut in [
@@ -105,7 +106,7 @@ test "a click follows a butterfly who flies on before the button comes up" {
   tab.click("Lap of honor")
   let_everyone_land()
   tab.click("Play")
-  expect_press_to_follow(tab, spot_of(tab, 39), 600ms)
+  expect_press_to_follow(tab, spot_of(tab, kevin), 600ms)
 }
 
 test "whoever is pressed is followed, however long the press and whatever moves during it" {
@@ -139,7 +140,7 @@ test "a press on a ribbon follows its player, though a tangle slides under the p
 
 test "Follow follows the player who was pointed at on the way to the card" {
   tab = paused_at(75)
-  tab.hover(css("#handle-12"))
+  tab.hover(css("#handle-{godot}"))
   tab.hover(css("#card h2"))
   expect text_of(tab, "#card :is(h2, dd)")
     == "Godot | 75 min | 0 min | joint 12th | 0 points | joint 11th"
@@ -163,10 +164,16 @@ fn title_of(subject: Subject) -> Text {
 test "whatever the viewer does, the card and the rings are those of whoever they last chose" {
   set_time_limit(120s)
   var rng = random.new(each(1..=3))
-  leader = Subject.butterfly(2)
+  leader = Subject.butterfly(lady_barge)
   gestures: List<Gesture> = [
-    :point(:butterfly(12)), :point(:butterfly(39)), :point(:turtle), :click(12), :leave, :leave,
-    :press_button, :escape,
+    :point(:butterfly(godot)),
+    :point(:butterfly(kevin)),
+    :point(:turtle),
+    :click(godot),
+    :leave,
+    :leave,
+    :press_button,
+    :escape,
   ]
   tab = paused_at(75)
   var shown = leader, under_pointer: Subject? = none, kept: Subject? = none

@@ -4,10 +4,27 @@ import ./roster { Player, everyone, profile }
 import ./simulation { simulate_morning }
 import ./standings { ordinal }
 
+// The players whom the tests pick out.
 pub const zip = 0
+pub const vin = 1
+pub const lady_barge = 2
 pub const cinders = 3
+pub const paprika = 5
 pub const prudence = 8
+pub const afteryou = 9
+pub const sister_sky = 11
 pub const godot = 12
+pub const lucy = 15
+pub const yolko = 22
+pub const elbows = 24
+pub const mimi = 25
+pub const inchy = 26
+pub const tiptoe = 29
+pub const wallflower = 31
+pub const moss = 33
+pub const julep = 34
+pub const fern_gully = 36
+pub const lichen = 38
 pub const kevin = 39
 
 // A morning that's short enough to score by hand. At its end, in minutes waited and drunk, Prudence

@@ -1,7 +1,7 @@
 import test_tabs { BrowserTab, css, open_blank_tab, wait }
 import ../chart/point { Point }
 import ../rules/roster { everyone, name, profile }
-import ../rules/samples { rank_on_a_board }
+import ../rules/samples { prudence, rank_on_a_board, yolko }
 import ../rules/simulation { simulate_morning }
 import ../viewer { let_everyone_land, numbers_in, paused_at, spot_of, text_of }
 
@@ -80,7 +80,7 @@ test "the league table has each team's rank, rounds and total, and leaves later 
     "4 Azure Saints 4 - - - - 4",
     "5 Verdigris Rovers 1 - - - - 1",
   ]
-  expect text_of(tab, "#player-22 text") == "Yolko | 5"
+  expect text_of(tab, "#player-{yolko} text") == "Yolko | 5"
   tab.type("Time of morning", "180")
   expect text_of(tab, ".stage .title") == "Season 1, round 1"
   expect league_rows(tab)[0] == "1 Azure Saints 14 - - - - 14"
@@ -135,14 +135,14 @@ test "a change of place in the league table is flown" {
   let_everyone_land()
 
   // Prudence's first sip takes the Saints to the top.
-  start = spot_of(tab, 8)
+  start = spot_of(tab, prudence)
   tab.set_frame_rate(30)
   tab.click("Play")
   var last = start, longest_step = 0.0
   for _ in 0..20 {
     wait(33ms)
-    longest_step = max(longest_step, (spot_of(tab, 8) - last).length())
-    last = spot_of(tab, 8)
+    longest_step = max(longest_step, (spot_of(tab, prudence) - last).length())
+    last = spot_of(tab, prudence)
   }
 
   expect start.y - last.y > 60.0 and longest_step < 15.0

@@ -7,7 +7,7 @@ import ../chart/wings { Wings }
 import ../rules/highlights { big_moment }
 import ../rules/morning { Tally }
 import ../rules/roster { everyone }
-import ../rules/samples { counted_tally }
+import ../rules/samples { counted_tally, kevin }
 import ../rules/simulation { simulate_morning }
 import ../viewer { let_everyone_land, numbers_in, paused_at, tilt_of, tune_in }
 
@@ -96,9 +96,9 @@ test "every card shows its wings through the same lens" {
   morning = simulate_morning(1)
   portrait = "#card header svg > g"
   tab = paused_at(120)
-  tab.hover(css("#handle-39"))
+  tab.hover(css("#handle-{kevin}"))
   scale = pixels_in(tab.bounding_box(css("{portrait} .waiting-wing")), tilt_of(tab, portrait))
-    / F64(counted_tally(morning, 120, 39).waited)
+    / F64(counted_tally(morning, 120, kevin).waited)
   for player in everyone() {
     tab.hover(css("#handle-{player}"))
     expect_to_scale(tab, portrait, counted_tally(morning, 120, player), scale)

@@ -2,7 +2,9 @@ import test_tabs { BrowserTab, css, wait }
 import ../audit { Audit }
 import ../chart/point { Point }
 import ../rules/roster { everyone, name }
-import ../rules/samples { counted_blinks, rank_on_a_card }
+import ../rules/samples {
+  cinders, counted_blinks, elbows, godot, kevin, mimi, prudence, rank_on_a_card, zip,
+}
 import ../rules/simulation { simulate_morning }
 import ../viewer {
   area_of, let_everyone_land, numbers_in, paused_at, paused_phone, spot_of, text_of,
@@ -31,28 +33,28 @@ test "pointing at anyone shows their own figures" {
 test "a card has its player's season, while their wings show this morning" {
   tab = paused_at(150, morning: 10)
   tab.click("Season")
-  tab.hover(css("#handle-12"))
+  tab.hover(css("#handle-{godot}"))
   expect text_of(tab, "#card h2, .season :is(dt, dd)")
     == "Godot | Season total | 11 points | Season rank | joint 3rd"
-  expect area_of(tab, "#player-12 .waiting-wing") == -75
-  expect area_of(tab, "#player-12 .drinking-wing") == 2
+  expect area_of(tab, "#player-{godot} .waiting-wing") == -75
+  expect area_of(tab, "#player-{godot} .drinking-wing") == 2
 }
 
 test "a card says what its player is doing" {
   tab = paused_at(0)
-  tab.click(css("#handle-8"))
+  tab.click(css("#handle-{prudence}"))
   for (minute, said) in [(0, "1st in line"), (2, "Drinking now"), (9, "Resting on the shell")] {
     tab.type("Time of morning", "{minute}")
     expect text_of(tab, ".doing") == said
   }
 
-  tab.click(css("#handle-3"))
+  tab.click(css("#handle-{cinders}"))
   expect text_of(tab, ".doing") == "Warming up in the reeds"
 }
 
 test "someone who has flown to the back of the line isn't said to be in the reeds" {
   tab = paused_at(53)
-  tab.hover(css("#handle-24"))
+  tab.hover(css("#handle-{elbows}"))
   expect text_of(tab, "#card h2, .doing") == "Elbows | About to join the line"
 }
 
@@ -85,24 +87,24 @@ test "every card says what its butterfly is seen to be doing, around arrivals an
 
 test "a followed player keeps their ring all through a change of formation" {
   tab = paused_at(60)
-  tab.click(css("#handle-39"))
-  expect tab.attribute(css(".lit .ribbon"), "d") == tab.attribute(css("#ribbon-39"), "d")
+  tab.click(css("#handle-{kevin}"))
+  expect tab.attribute(css(".lit .ribbon"), "d") == tab.attribute(css("#ribbon-{kevin}"), "d")
   tab.click("Teams")
   for _ in 0..10 {
     wait(200ms)
     expect tab.attribute(css(".marker"), "transform")
-      == tab.attribute(css("#player-39"), "transform")
+      == tab.attribute(css("#player-{kevin}"), "transform")
   }
 }
 
 test "pointing borrows the card from a followed player, and a second click lets them go" {
   tab = paused_at(60)
-  tab.click(css("#handle-39"))
-  tab.hover(css("#handle-12"))
+  tab.click(css("#handle-{kevin}"))
+  tab.hover(css("#handle-{godot}"))
   expect text_of(tab, "#card h2") == "Godot" and text_of(tab, ".marker") == "Godot | Just Kevin"
   tab.hover("Play")
   expect text_of(tab, "#card h2") == "Just Kevin" and text_of(tab, ".marker") == "Just Kevin"
-  tab.click(css("#handle-39"))
+  tab.click(css("#handle-{kevin}"))
   expect tab.count(css(".marker")) == 0 and tab.texts(css("#card dd"))[2] == "1st"
 }
 
@@ -150,7 +152,7 @@ test "a real pointer can reach everyone on a crowded riverbank" {
   tab = paused_at(165)
 
   // Measuring also moves this test to Chromium, where one thing can get in the way of another.
-  expect tab.bounding_box(css("#handle-0")).width > 20.0
+  expect tab.bounding_box(css("#handle-{zip}")).width > 20.0
   for player in everyone() {
     tab.hover(css("#handle-{player}"))
     expect text_of(tab, ".marker") == name(player)
@@ -159,7 +161,7 @@ test "a real pointer can reach everyone on a crowded riverbank" {
 
 test "pointing at a ribbon finds its butterfly" {
   tab = paused_at(12)
-  tab.hover(css("#ribbon-8"))
+  tab.hover(css("#ribbon-{prudence}"))
   expect text_of(tab, "#card h2") == "Prudence" and text_of(tab, ".marker") == "Prudence"
 }
 
@@ -176,7 +178,7 @@ test "in a narrow window, Godot's figures show without scrolling, and lead to hi
   tab.type("Time of morning", "75")
   let_everyone_land()
   tab.scroll_by(css(".ticker"), 0.0, -5000.0)
-  if width == 390 { tab.tap(css("#handle-12")) } else { tab.hover(css("#handle-12")) }
+  if width == 390 { tab.tap(css("#handle-{godot}")) } else { tab.hover(css("#handle-{godot}")) }
   expect is_in_window(tab, "h1", height) and is_in_window(tab, "#card dl, .strip", height)
   expect text_of(tab, ".strip p > *") == "Godot | 75 waited · 0 drunk · joint 12th"
 
@@ -185,7 +187,8 @@ test "in a narrow window, Godot's figures show without scrolling, and lead to hi
   tab.click("Full card")
   expect text_of(tab, "#card h2") == "Godot" and is_in_window(tab, ".replay > svg", height)
   expect is_in_window(tab, "#card h2", height)
-  expect tab.count(css(".scrawl")) == 0 and numbers_in(tab, "#runner-12", "transform")[0] == 84.0
+  expect tab.count(css(".scrawl")) == 0
+    and numbers_in(tab, "#runner-{godot}", "transform")[0] == 84.0
   wait(8s)
   expect tab.count(css(".scrawl")) == 1
 }
@@ -198,7 +201,7 @@ test "at any width, anyone's figures show by the picture, which stays clear and 
     tab.press("escape")
     tab.scroll_by(css(".ticker"), 0.0, -5000.0)
     (picture, controls) = (tab.bounding_box(css(".stage")), tab.bounding_box(css(".controls")))
-    for target in ["#handle-25", "#handle-39", ".turtle .pupil"] {
+    for target in ["#handle-{mimi}", "#handle-{kevin}", ".turtle .pupil"] {
       tab.hover(css(target))
       expect is_in_window(tab, "#card dl, .strip", 700)
       expect tab.bounding_boxes(css(".stage, .controls")) == [picture, controls]

@@ -1,4 +1,5 @@
 import test_tabs { BrowserTab, css, open_tab, wait }
+import ../rules/samples { godot, kevin }
 import ../viewer { ask_for_morning, paused_at, text_of }
 
 with test_tabs
@@ -25,9 +26,9 @@ type Grip = mouse | mouse_that_strays | finger | interrupted_finger
 
 // Just Kevin's left wing grows in every frame in which morning 1 moves at all.
 fn is_running(tab: BrowserTab) -> Bool {
-  wing = tab.attribute(css("#player-39 .waiting-wing"), "transform")
+  wing = tab.attribute(css("#player-{kevin} .waiting-wing"), "transform")
   wait(400ms)
-  tab.attribute(css("#player-39 .waiting-wing"), "transform") != wing
+  tab.attribute(css("#player-{kevin} .waiting-wing"), "transform") != wing
 }
 
 test "however the slider is gripped, dragged and let go, the morning stops for just that long" {
@@ -91,7 +92,7 @@ fn bearings(tab: BrowserTab) -> Text {
 test "each way to another morning plays it from its start, and keeps whoever is followed" {
   set_time_limit(120s)
   tab = paused_at(100, morning: 12)
-  tab.click(css("#handle-12"))
+  tab.click(css("#handle-{godot}"))
   tab.click(each("Teams", "Lap of honor"))
   (button, number) = each(("Previous morning", 11), ("New morning", 13), ("Go", 12))
   tab.click(button)
@@ -102,7 +103,7 @@ test "each way to another morning plays it from its start, and keeps whoever is 
 test "the button that would leave the range of mornings is disabled" {
   tab = paused_at(60)
   expect tab.is_disabled("Previous morning") and tab.is_enabled("New morning")
-  tab.click(css("#handle-12"))
+  tab.click(css("#handle-{godot}"))
   tab.type("Go to morning", "100000")
   tab.press("enter")
   expect bearings(tab) == "Live | 7:00 | 100000 | The queue | /?morning=100000"

@@ -2,6 +2,7 @@ import test_tabs { BrowserTab, css, wait }
 import ../audit { Audit }
 import ../chart/point { Point }
 import ../rules/roster { everyone }
+import ../rules/samples { lucy, tiptoe }
 import ../rules/simulation { simulate_morning }
 import ../viewer { let_everyone_land, paused_at, spot_of, text_of }
 
@@ -14,7 +15,8 @@ test "the lap begins at full time, and doesn't drag back a viewer who leaves it"
   expect text_of(tab, "[role=tab][aria-selected=true]") == "Lap of honor"
   expect tab.texts(css(".award text"))[..2]
     == ["The Golden Tear", "Lucy Fur · drank for 17 minutes"]
-  expect tab.attribute(css(".crown"), "transform") == tab.attribute(css("#player-15"), "transform")
+  expect tab.attribute(css(".crown"), "transform")
+    == tab.attribute(css("#player-{lucy}"), "transform")
   tab.click("Standings")
   wait(2s)
   expect text_of(tab, "[role=tab][aria-selected=true]") == "Standings"
@@ -33,19 +35,19 @@ test "choosing the lap skips to full time, and rewinding returns to the queue" {
 test "arrowing across the lap's tab comes back to the same minute, unless the slider has moved" {
   showing = ".clock *, [role=tab][aria-selected=true]"
   tab = paused_at(75)
-  at_the_eye = spot_of(tab, 29)
+  at_the_eye = spot_of(tab, tiptoe)
   tab.press_in("The queue", "left")
   expect text_of(tab, showing) == "Paused | 8:15 | Season"
   tab.press("left")
   expect text_of(tab, showing) == "Full time | 10:00 | Lap of honor"
   let_everyone_land()
-  on_the_lap = spot_of(tab, 29)
+  on_the_lap = spot_of(tab, tiptoe)
   tab.press("right")
   tab.press("right")
   expect text_of(tab, showing) == "Paused | 8:15 | The queue"
-  expect text_of(tab, ".drinker dd") == "Tiptoe" and spot_of(tab, 29) == on_the_lap
+  expect text_of(tab, ".drinker dd") == "Tiptoe" and spot_of(tab, tiptoe) == on_the_lap
   let_everyone_land()
-  expect spot_of(tab, 29) == at_the_eye
+  expect spot_of(tab, tiptoe) == at_the_eye
 
   tab.click("Lap of honor")
   tab.type("Time of morning", "120")

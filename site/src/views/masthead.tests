@@ -1,5 +1,6 @@
 import test_tabs
 import ../audit { Audit }
+import ../rules/samples { moss, sister_sky, wallflower }
 import ../viewer { paused_at, text_of, wears_color }
 
 with test_tabs
@@ -17,7 +18,7 @@ test "when morning 46556's line empties at 9:59, Pardon Mimi is still the last t
 test "the lap of honor names the last to drink in their team's color, even if the line is empty" {
   set_time_limit(120s)
   (number, player, last) =
-    each((91263, 11, "Sister Sky"), (94954, 31, "Wallflower"), (1, 33, "Moss"))
+    each((91263, sister_sky, "Sister Sky"), (94954, wallflower, "Wallflower"), (1, moss, "Moss"))
   tab = paused_at(49, morning: number)
   tab.click("Lap of honor")
   expect text_of(tab, ".drinker *") == "Last to drink | {last}"

@@ -2,12 +2,11 @@ import random
 import test_tabs { BrowserTab, css, wait }
 import ../chart/point { Point }
 import ../rules/roster { Player, name }
+import ../rules/samples { julep }
 import ../rules/simulation { simulate_morning }
 import ../viewer { let_everyone_land, numbers_in, paused_at, paused_phone, spot_of, text_of }
 
 with test_tabs
-
-const julep = 34
 
 fn point_to(tab: BrowserTab, spot: Point) { tab.point_at(css(".stage"), spot.x, spot.y) }
 

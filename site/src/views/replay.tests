@@ -1,10 +1,9 @@
 import test_tabs { css, wait }
+import ../rules/samples { julep, kevin, lucy }
 import ../rules/simulation { simulate_morning }
 import ../viewer { area_of, numbers_in, paused_at, text_of }
 
 with test_tabs
-
-const lucy = 15
 
 test "the replay freezes on the overtaking, circles it, and plays out" {
   frames = simulate_morning(1).frames
@@ -32,7 +31,7 @@ test "the replay freezes on the overtaking, circles it, and plays out" {
 test "the replay starts over on request, and for another player" {
   tab = paused_at(100)
   expect tab.count(css(".scrawl")) == 1
-  tab.click(each("Again", css("#handle-39")))
+  tab.click(each("Again", css("#handle-{kevin}")))
   expect tab.count(css(".scrawl")) == 0
   wait(4s)
   expect tab.count(css(".scrawl")) == 1
@@ -47,12 +46,12 @@ test "a moment that hasn't happened yet is called a preview" {
 test "a replay has the places and the wings of its own minute" {
   frames = simulate_morning(1).frames
   tab = paused_at(98)
-  tab.click(css("#handle-39"))
+  tab.click(css("#handle-{kevin}"))
   wait(8s)
   expect text_of(tab, ".slate b") == "Slow replay · 8:12"
-  expect frames[71].line.players[11] == 39 and frames[72].line.players[2] == 39
+  expect frames[71].line.players[11] == kevin and frames[72].line.players[2] == kevin
   expect text_of(tab, ".replay .place") == "12th | 3rd"
-  expect area_of(tab, "#runner-39 .waiting-wing") == -72
+  expect area_of(tab, "#runner-{kevin} .waiting-wing") == -72
 }
 
 test "the replay of a move in a blink is slower than the blink was" {
@@ -65,12 +64,12 @@ test "the replay of a move in a blink is slower than the blink was" {
   }
 
   tab.click("Pause")
-  tab.click(css("#handle-39"))
+  tab.click(css("#handle-{kevin}"))
   expect text_of(tab, ".slate b") == "Slow replay · 8:12"
   for _ in 0..50 {
-    was_at = numbers_in(tab, "#runner-39", "transform")
+    was_at = numbers_in(tab, "#runner-{kevin}", "transform")
     wait(200ms)
-    if numbers_in(tab, "#runner-39", "transform") != was_at { replayed_frames += 1 }
+    if numbers_in(tab, "#runner-{kevin}", "transform") != was_at { replayed_frames += 1 }
   }
 
   // The freeze splits the replay in two, and each half may have a part of a frame at both ends.
@@ -82,7 +81,7 @@ test "the hero has a halo of their own color, which lies between them and their 
   tab = paused_at(165)
   expect text_of(tab, ".replay .call").starts_with("Lucy Fur gets past Julep ")
   tab.click("Again")
-  expect tab.count(css("#runner-34 + .halo + #runner-{lucy}")) == 1
+  expect tab.count(css("#runner-{julep} + .halo + #runner-{lucy}")) == 1
   expect tab.attribute(css(".halo"), "stroke") == "{color(lucy)}"
   for _ in 0..8 {
     wait(1s)

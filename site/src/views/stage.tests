@@ -1,12 +1,11 @@
 import random
 import test_tabs { BrowserTab, css, wait }
 import ../chart/point { Point }
+import ../rules/samples { godot, lady_barge }
 import ../viewer { paused_phone, spot_of, text_of }
 
 with test_tabs
 
-const godot = 12
-const lady_barge = 2
 const turtles_head = Point { x: 960.0, y: 200.0 }
 const sky = Point { x: 700.0, y: 40.0 }
 

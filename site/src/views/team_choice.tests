@@ -2,6 +2,7 @@ import test_tabs { BrowserTab, css, wait }
 import ../chart/point { Point }
 import ../chart/riverbank { place_spot }
 import ../rules/roster { Player, everyone, name, profile }
+import ../rules/samples { cinders, godot, inchy, vin }
 import ../viewer {
   ask_for_morning, let_everyone_land, paused_at, paused_phone, spot_of, text_of, tune_in,
 }
@@ -14,10 +15,6 @@ fn on_a_desktop(minute: Int, morning: Int = 1) -> BrowserTab {
   tab = paused_at(minute, morning: morning)
   tab.resize(1440, 900)
   tab
-}
-
-fn named(wanted: Str) -> Player {
-  everyone().first_where(player => name(player) == wanted) else panic("{wanted} isn't playing")
 }
 
 // `part` is "player", "handle" or "ribbon".
@@ -33,8 +30,10 @@ fn expect_just(tab: BrowserTab, team: Team, guests: [Player] = []) {
 }
 
 fn expect_places(tab: BrowserTab, places: [(Str, Int)]) {
+  drawn = those_with(tab, "player")
   for (who, place) in places {
-    expect (spot_of(tab, named(who)) - place_spot(place - 1)).length() < 0.1
+    there = drawn.filter(player => (spot_of(tab, player) - place_spot(place - 1)).length() < 0.1)
+    expect there.map(player => Text(name(player))) == [who]
   }
 }
 
@@ -94,7 +93,7 @@ test "at 9:45 the Bandits answer the pointer and a gap doesn't, and All teams br
   expect_just(tab, :bandits)
   expect_places(tab, [("Zip Malone", 1), ("Cinders", 14)])
   expect tab.count(css(".proboscis")) == 1 and those_who_are(tab, "Resting on the shell").size == 6
-  tab.hover(css("#handle-{named("Cinders")}"))
+  tab.hover(css("#handle-{cinders}"))
   expect text_of(tab, "#card :is(h2, dd)").starts_with("Cinders | 12 min | 0 min | ")
 
   // These are where Bluebell's body, wing and ribbon would be.
@@ -113,7 +112,7 @@ test "the choice and the ring last into a new morning, and the address has only 
   set_time_limit(120s)
   tab = on_a_desktop(165)
   tab.type(choice, "Azure Saints")
-  tab.click(css("#handle-{named("Godot")}"))
+  tab.click(css("#handle-{godot}"))
   expect text_of(tab, ".marker, .doing") == "Godot | Resting on the shell"
   tab.click("New morning")
   tab.click("Pause")
@@ -162,7 +161,6 @@ test "a team that's chosen in Season waits for the queue" {
 
 test "someone who's followed from another team is drawn until they're let go" {
   set_time_limit(120s)
-  vin = named("Vin Sidle")
   tab = paused_at(49)
   match each("before", "in the standings", "from the box score") {
     "before" => {
@@ -197,7 +195,7 @@ test "someone who's hidden from under the pointer leaves no ring, and dims nobod
   tab.type(choice, "Azure Saints")
   tab.click("Standings")
   let_everyone_land()
-  tab.hover(css("#handle-{named("Vin Sidle")}"))
+  tab.hover(css("#handle-{vin}"))
   expect text_of(tab, ".marker") == "Vin Sidle"
   tab.press("1")
   expect_just(tab, :saints)
@@ -207,7 +205,7 @@ test "someone who's hidden from under the pointer leaves no ring, and dims nobod
 test "a gap on the shell uncovers the turtle, who answers as ever" {
   set_time_limit(120s)
   tab = paused_at(49)
-  gap = spot_of(tab, named("Inchy"))
+  gap = spot_of(tab, inchy)
   tab.type(choice, "Azure Saints")
   click_at(tab, gap)
   expect text_of(tab, "#card h2, .about button") == "Dolores | Unfollow"
@@ -240,7 +238,7 @@ test "on a phone, a finger reaches the choice, and then the team's butterflies" 
   expect tab.is_focused(choice)
   tab.type(choice, "Azure Saints")
   expect_just(tab, :saints)
-  tab.tap(css("#handle-{named("Godot")}"))
+  tab.tap(css("#handle-{godot}"))
   expect text_of(tab, ".marker") == "Godot"
 }
 
