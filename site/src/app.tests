@@ -4,7 +4,9 @@ import ./rules/morning { time_of_day }
 import ./rules/roster { color, name }
 import ./rules/samples { counted_blinks, kevin, lichen, mimi }
 import ./rules/simulation { simulate_morning }
-import ./viewer { area_of, let_everyone_land, paused_at, paused_phone, text_of, tune_in }
+import ./viewer {
+  area_of, formation_of, let_everyone_land, paused_at, paused_phone, text_of, tune_in,
+}
 
 with test_tabs
 
@@ -104,7 +106,7 @@ test "a morning that's playing ends in the lap of honor, however it gets to its 
   tab.click(each("The queue", "Standings", "Season"))
   tab.type("Time of morning", each("179", "180"))
   wait(3s)
-  expect text_of(tab, "[role=tab][aria-selected=true]") == "Lap of honor"
+  expect formation_of(tab) == "Lap of honor"
 }
 
 test "Play at full time starts again, and a new morning starts from its beginning" {

@@ -11,7 +11,7 @@ import ./rules/samples {
   is_drinking, rank_on_a_board, rank_on_a_card,
 }
 import ./rules/simulation { simulate_morning }
-import ./viewer { area_of, text_of }
+import ./viewer { area_of, formation_of, text_of }
 
 // What the page should be showing. `tallies` are as of the minute's end.
 pub type Audit {
@@ -39,7 +39,7 @@ pub fn Audit.expect_agreement(self, tab: BrowserTab, drawn: List<Player> = every
   @expect_commentary(tab)
   @expect_box_score(tab)
   @expect_card(tab)
-  match text_of(tab, "[role=tab][aria-selected=true]") {
+  match formation_of(tab) {
     "The queue" => @expect_queue(tab, drawn)
     "Standings" => @expect_standings(tab)
     "Teams" => @expect_teams(tab)

@@ -4,7 +4,10 @@ import ./audit { Audit }
 import ./chart/playhead { Minute }
 import ./rules/roster { Player, Team, name, profile }
 import ./rules/samples { kevin }
-import ./viewer { ask_for_morning, paused_at, spot_of, text_of, tune_in }
+import ./viewer {
+  ask_for_morning, clock_and_formation, formation_of, marks_of, minute_on_slider, paused_at,
+  spot_of, text_of, tune_in,
+}
 
 with test_tabs
 
@@ -49,8 +52,7 @@ fn sit_through(steps: [Step]) {
     if step == :previous_morning { number -= 1 }
     if step is :go_to(chosen) { number = chosen }
     wait(500ms)
-    shown = tab.value("Time of morning").to_int() else panic("the slider has no minute")
-    Audit(number, shown).expect_agreement(tab)
+    Audit(number, minute_on_slider(tab)).expect_agreement(tab)
   }
 }
 
@@ -104,14 +106,6 @@ test "whatever the viewer does, nobody jumps and the page agrees with itself" {
   sit_through(steps)
 }
 
-// A player's spot, pose and wings, and their ribbon if they have one.
-fn marks_of(tab: BrowserTab, player: Player) -> List<Text?> {
-  parts = ["", ".pose", ".waiting-wing", ".drinking-wing"]
-  marks = parts.map(part => tab.attribute(css("#player-{player} {part}"), "transform"))
-  ribbon = css("#ribbon-{player}")
-  if tab.count(ribbon) == 0 { marks } else { marks + [tab.attribute(ribbon, "d")] }
-}
-
 // All that a choice of team has to leave alone, apart from the butterflies and their ribbons.
 fn surroundings(tab: BrowserTab) -> List<Text> {
   words = tab.texts(css(".score-bug, .stage text, #card, .ticker, .box-score td, .transcript li"))
@@ -144,7 +138,7 @@ test "a viewer who keeps changing team sees just a part of what one who never do
 
     if step == :new_morning { number += 1 }
     wait(600ms)
-    is_queue = text_of(plain, "[role=tab][aria-selected=true]") == "The queue"
+    is_queue = formation_of(plain) == "The queue"
     drawn = everyone().filter(
       player => not is_queue or team is none or team == profile(player).team or followed == player
     )
@@ -158,8 +152,7 @@ test "a viewer who keeps changing team sees just a part of what one who never do
     }
 
     expect surroundings(picky) == surroundings(plain)
-    shown = plain.value("Time of morning").to_int() else panic("the slider has no minute")
-    Audit(number, shown).expect_agreement(picky, drawn: drawn)
+    Audit(number, minute_on_slider(plain)).expect_agreement(picky, drawn: drawn)
   }
 }
 
@@ -205,7 +198,7 @@ test "a link to a minute or a new morning replaces the moment at which the lap w
   tab.click(css(".turtle"))
   tab.click("Lap of honor")
   tab.click(control)
-  expect text_of(tab, ".clock *, [role=tab][aria-selected=true]") == "Live | {time} | The queue"
+  expect clock_and_formation(tab) == "Live | {time} | The queue"
   tab.click("Teams")
   expect text_of(tab, ".clock dd") == time
 }

@@ -4,7 +4,7 @@ import ./chart/point { Point }
 import ./rules/roster { color, name }
 import ./rules/samples { afteryou, fern_gully, godot, kevin, lady_barge, lucy, paprika }
 import ./rules/simulation { simulate_morning }
-import ./viewer { let_everyone_land, paused_at, spot_of, text_of, wears_color }
+import ./viewer { let_everyone_land, paused_at, point_to, spot_of, text_of, wears_color }
 
 with test_tabs
 
@@ -91,7 +91,7 @@ test "a followed player keeps their ring and their card through every kind of tr
 
 // Presses as a person does, for long enough that the picture moves under the pointer.
 fn expect_press_to_follow(tab: BrowserTab, spot: Point, held: Duration) {
-  tab.point_at(css(".stage"), spot.x, spot.y)
+  point_to(tab, spot)
   pressed = text_of(tab, "#card h2")
   tab.pointer_down()
   wait(held)

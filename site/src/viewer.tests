@@ -19,6 +19,12 @@ pub fn paused_at(minute: Int, morning: Int = 1) -> BrowserTab {
   tab
 }
 
+pub fn on_a_desktop(minute: Int, morning: Int = 1) -> BrowserTab {
+  tab = paused_at(minute, morning: morning)
+  tab.resize(1440, 900)
+  tab
+}
+
 pub fn ask_for_morning(tab: BrowserTab, entry: Str) {
   tab.type("Go to morning", entry)
   tab.click("Go")
@@ -36,7 +42,31 @@ pub fn paused_phone() -> BrowserTab {
 
 pub fn let_everyone_land() { wait(4s) }
 
+// The spot is in the picture's own coordinates.
+pub fn point_to(tab: BrowserTab, spot: Point) { tab.point_at(css(".stage"), spot.x, spot.y) }
+
 pub fn text_of(tab: BrowserTab, selector: Str) -> Text { tab.texts(css(selector)).join(" | ") }
+
+pub fn minute_on_slider(tab: BrowserTab) -> Int {
+  tab.value("Time of morning").to_int() else panic("the slider has no minute")
+}
+
+pub fn formation_of(tab: BrowserTab) -> Text { text_of(tab, "[role=tab][aria-selected=true]") }
+
+pub fn clock_and_formation(tab: BrowserTab) -> Text {
+  "{text_of(tab, ".clock *")} | {formation_of(tab)}"
+}
+
+// The rings, the card and its button.
+pub fn focus_of(tab: BrowserTab) -> Text { text_of(tab, ".marker, #card h2, .about button") }
+
+// A player's spot, pose and wings, and their ribbon if they have one.
+pub fn marks_of(tab: BrowserTab, player: Player) -> List<Text?> {
+  parts = ["", ".pose", ".waiting-wing", ".drinking-wing"]
+  marks = parts.map(part => tab.attribute(css("#player-{player} {part}"), "transform"))
+  ribbon = css("#ribbon-{player}")
+  if tab.count(ribbon) == 0 { marks } else { marks + [tab.attribute(ribbon, "d")] }
+}
 
 // The numbers in a path or a transform.
 pub fn numbers_in(tab: BrowserTab, selector: Str, attribute: Str) -> List<F64> {

@@ -9,7 +9,7 @@ import ../rules/morning { Tally }
 import ../rules/roster { everyone }
 import ../rules/samples { counted_tally, kevin }
 import ../rules/simulation { simulate_morning }
-import ../viewer { let_everyone_land, numbers_in, paused_at, tilt_of, tune_in }
+import ../viewer { let_everyone_land, minute_on_slider, numbers_in, paused_at, tilt_of, tune_in }
 
 with test_tabs
 
@@ -67,7 +67,7 @@ test "in play and in flight, only a wingbeat takes a wing off the key's scale" {
   for formation in Formation.all {
     tab.click(formation.title)
     wait(600ms)
-    minute = tab.value("Time of morning").to_int() else panic("the slider has no minute")
+    minute = minute_on_slider(tab)
     scale = key_pixels_a_minute(tab)
     for player in everyone() {
       pose = "#player-{player} .pose"

@@ -84,7 +84,7 @@ test "letting go off the slider frees the morning, though the window narrowed du
 const refusal = "Mornings run from 1 to 100000."
 
 // The clock, the morning, the formation and the address.
-fn bearings(tab: BrowserTab) -> Text {
+fn broadcast_and_address(tab: BrowserTab) -> Text {
   shown = text_of(tab, ".clock *, .score-bug div:last-child dd, [role=tab][aria-selected=true]")
   "{shown} | {tab.address()}"
 }
@@ -96,7 +96,7 @@ test "each way to another morning plays it from its start, and keeps whoever is 
   tab.click(each("Teams", "Lap of honor"))
   (button, number) = each(("Previous morning", 11), ("New morning", 13), ("Go", 12))
   tab.click(button)
-  expect bearings(tab) == "Live | 7:00 | {number} | The queue | /?morning={number}"
+  expect broadcast_and_address(tab) == "Live | 7:00 | {number} | The queue | /?morning={number}"
   expect text_of(tab, ".marker") == "Godot" and tab.value("Go to morning") == "{number}"
 }
 
@@ -106,7 +106,7 @@ test "the button that would leave the range of mornings is disabled" {
   tab.click(css("#handle-{godot}"))
   tab.type("Go to morning", "100000")
   tab.press("enter")
-  expect bearings(tab) == "Live | 7:00 | 100000 | The queue | /?morning=100000"
+  expect broadcast_and_address(tab) == "Live | 7:00 | 100000 | The queue | /?morning=100000"
   expect text_of(tab, ".marker") == "Godot"
   expect tab.is_enabled("Previous morning") and tab.is_disabled("New morning")
 }
@@ -116,7 +116,8 @@ test "an entry that isn't a morning changes nothing, and is answered until the m
   tab.click("Teams")
   expect not tab.is_visible(refusal)
   ask_for_morning(tab, each("0", "100001", "2.5", "soon", ""))
-  expect tab.is_visible(refusal) and bearings(tab) == "Paused | 8:15 | 12 | Teams | /?morning=12"
+  expect tab.is_visible(refusal)
+    and broadcast_and_address(tab) == "Paused | 8:15 | 12 | Teams | /?morning=12"
   tab.click("New morning")
   expect not tab.is_visible(refusal) and tab.value("Go to morning") == "13"
 }
@@ -124,7 +125,7 @@ test "an entry that isn't a morning changes nothing, and is answered until the m
 test "an address joins its morning at 7:49, or else the first with a message" {
   (asked, number) = each(("12", 12), ("100000", 100000), ("0", 1), ("soon", 1), ("100001", 1))
   tab = open_tab("/?morning={asked}")
-  expect bearings(tab) == "Live | 7:49 | {number} | The queue | /?morning={asked}"
+  expect broadcast_and_address(tab) == "Live | 7:49 | {number} | The queue | /?morning={asked}"
   expect tab.is_visible(refusal) == (number == 1)
   tab.click(if number == 1 { "New morning" } else { "Previous morning" })
   expect not tab.is_visible(refusal)
@@ -136,7 +137,7 @@ test "changing the morning adds nothing to the history, and survives a reload" {
   for button in ["New morning", "New morning", "Previous morning"] { tab.click(button) }
   ask_for_morning(tab, "40")
   tab.reload()
-  expect bearings(tab) == "Live | 7:49 | 40 | The queue | /?morning=40"
+  expect broadcast_and_address(tab) == "Live | 7:49 | 40 | The queue | /?morning=40"
   tab.back()
-  expect bearings(tab) == "Live | 7:49 | 3 | The queue | /?morning=3"
+  expect broadcast_and_address(tab) == "Live | 7:49 | 3 | The queue | /?morning=3"
 }

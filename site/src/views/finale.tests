@@ -4,7 +4,9 @@ import ../chart/point { Point }
 import ../rules/roster { everyone }
 import ../rules/samples { lucy, tiptoe }
 import ../rules/simulation { simulate_morning }
-import ../viewer { let_everyone_land, paused_at, spot_of, text_of }
+import ../viewer {
+  clock_and_formation, formation_of, let_everyone_land, paused_at, spot_of, text_of,
+}
 
 with test_tabs
 
@@ -12,14 +14,14 @@ test "the lap begins at full time, and doesn't drag back a viewer who leaves it"
   tab = paused_at(178)
   tab.click("Play")
   wait(4s)
-  expect text_of(tab, "[role=tab][aria-selected=true]") == "Lap of honor"
+  expect formation_of(tab) == "Lap of honor"
   expect tab.texts(css(".award text"))[..2]
     == ["The Golden Tear", "Lucy Fur · drank for 17 minutes"]
   expect tab.attribute(css(".crown"), "transform")
     == tab.attribute(css("#player-{lucy}"), "transform")
   tab.click("Standings")
   wait(2s)
-  expect text_of(tab, "[role=tab][aria-selected=true]") == "Standings"
+  expect formation_of(tab) == "Standings"
   expect text_of(tab, ".clock *") == "Full time | 10:00"
 }
 
@@ -29,22 +31,21 @@ test "choosing the lap skips to full time, and rewinding returns to the queue" {
   tab.click("Play")
   expect text_of(tab, ".clock *") == "Full time | 10:00"
   tab.type("Time of morning", "90")
-  expect text_of(tab, "[role=tab][aria-selected=true]") == "The queue"
+  expect formation_of(tab) == "The queue"
 }
 
 test "arrowing across the lap's tab comes back to the same minute, unless the slider has moved" {
-  showing = ".clock *, [role=tab][aria-selected=true]"
   tab = paused_at(75)
   at_the_eye = spot_of(tab, tiptoe)
   tab.press_in("The queue", "left")
-  expect text_of(tab, showing) == "Paused | 8:15 | Season"
+  expect clock_and_formation(tab) == "Paused | 8:15 | Season"
   tab.press("left")
-  expect text_of(tab, showing) == "Full time | 10:00 | Lap of honor"
+  expect clock_and_formation(tab) == "Full time | 10:00 | Lap of honor"
   let_everyone_land()
   on_the_lap = spot_of(tab, tiptoe)
   tab.press("right")
   tab.press("right")
-  expect text_of(tab, showing) == "Paused | 8:15 | The queue"
+  expect clock_and_formation(tab) == "Paused | 8:15 | The queue"
   expect text_of(tab, ".drinker dd") == "Tiptoe" and spot_of(tab, tiptoe) == on_the_lap
   let_everyone_land()
   expect spot_of(tab, tiptoe) == at_the_eye
@@ -52,11 +53,11 @@ test "arrowing across the lap's tab comes back to the same minute, unless the sl
   tab.click("Lap of honor")
   tab.type("Time of morning", "120")
   tab.click("Teams")
-  expect text_of(tab, showing) == "Paused | 9:00 | Teams"
+  expect clock_and_formation(tab) == "Paused | 9:00 | Teams"
   tab.type("Time of morning", "180")
   tab.click("Lap of honor")
   tab.click("Standings")
-  expect text_of(tab, showing) == "Full time | 10:00 | Standings"
+  expect clock_and_formation(tab) == "Full time | 10:00 | Standings"
 }
 
 test "everyone laps in the direction of their larger wing" {

@@ -4,11 +4,11 @@ import ../chart/point { Point }
 import ../rules/roster { Player, name }
 import ../rules/samples { julep }
 import ../rules/simulation { simulate_morning }
-import ../viewer { let_everyone_land, numbers_in, paused_at, paused_phone, spot_of, text_of }
+import ../viewer {
+  focus_of, let_everyone_land, numbers_in, paused_at, paused_phone, point_to, spot_of, text_of,
+}
 
 with test_tabs
-
-fn point_to(tab: BrowserTab, spot: Point) { tab.point_at(css(".stage"), spot.x, spot.y) }
 
 // Leaves the pointer on a part of a player's ribbon that nothing covers, with nobody lit.
 fn rest_on_ribbon(tab: BrowserTab, player: Player) -> Point {
@@ -24,9 +24,6 @@ fn rest_on_ribbon(tab: BrowserTab, player: Player) -> Point {
 
   panic("{name(player)}'s ribbon is covered")
 }
-
-// The card, its button and the rings.
-fn focus_of(tab: BrowserTab) -> Text { text_of(tab, ".marker, #card h2, .about button") }
 
 // Clicks where the pointer rests, and moves it about a pixel while the button is down.
 fn click_and_slip(tab: BrowserTab, spot: Point) {

@@ -3,7 +3,7 @@ import ../chart/cover { coverings }
 import ../rules/roster { everyone }
 import ../rules/samples { counted_blinks }
 import ../rules/simulation { simulate_morning }
-import ../viewer { area_of, numbers_in, paused_at, spot_of, text_of }
+import ../viewer { area_of, minute_on_slider, numbers_in, paused_at, spot_of, text_of }
 
 with test_tabs
 
@@ -19,13 +19,13 @@ test "each wing's area is the minutes that were spent in line or at the open eye
   }
 }
 
-// The height at which a ribbon starts, and then at which each of its minutes ends.
-fn heights_along(tab: BrowserTab, player: Int) -> List<F64> {
-  path = tab.attribute(css("#ribbon-{player}"), "d") else panic("there's no ribbon")
-  path.replace("L", "C")
-    .split('C')
-    .list()
-    .filter_map(piece => piece.trim().cut_last(' ').1?.to_float())
+// The point at which a path starts, and then at which each of its pieces ends.
+fn corners_of(tab: BrowserTab, selector: Str) -> List<Point> {
+  path = tab.attribute(css(selector), "d") else panic("{selector} isn't a path")
+  path.replace("L", "C").replace("Q", "C").split('C').list().map(piece => {
+    numbers = piece.words().list().filter_map(word => word.to_float())
+    Point(numbers[numbers.size - 2], numbers[numbers.size - 1])
+  })
 }
 
 test "the ribbons are stacked in the order of the line in every minute, blink and all" {
@@ -35,7 +35,7 @@ test "the ribbons are stacked in the order of the line in every minute, blink an
   for minute in 1..=24 {
     heights = frames[minute].line.players.map(player => {
       curves = frames[1..minute + 1].count(frame => frame.line.has(player))
-      heights_along(tab, player)[curves]
+      corners_of(tab, "#ribbon-{player}")[curves].y
     })
 
     expect every i in 1..heights.size { heights[i] > heights[i - 1] + 10.0 }
@@ -84,7 +84,7 @@ test "ribbons and the proboscis stay on their butterflies while a blink plays" {
   var minute = 0
   while minute < blink + 4 {
     wait(600ms)
-    minute = tab.value("Time of morning").to_int() else panic("the slider has no minute")
+    minute = minute_on_slider(tab)
     frame = morning.frames[minute]
     for player in frame.line.players {
       expect corners_of(tab, "#ribbon-{player}").last() == spot_of(tab, player)
@@ -94,15 +94,6 @@ test "ribbons and the proboscis stay on their butterflies while a blink plays" {
       expect (corners_of(tab, ".proboscis")[0] - spot_of(tab, frame.line.players[0])).length() < 9.0
     }
   }
-}
-
-// The point at which each of a path's pieces ends.
-fn corners_of(tab: BrowserTab, selector: Str) -> List<Point> {
-  path = tab.attribute(css(selector), "d") else panic("{selector} isn't a path")
-  path.replace("L", "C").replace("Q", "C").split('C').list().map(piece => {
-    numbers = piece.words().list().filter_map(word => word.to_float())
-    Point(numbers[numbers.size - 2], numbers[numbers.size - 1])
-  })
 }
 
 test "late in the morning, the ribbons still keep the line's order back to the screen's edge" {

@@ -2,15 +2,12 @@ import random
 import test_tabs { BrowserTab, css, wait }
 import ../chart/point { Point }
 import ../rules/samples { godot, lady_barge }
-import ../viewer { paused_phone, spot_of, text_of }
+import ../viewer { focus_of, paused_phone, point_to, spot_of }
 
 with test_tabs
 
 const turtles_head = Point { x: 960.0, y: 200.0 }
 const sky = Point { x: 700.0, y: 40.0 }
-
-// The rings, the card and its button.
-fn focus_of(tab: BrowserTab) -> Text { text_of(tab, ".marker, #card h2, .about button") }
 
 fn scale_of(tab: BrowserTab) -> Int {
   (picture, frame) = (tab.bounding_box(css(".stage")), tab.bounding_box(css(".zoomable-frame")))
@@ -61,7 +58,7 @@ fn zoom_by(tab: BrowserTab, zooming: Zooming, spot: Point) {
       tap_at(tab, spot + Point(24.0, -24.0) * (1.0 / F64(scale_of(tab))))
     }
     :double_click => {
-      tab.point_at(stage, spot.x, spot.y)
+      point_to(tab, spot)
       tab.double_click(stage)
     }
     :pinch => {
@@ -101,7 +98,7 @@ test "no way of zooming, anywhere in the picture, changes who's followed or whos
     }
 
     // Pointing takes the card, before any click.
-    if zooming == :double_click { tab.point_at(css(".stage"), spot.x, spot.y) }
+    if zooming == :double_click { point_to(tab, spot) }
     before = focus_of(tab)
 
     // A double tap at the largest scale zooms all the way out.
@@ -126,7 +123,7 @@ test "a tap or a click that doesn't zoom still counts, though a zoom comes just 
 
   tab.press_in(css(".zoomable-frame"), "0")
   wait(1s)
-  tab.point_at(css(".stage"), turtles_head.x, turtles_head.y)
+  point_to(tab, turtles_head)
   tab.pointer_down()
   tab.press("+")
   tab.pointer_up()

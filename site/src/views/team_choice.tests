@@ -4,18 +4,13 @@ import ../chart/riverbank { place_spot }
 import ../rules/roster { Player, everyone, name, profile }
 import ../rules/samples { cinders, godot, inchy, vin }
 import ../viewer {
-  ask_for_morning, let_everyone_land, paused_at, paused_phone, spot_of, text_of, tune_in,
+  ask_for_morning, clock_and_formation, let_everyone_land, marks_of, on_a_desktop, paused_at,
+  paused_phone, point_to, spot_of, text_of, tune_in,
 }
 
 with test_tabs
 
 const choice = "Show team"
-
-fn on_a_desktop(minute: Int, morning: Int = 1) -> BrowserTab {
-  tab = paused_at(minute, morning: morning)
-  tab.resize(1440, 900)
-  tab
-}
 
 // `part` is "player", "handle" or "ribbon".
 fn those_with(tab: BrowserTab, part: Str) -> List<Player> {
@@ -48,9 +43,6 @@ fn those_who_are(tab: BrowserTab, doing: Str) -> List<Text> {
   found
 }
 
-// The clock and the formation.
-fn bearings(tab: BrowserTab) -> Text { text_of(tab, ".clock *, [role=tab][aria-selected=true]") }
-
 test "the Saints have the queue to themselves at 7:49, though a Bandit is drinking" {
   set_time_limit(120s)
   tab = on_a_desktop(49)
@@ -67,19 +59,8 @@ test "the Saints have the queue to themselves at 7:49, though a Bandit is drinki
     == "The queue: the Azure Saints, whose figures are in the box score"
 }
 
-// Everyone's spot, wings and ribbon.
-fn marks(tab: BrowserTab) -> List<Text?> {
-  butterflies = everyone().flat_map(
-    player => ["", ".pose", ".waiting-wing", ".drinking-wing"].map(
-      part => tab.attribute(css("#player-{player} {part}"), "transform")
-    )
-  )
-
-  butterflies + those_with(tab, "ribbon").map(player => tab.attribute(css("#ribbon-{player}"), "d"))
-}
-
 fn click_at(tab: BrowserTab, spot: Point) {
-  tab.point_at(css(".stage"), spot.x, spot.y)
+  point_to(tab, spot)
   tab.pointer_down()
   tab.pointer_up()
 }
@@ -88,7 +69,7 @@ test "at 9:45 the Bandits answer the pointer and a gap doesn't, and All teams br
   set_time_limit(120s)
   tab = on_a_desktop(165)
   expect_places(tab, [("Bluebell", 5)])
-  before = marks(tab)
+  before = everyone().map(player => marks_of(tab, player))
   tab.type(choice, "Ember Bandits")
   expect_just(tab, :bandits)
   expect_places(tab, [("Zip Malone", 1), ("Cinders", 14)])
@@ -103,7 +84,7 @@ test "at 9:45 the Bandits answer the pointer and a gap doesn't, and All teams br
   }
 
   tab.type(choice, "All teams")
-  expect marks(tab) == before
+  expect everyone().map(player => marks_of(tab, player)) == before
   click_at(tab, place_spot(4))
   expect text_of(tab, "#card h2, .about button") == "Bluebell | Unfollow"
 }
@@ -141,7 +122,7 @@ test "the other formations show all forty, and the Rovers are alone again back i
   expect text_of(tab, "#team-saints .points").ends_with(" | 44")
   tab.click("The queue")
   let_everyone_land()
-  expect bearings(tab) == "Paused | 9:30 | The queue"
+  expect clock_and_formation(tab) == "Paused | 9:30 | The queue"
   expect_just(tab, :rovers)
   expect_places(tab, [("Fern Gully", 4), ("Just Kevin", 5), ("Dawdle", 13), ("Lichen", 16)])
   expect those_who_are(tab, "Resting on the shell").size == 4
@@ -153,7 +134,7 @@ test "a team that's chosen in Season waits for the queue" {
   tab.click("Season")
   tab.type(choice, "Orchid Nudgers")
   wait(2s)
-  expect bearings(tab) == "Paused | 9:59 | Season" and tab.count(css(".flier")) == 40
+  expect clock_and_formation(tab) == "Paused | 9:59 | Season" and tab.count(css(".flier")) == 40
   expect text_of(tab, ".stage .title") == "Season 2, round 5, as it stands"
   tab.click("The queue")
   expect_just(tab, :nudgers)
@@ -220,13 +201,13 @@ test "at 320 by 640, the keyboard chooses the Chancers while the morning plays o
 
   // In the choice, "p" is part of a name, and mustn't pause.
   for key in each(["down", "down", "down"], ["s", "u", "l", "p"]) { tab.press(key) }
-  expect tab.value(choice) == "chancers" and bearings(tab) == "Live | 7:49 | The queue"
+  expect tab.value(choice) == "chancers" and clock_and_formation(tab) == "Live | 7:49 | The queue"
   expect not tab.overflows_horizontally(css("html, .team-choice"))
   wait(2500ms)
-  expect bearings(tab) == "Live | 7:52 | The queue"
+  expect clock_and_formation(tab) == "Live | 7:52 | The queue"
   tab.click("Next blink")
   expect_just(tab, :chancers)
-  expect bearings(tab) == "Live | 7:56 | The queue"
+  expect clock_and_formation(tab) == "Live | 7:56 | The queue"
   expect tab.texts(css(".ticker .call"))[0].starts_with("Dolores BLINKS! That's number 3")
 }
 
