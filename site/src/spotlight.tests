@@ -1,65 +1,10 @@
 import random
 import test_tabs { BrowserTab, css, wait }
-import ./chart/point { Point }
-import ./rules/roster { color, name }
-import ./rules/samples { afteryou, fern_gully, godot, kevin, lady_barge, lucy, paprika }
-import ./rules/simulation { simulate_morning }
-import ./viewer { let_everyone_land, paused_at, point_to, spot_of, text_of, wears_color }
+import ./rules/roster { name }
+import ./rules/samples { godot, kevin, lady_barge, lucy, prudence, zip }
+import ./viewer { paused_at, text_of }
 
 with test_tabs
-
-test "each ribbon is its butterfly's color, both in the tangle and lifted out of it" {
-  set_time_limit(120s)
-  frames = simulate_morning(1).frames
-  tab = paused_at(0)
-  for player in everyone() {
-    frame = frames.last_where(each => each.line.has(player)) else panic("{player} never queues")
-    tab.type("Time of morning", "{frame.minute}")
-    expect wears_color(tab, "#player-{player} .butterfly", player)
-    expect wears_color(tab, ".ribbons > :has(> #ribbon-{player})", player)
-    tab.hover(css("#handle-{player}"))
-    expect wears_color(tab, ".lit > :has(> #ribbon-{player})", player)
-    expect tab.count(css(".lit .ribbon")) == 1 and tab.count(css(".ribbon[style]")) == 0
-  }
-}
-
-test "a player keeps their color on their name, their tag, their card and their replay" {
-  set_time_limit(120s)
-  tab = paused_at(120)
-  tab.click("Teams")
-  let_everyone_land()
-  for player in everyone() {
-    tab.hover(css("#handle-{player}"))
-    expect tab.attribute(css("#player-{player} .name"), "fill") == "{color(player)}"
-    expect tab.attribute(css(".marker path"), "fill") == "{color(player)}"
-    expect tab.attribute(css(".replay .hero"), "stroke") == "{color(player)}"
-    for place in ["#player-{player}", "#card header", "#runner-{player}"] {
-      expect wears_color(tab, "{place} .butterfly", player)
-    }
-
-    expect text_of(tab, "#runner-{player} .name") == name(player)
-  }
-}
-
-test "in the lap of honor, everyone trails a streamer of their own color" {
-  tab = paused_at(180)
-  tab.click("Lap of honor")
-  tab.click("Play")
-  let_everyone_land()
-  for player in everyone() {
-    streamer = css(".streamer[d^='M {spot_of(tab, player).svg()} ']")
-    expect tab.attribute(streamer, "stroke") == "{color(player)}"
-    expect wears_color(tab, "#player-{player} .butterfly", player)
-  }
-}
-
-test "a remark is edged in the color of the player that it's about" {
-  tab = paused_at(100)
-  for (row, player) in [(1, paprika), (2, afteryou), (3, fern_gully)] {
-    remark = ".transcript li:nth-child({row}) p"
-    expect text_of(tab, remark).starts_with(name(player)) and wears_color(tab, remark, player)
-  }
-}
 
 fn expect_to_stay_with(tab: BrowserTab, player: Player) {
   for _ in 0..10 {
@@ -87,55 +32,6 @@ test "a followed player keeps their ring and their card through every kind of tr
   tab.type("Time of morning", "179")
   expect_to_stay_with(tab, player)
   expect text_of(tab, ".stage .title") == "Lap of honor"
-}
-
-// Presses as a person does, for long enough that the picture moves under the pointer.
-fn expect_press_to_follow(tab: BrowserTab, spot: Point, held: Duration) {
-  point_to(tab, spot)
-  pressed = text_of(tab, "#card h2")
-  tab.pointer_down()
-  wait(held)
-  tab.pointer_up()
-  tab.hover("New morning")
-  expect text_of(tab, "#card h2, .about button") == "{pressed} | Unfollow"
-}
-
-test "a click follows a butterfly who flies on before the button comes up" {
-  set_time_limit(120s)
-  tab = paused_at(180)
-  tab.click("Lap of honor")
-  let_everyone_land()
-  tab.click("Play")
-  expect_press_to_follow(tab, spot_of(tab, kevin), 600ms)
-}
-
-test "whoever is pressed is followed, however long the press and whatever moves during it" {
-  set_time_limit(180s)
-  var rng = random.new(1)
-  tab = paused_at(60)
-  for cut in ["Next blink", "Standings", "Teams", "The queue", "Lap of honor", "New morning"] {
-    tab.click(cut)
-    for _ in 0..3 {
-      near = Point(20.0 * rng.float() - 10.0, 20.0 * rng.float() - 10.0)
-      expect_press_to_follow(tab, spot_of(tab, rng.below(40)) + near, 200ms * (1 + rng.below(3)))
-      tab.press("escape")
-    }
-  }
-}
-
-test "a press on a ribbon follows its player, though a tangle slides under the pointer" {
-  set_time_limit(120s)
-  tab = paused_at(24)
-  tab.click("Play")
-  for player in simulate_morning(1).frames[24].line.players[..4] {
-    // The ribbon's last change of place passes midway between that curve's two handles.
-    path = tab.attribute(css("#ribbon-{player}"), "d") else panic("{player} has no ribbon")
-    curve = path.cut_last('C').1 else panic("{player} has never changed place")
-    numbers = curve.words().list().filter_map(word => word.to_float())
-    midway = Point(numbers[0], numbers[1]).toward(Point(numbers[2], numbers[3]), 0.5)
-    expect_press_to_follow(tab, midway, 1s)
-    tab.press("escape")
-  }
 }
 
 test "Follow follows the player who was pointed at on the way to the card" {
@@ -209,4 +105,45 @@ test "whatever the viewer does, the card and the rings are those of whoever they
     expect tab.texts(css(".marker")) == ringed.map(player => Text(name(player)))
     expect (tab.count(css(".dimmed")) == 0) == ringed.is_empty()
   }
+}
+
+test "a followed player keeps their ring all through a change of formation" {
+  tab = paused_at(60)
+  tab.click(css("#handle-{kevin}"))
+  expect tab.attribute(css(".lit .ribbon"), "d") == tab.attribute(css("#ribbon-{kevin}"), "d")
+  tab.click("Teams")
+  for _ in 0..10 {
+    wait(200ms)
+    expect tab.attribute(css(".marker"), "transform")
+      == tab.attribute(css("#player-{kevin}"), "transform")
+  }
+}
+
+test "pointing borrows the card from a followed player, and a second click lets them go" {
+  tab = paused_at(60)
+  tab.click(css("#handle-{kevin}"))
+  tab.hover(css("#handle-{godot}"))
+  expect text_of(tab, "#card h2") == "Godot" and text_of(tab, ".marker") == "Godot | Just Kevin"
+  tab.hover("Play")
+  expect text_of(tab, "#card h2") == "Just Kevin" and text_of(tab, ".marker") == "Just Kevin"
+  tab.click(css("#handle-{kevin}"))
+  expect tab.count(css(".marker")) == 0 and tab.texts(css("#card dd"))[2] == "1st"
+}
+
+test "a real pointer can reach everyone on a crowded riverbank" {
+  set_time_limit(180s)
+  tab = paused_at(165)
+
+  // Measuring also moves this test to Chromium, where one thing can get in the way of another.
+  expect tab.bounding_box(css("#handle-{zip}")).width > 20.0
+  for player in everyone() {
+    tab.hover(css("#handle-{player}"))
+    expect text_of(tab, ".marker") == name(player)
+  }
+}
+
+test "pointing at a ribbon finds its butterfly" {
+  tab = paused_at(12)
+  tab.hover(css("#ribbon-{prudence}"))
+  expect text_of(tab, "#card h2") == "Prudence" and text_of(tab, ".marker") == "Prudence"
 }

@@ -1,9 +1,9 @@
 import test_tabs { BrowserTab, css, wait }
 import ../audit { Audit }
 import ../chart/point { Point }
-import ../rules/roster { everyone, name }
+import ../rules/roster { everyone }
 import ../rules/samples {
-  cinders, counted_blinks, elbows, godot, kevin, mimi, prudence, rank_on_a_card, zip,
+  cinders, counted_blinks, elbows, godot, kevin, mimi, prudence, rank_on_a_card,
 }
 import ../rules/simulation { simulate_morning }
 import ../viewer {
@@ -85,29 +85,6 @@ test "every card says what its butterfly is seen to be doing, around arrivals an
   }
 }
 
-test "a followed player keeps their ring all through a change of formation" {
-  tab = paused_at(60)
-  tab.click(css("#handle-{kevin}"))
-  expect tab.attribute(css(".lit .ribbon"), "d") == tab.attribute(css("#ribbon-{kevin}"), "d")
-  tab.click("Teams")
-  for _ in 0..10 {
-    wait(200ms)
-    expect tab.attribute(css(".marker"), "transform")
-      == tab.attribute(css("#player-{kevin}"), "transform")
-  }
-}
-
-test "pointing borrows the card from a followed player, and a second click lets them go" {
-  tab = paused_at(60)
-  tab.click(css("#handle-{kevin}"))
-  tab.hover(css("#handle-{godot}"))
-  expect text_of(tab, "#card h2") == "Godot" and text_of(tab, ".marker") == "Godot | Just Kevin"
-  tab.hover("Play")
-  expect text_of(tab, "#card h2") == "Just Kevin" and text_of(tab, ".marker") == "Just Kevin"
-  tab.click(css("#handle-{kevin}"))
-  expect tab.count(css(".marker")) == 0 and tab.texts(css("#card dd"))[2] == "1st"
-}
-
 test "the turtle's card lists the blinks so far, and can show one again" {
   frames = simulate_morning(1).frames
   (before, after) = (frames[17].line.players, frames[19].line.players)
@@ -145,24 +122,6 @@ test "the turtle's card is right before, during and after every blink" {
       Audit(number, minute).expect_turtle_card(tab)
     }
   }
-}
-
-test "a real pointer can reach everyone on a crowded riverbank" {
-  set_time_limit(180s)
-  tab = paused_at(165)
-
-  // Measuring also moves this test to Chromium, where one thing can get in the way of another.
-  expect tab.bounding_box(css("#handle-{zip}")).width > 20.0
-  for player in everyone() {
-    tab.hover(css("#handle-{player}"))
-    expect text_of(tab, ".marker") == name(player)
-  }
-}
-
-test "pointing at a ribbon finds its butterfly" {
-  tab = paused_at(12)
-  tab.hover(css("#ribbon-{prudence}"))
-  expect text_of(tab, "#card h2") == "Prudence" and text_of(tab, ".marker") == "Prudence"
 }
 
 fn is_in_window(tab: BrowserTab, selector: Str, height: Int) -> Bool {

@@ -2,7 +2,7 @@ import random
 import test_tabs { BrowserTab, css, wait }
 import ../chart/point { Point }
 import ../rules/roster { Player, name }
-import ../rules/samples { julep }
+import ../rules/samples { julep, kevin }
 import ../rules/simulation { simulate_morning }
 import ../viewer {
   focus_of, let_everyone_land, numbers_in, paused_at, paused_phone, point_to, spot_of, text_of,
@@ -142,4 +142,53 @@ test "only a click follows anyone, and not another button, a pan or a press that
 
   tab.click(css("#handle-{julep}"))
   expect tab.is_visible("Unfollow")
+}
+
+// Presses as a person does, for long enough that the picture moves under the pointer.
+fn expect_press_to_follow(tab: BrowserTab, spot: Point, held: Duration) {
+  point_to(tab, spot)
+  pressed = text_of(tab, "#card h2")
+  tab.pointer_down()
+  wait(held)
+  tab.pointer_up()
+  tab.hover("New morning")
+  expect text_of(tab, "#card h2, .about button") == "{pressed} | Unfollow"
+}
+
+test "a click follows a butterfly who flies on before the button comes up" {
+  set_time_limit(120s)
+  tab = paused_at(180)
+  tab.click("Lap of honor")
+  let_everyone_land()
+  tab.click("Play")
+  expect_press_to_follow(tab, spot_of(tab, kevin), 600ms)
+}
+
+test "whoever is pressed is followed, however long the press and whatever moves during it" {
+  set_time_limit(180s)
+  var rng = random.new(1)
+  tab = paused_at(60)
+  for cut in ["Next blink", "Standings", "Teams", "The queue", "Lap of honor", "New morning"] {
+    tab.click(cut)
+    for _ in 0..3 {
+      near = Point(20.0 * rng.float() - 10.0, 20.0 * rng.float() - 10.0)
+      expect_press_to_follow(tab, spot_of(tab, rng.below(40)) + near, 200ms * (1 + rng.below(3)))
+      tab.press("escape")
+    }
+  }
+}
+
+test "a press on a ribbon follows its player, though a tangle slides under the pointer" {
+  set_time_limit(120s)
+  tab = paused_at(24)
+  tab.click("Play")
+  for player in simulate_morning(1).frames[24].line.players[..4] {
+    // The ribbon's last change of place passes midway between that curve's two handles.
+    path = tab.attribute(css("#ribbon-{player}"), "d") else panic("{player} has no ribbon")
+    curve = path.cut_last('C').1 else panic("{player} has never changed place")
+    numbers = curve.words().list().filter_map(word => word.to_float())
+    midway = Point(numbers[0], numbers[1]).toward(Point(numbers[2], numbers[3]), 0.5)
+    expect_press_to_follow(tab, midway, 1s)
+    tab.press("escape")
+  }
 }
