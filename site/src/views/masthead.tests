@@ -1,6 +1,7 @@
-import test_tabs
+import test_tabs { css }
 import ../audit { Audit }
 import ../rules/samples { moss, sister_sky, wallflower }
+import ../rules/simulation { simulate_morning }
 import ../viewer { paused_at, text_of, wears_color }
 
 with test_tabs
@@ -24,4 +25,15 @@ test "the lap of honor names the last to drink in their team's color, even if th
   expect text_of(tab, ".drinker *") == "Last to drink | {last}"
   expect wears_color(tab, ".drinker dd", player)
   Audit(number, 180).expect_agreement(tab)
+}
+
+test "the score bug and the strip over the slider agree with the morning" {
+  frame = simulate_morning(1).frames[60]
+  drinker = frame.line.players[0]
+  tab = paused_at(60)
+  expect text_of(tab, ".score-bug dd") == "8:00 | {name(drinker)} | {frame.line.size()} | 3 | 1"
+  expect tab.count(css(".sip")) == 54 and tab.count(css(".blink-mark")) == 9
+  expect tab.attribute(css(".sip[x='59']"), "fill") == "{color(drinker)}"
+  tab.type("Time of morning", "18")
+  expect text_of(tab, ".score-bug dd") == "7:18 | Nobody | 20 | 1 | 1"
 }
