@@ -5,8 +5,8 @@ import ./chart/playhead { Minute }
 import ./rules/roster { Player, Team, name, profile }
 import ./rules/samples { kevin }
 import ./viewer {
-  ask_for_morning, clock_and_formation, formation_of, marks_of, minute_on_slider, paused_at,
-  spot_of, text_of, tune_in,
+  ask_for_morning, clock_and_formation, follow_by_name, formation_of, marks_of, minute_on_slider,
+  paused_at, spot_of, text_of, tune_in,
 }
 
 with test_tabs
@@ -32,10 +32,7 @@ fn take_step(tab: BrowserTab, step: Step) {
     :next_blink => tab.press_in("New morning", "b")
     :play_or_pause => tab.press_in("New morning", "p")
     :follow(player) => tab.click(css("#handle-{player}"))
-    :follow_turtle => {
-      tab.type("Find a player", "Dolores")
-      tab.press("enter")
-    }
+    :follow_turtle => follow_by_name(tab, "Dolores")
   }
 }
 
@@ -128,11 +125,7 @@ test "a viewer who keeps changing team sees just a part of what one who never do
     picky.type("Show team", team?.title else "All teams")
     if i == 8 { followed = rng.below(40) }
     for tab in [picky, plain] {
-      if i == 8 and followed is some(player) {
-        tab.type("Find a player", "{name(player)},")
-        tab.press("enter")
-      }
-
+      if i == 8 and followed is some(player) { follow_by_name(tab, "{name(player)},") }
       take_step(tab, step)
     }
 

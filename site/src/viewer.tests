@@ -40,6 +40,12 @@ pub fn paused_phone() -> BrowserTab {
   tab
 }
 
+// Follows the first whom the finder lists.
+pub fn follow_by_name(tab: BrowserTab, wanted: Str) {
+  tab.type("Find a player", wanted)
+  tab.press("enter")
+}
+
 pub fn let_everyone_land() { wait(4s) }
 
 // The spot is in the picture's own coordinates.

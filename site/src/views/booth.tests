@@ -1,7 +1,7 @@
 import test_tabs { css }
 import ../rules/roster { name }
 import ../rules/simulation { simulate_morning }
-import ../viewer { area_of, paused_at, text_of }
+import ../viewer { area_of, on_a_desktop, paused_at, text_of }
 
 with test_tabs
 
@@ -41,4 +41,26 @@ test "a season's champions are called at its last full time, and not a minute so
   expect tab.texts(css(".ticker .call"))[0].starts_with("Full time!")
   tab.type("Time of morning", "179")
   expect not tab.texts(css(".call")).has(title)
+}
+
+test "each of the first five blinks has a quip of its own, and the sixth starts them again" {
+  tab = on_a_desktop(180)
+  (times, calls, quips) = (
+    tab.texts(css(".transcript button")),
+    tab.texts(css(".transcript .call")),
+    tab.texts(css(".transcript q")),
+  )
+  var blinks = List<Text>()
+  for i, call in reverse calls {
+    if call.contains("BLINKS") { blinks.push("{times[i]} {quips[i]}") }
+  }
+
+  expect blinks[..6] == [
+    "7:18 Absolute scenes!",
+    "7:39 It's spaghetti out there!",
+    "7:56 You cannot coach for that!",
+    "8:11 Somebody hold my nectar!",
+    "8:29 The eyelid giveth, and the eyelid taketh away!",
+    "8:47 Absolute scenes!",
+  ]
 }

@@ -4,7 +4,9 @@ import ../chart/point { Point }
 import ../rules/roster { everyone }
 import ../rules/samples { cinders, counted_blinks, elbows, godot, prudence, rank_on_a_card }
 import ../rules/simulation { simulate_morning }
-import ../viewer { area_of, let_everyone_land, paused_at, spot_of, text_of }
+import ../viewer {
+  area_of, follow_by_name, let_everyone_land, on_a_desktop, paused_at, spot_of, text_of,
+}
 
 with test_tabs
 
@@ -48,6 +50,21 @@ test "a card says what its player is doing" {
   expect text_of(tab, ".doing") == "Warming up in the reeds"
 }
 
+test "whoever is at the eye at full time had the last sip" {
+  tab = on_a_desktop(179)
+  follow_by_name(tab, "Moss")
+  expect text_of(tab, "#card h2, .doing") == "Moss | Drinking now"
+  tab.type("Time of morning", "180")
+  expect text_of(tab, "#card h2, .doing") == "Moss | Had the last sip"
+}
+
+test "a last drinker who has left the eye by full time is resting on the shell" {
+  tab = on_a_desktop(180, morning: 46556)
+  follow_by_name(tab, "Pardon Mimi")
+  expect text_of(tab, ".drinker *") == "Last to drink | Pardon Mimi"
+  expect text_of(tab, "#card h2, .doing") == "Pardon Mimi | Resting on the shell"
+}
+
 test "someone who has flown to the back of the line isn't said to be in the reeds" {
   tab = paused_at(53)
   tab.hover(css("#handle-{elbows}"))
@@ -78,6 +95,17 @@ test "every card says what its butterfly is seen to be doing, around arrivals an
   for player in everyone() {
     tab.hover(css("#handle-{player}"))
     expect text_of(tab, ".doing") == seen_doing(tab, spots, player)
+  }
+}
+
+test "the turtle's card says whether she's asleep, weeping or blinking" {
+  tab = on_a_desktop(0)
+  follow_by_name(tab, "Dolores")
+  for (minute, said) in [
+    (0, "Asleep"), (17, "Weeping, gently"), (18, "Blinking"), (20, "Weeping, gently"),
+  ] {
+    tab.type("Time of morning", "{minute}")
+    expect text_of(tab, "#card h2, .doing") == "Dolores | {said}"
   }
 }
 

@@ -1,6 +1,6 @@
 import test_tabs { BrowserTab, css, open_tab, wait }
 import ../rules/samples { godot, kevin }
-import ../viewer { ask_for_morning, paused_at, text_of }
+import ../viewer { ask_for_morning, on_a_desktop, paused_at, text_of }
 
 with test_tabs
 
@@ -79,6 +79,22 @@ test "letting go off the slider frees the morning, though the window narrowed du
   expect text_of(tab, ".clock dd") == "8:30"
   wait(5s)
   expect text_of(tab, ".clock *") == (if was_playing { "Live | 8:31" } else { "Paused | 8:30" })
+}
+
+test "a hold ends when the window loses the focus, though no release is ever reported" {
+  set_time_limit(120s)
+  tab = on_a_desktop(49)
+  tab.click("Play")
+  tab.point_at(slider, tab.bounding_box(slider).width / 2.0, 10.0)
+  tab.pointer_down()
+  wait(6s)
+  expect text_of(tab, ".clock *") == "Live | 8:30"
+
+  // A tab loses the focus as it's hidden, and has to be shown again to get any frames.
+  tab.hide()
+  tab.show()
+  wait(6s)
+  expect text_of(tab, ".clock *") == "Live | 8:33"
 }
 
 const refusal = "Mornings run from 1 to 100000."

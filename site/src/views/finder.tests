@@ -1,5 +1,5 @@
 import test_tabs { css }
-import ../viewer { paused_at, text_of }
+import ../viewer { focus_of, on_a_desktop, paused_at, text_of }
 
 with test_tabs
 
@@ -31,4 +31,15 @@ test "a search that finds nobody says so, and its letters aren't shortcuts" {
   tab.type("Find a player", "turtle")
   tab.press("enter")
   expect text_of(tab, "#card h2") == "Dolores"
+}
+
+test "a team's name finds just its players, in the roster's order, and Enter follows the first" {
+  saints = [
+    "Prudence", "Afteryou", "Old Cobalt", "Sister Sky", "Godot", "Bluebell", "Deacon", "Lucy Fur",
+  ]
+  tab = on_a_desktop(49)
+  tab.type("Find a player", "saints")
+  expect tab.texts(css("[role=option]")) == saints.map(saint => "{saint}, Azure Saints")
+  tab.press("enter")
+  expect focus_of(tab) == "Prudence | Prudence | Unfollow"
 }

@@ -5,7 +5,8 @@ import ../rules/roster { Player, name }
 import ../rules/samples { julep, kevin }
 import ../rules/simulation { simulate_morning }
 import ../viewer {
-  focus_of, let_everyone_land, numbers_in, paused_at, paused_phone, point_to, spot_of, text_of,
+  focus_of, follow_by_name, let_everyone_land, numbers_in, paused_at, paused_phone, point_to,
+  spot_of, text_of,
 }
 
 with test_tabs
@@ -96,11 +97,7 @@ test "a click follows whoever was pressed, or lets them go, whatever happens dur
 
       point_to(tab, spot)
       tab.press("escape")
-      if was_followed {
-        tab.type("Find a player", pressed)
-        tab.press("enter")
-      }
-
+      if was_followed { follow_by_name(tab, pressed) }
       tab.pointer_down()
       upset_press(tab, upset, spot + Point(2.5, 0.0).turned(6.3 * rng.float()))
       tab.pointer_up()

@@ -1,7 +1,7 @@
 import test_tabs { css, wait }
 import ../rules/samples { julep, kevin, lucy }
 import ../rules/simulation { simulate_morning }
-import ../viewer { area_of, numbers_in, paused_at, text_of }
+import ../viewer { area_of, follow_by_name, numbers_in, on_a_desktop, paused_at, text_of }
 
 with test_tabs
 
@@ -90,4 +90,14 @@ test "the hero has a halo of their own color, which lies between them and their 
     expect halo.x < hero.x and hero.x + hero.width < halo.x + halo.width
     expect halo.y < hero.y and hero.y + hero.height < halo.y + halo.height
   }
+}
+
+test "Godot's finished replay has its call, and what the pundit scrawls and says" {
+  tab = on_a_desktop(165)
+  follow_by_name(tab, "Godot")
+  wait(8s)
+  expect text_of(tab, ".slate b") == "Slow replay · 8:12"
+  expect text_of(tab, ".replay .call") == "Godot gets past Pardon Mimi and 9 others."
+  expect text_of(tab, ".scrawl text") == "THERE!"
+  expect text_of(tab, ".replay q") == "Stop it THERE! Look at that! LOOK at it!"
 }

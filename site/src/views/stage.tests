@@ -2,7 +2,7 @@ import random
 import test_tabs { BrowserTab, css, wait }
 import ../chart/point { Point }
 import ../rules/samples { godot, lady_barge }
-import ../viewer { focus_of, paused_phone, point_to, spot_of }
+import ../viewer { focus_of, paused_at, paused_phone, point_to, spot_of }
 
 with test_tabs
 
@@ -129,4 +129,21 @@ test "a tap or a click that doesn't zoom still counts, though a zoom comes just 
   tab.pointer_up()
   wait(1s)
   expect scale_of(tab) > 1 and focus_of(tab) == "Dolores | Unfollow"
+}
+
+test "where the picture doesn't zoom, a double click is two clicks" {
+  set_time_limit(120s)
+  (width, was_followed) = (each(1440, 768), each(false, true))
+  tab = paused_at(49)
+  tab.resize(width, 900)
+  if was_followed {
+    tab.click(css("#handle-{godot}"))
+    wait(1s)
+  }
+
+  tab.double_click(css("#handle-{godot}"))
+  wait(1s)
+  expect tab.count(css(".zoomable-frame")) == 0
+  expect focus_of(tab)
+    == (if was_followed { "Godot | Godot | Unfollow" } else { "Lady Barge | Follow" })
 }

@@ -1,6 +1,6 @@
 import test_tabs { BrowserTab, css, wait }
 import ../rules/samples { godot, kevin, mimi }
-import ../viewer { let_everyone_land, numbers_in, paused_at, paused_phone, text_of }
+import ../viewer { follow_by_name, let_everyone_land, numbers_in, paused_at, paused_phone, text_of }
 
 with test_tabs
 
@@ -56,5 +56,14 @@ test "at any width, anyone's figures show by the picture, which stays clear and 
           "{card[0]} | {card[1]} waited · {card[2]} drunk · {card[3]}"
         }
     }
+  }
+}
+
+test "the turtle's strip counts her blinks so far" {
+  tab = paused_phone()
+  follow_by_name(tab, "Dolores")
+  for (minute, said) in [(17, "0 blinks so far"), (18, "1 blink so far"), (39, "2 blinks so far")] {
+    tab.type("Time of morning", "{minute}")
+    expect tab.is_visible(said) and text_of(tab, ".strip p > *") == "Dolores | {said}"
   }
 }
