@@ -1,7 +1,9 @@
 import random
 import test_tabs { BrowserTab, css, wait }
 import ../chart/point { Point }
+import ../rules/roster { everyone }
 import ../rules/samples { godot, lady_barge }
+import ../rules/simulation { simulate_morning }
 import ../viewer { focus_of, paused_at, paused_phone, point_to, spot_of }
 
 with test_tabs
@@ -146,4 +148,12 @@ test "where the picture doesn't zoom, a double click is two clicks" {
   expect tab.count(css(".zoomable-frame")) == 0
   expect focus_of(tab)
     == (if was_followed { "Godot | Godot | Unfollow" } else { "Lady Barge | Follow" })
+}
+
+test "butterflies are piled by their waits at the last tenth minute, with the shortest on top" {
+  tallies = simulate_morning(1).frames[40].tallies
+  tab = paused_at(each(40, 49))
+  for layer, player in everyone().sorted_by(each => -tallies[each].waited) {
+    expect tab.count(css("#player-{player} ~ .flier")) == 39 - layer
+  }
 }
