@@ -6,19 +6,23 @@ import ./rules/standings { standings }
 
 pub type Subject = butterfly(Player) | turtle
 
-// Pointing lasts until the pointer leaves the big screen, since butterflies don't hold still.
-var pointed: Subject? = none
-pub var followed: Subject? = none
+pub data Interest {
+  // Pointing lasts until the pointer leaves the big screen, since butterflies don't hold still.
+  pointed: Subject? = none,
+  followed: Subject? = none,
 
-// This outlasts the pointing, so that the viewer can reach the card without losing it.
-var last_pointed: Subject? = none
+  // This outlasts the pointing, so that the viewer can reach the card without losing it.
+  last_pointed: Subject? = none,
+}
+
+pub var interest = Interest {}
+pub live followed = @interest.followed
 
 // A press on the picture reaches the part that it's on, if any, and then the picture as a whole.
 var under_new_press: Subject? = none
 var under_press: Subject? = none
 
 // How things stood as each of the last two presses began, in case they turn out to be a zoom.
-data Interest { pointed: Subject? = none, followed: Subject? = none, last_pointed: Subject? = none }
 var before_this_press = Interest {}
 var before_last_press = Interest {}
 
@@ -26,8 +30,10 @@ var before_last_press = Interest {}
 pub var replay_requests = 0
 
 // The card is never empty. Until the viewer chooses, it's the leader's.
-pub live on_card =
-  @pointed else @followed else @last_pointed else Subject.butterfly(standings(broadcast.frame)[0])
+pub live on_card = @interest.pointed
+  else @followed
+  else @interest.last_pointed
+  else Subject.butterfly(standings(broadcast.frame)[0])
 
 // The team that the queue shows, or none for all of them.
 pub var shown_team: Team? = none
@@ -37,26 +43,23 @@ pub live drawn_players = everyone().filter(
 )
 
 // Someone who's followed stays marked while the viewer points at someone else.
-pub live marked_players =
-  @drawn_players.filter(player => @pointed == :butterfly(player) or @followed == :butterfly(player))
+pub live marked_players = @drawn_players.filter(
+  player => @interest.pointed == :butterfly(player) or @followed == :butterfly(player)
+)
 
 pub fn point_at(subject: Subject) {
-  @pointed = subject
-  @last_pointed = subject
+  @interest.pointed = subject
+  @interest.last_pointed = subject
 }
 
-pub fn look_away() { @pointed = none }
+pub fn look_away() { @interest.pointed = none }
 
 pub fn follow(subject: Subject) {
-  @followed = subject
-  @pointed = none
+  @interest.followed = subject
+  @interest.pointed = none
 }
 
-pub fn clear() {
-  @followed = none
-  @pointed = none
-  @last_pointed = none
-}
+pub fn clear() { @interest = Interest {} }
 
 pub fn toggle(subject: Subject) {
   if @followed == subject { clear() } else { follow(subject) }
@@ -67,11 +70,7 @@ pub fn aim_press_at(subject: Subject) { @under_new_press = subject }
 pub fn begin_press() {
   @under_press = @under_new_press.take()
   @before_last_press = @before_this_press
-  @before_this_press = Interest {
-    pointed: @pointed,
-    followed: @followed,
-    last_pointed: @last_pointed,
-  }
+  @before_this_press = @interest
 }
 
 pub fn cancel_press() { @under_press = none }
@@ -82,9 +81,7 @@ pub fn finish_press() { toggle(@under_press.take() else return) }
 // A tap counts at once, so the first of a double tap has to be taken back.
 pub fn cancel_double_press() {
   cancel_press()
-  @pointed = @before_last_press.pointed
-  @followed = @before_last_press.followed
-  @last_pointed = @before_last_press.last_pointed
+  @interest = @before_last_press
 }
 
 pub fn show_team(team: Team?) { @shown_team = team }
