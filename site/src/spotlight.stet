@@ -18,14 +18,6 @@ pub data Interest {
 pub var interest = Interest {}
 pub live followed = @interest.followed
 
-// A press on the picture reaches the part that it's on, if any, and then the picture as a whole.
-var under_new_press: Subject? = none
-var under_press: Subject? = none
-
-// How things stood as each of the last two presses began, in case they turn out to be a zoom.
-var before_this_press = Interest {}
-var before_last_press = Interest {}
-
 // The card's replay starts afresh each time that this goes up.
 pub var replay_requests = 0
 
@@ -65,24 +57,7 @@ pub fn toggle(subject: Subject) {
   if @followed == subject { clear() } else { follow(subject) }
 }
 
-pub fn aim_press_at(subject: Subject) { @under_new_press = subject }
-
-pub fn begin_press() {
-  @under_press = @under_new_press.take()
-  @before_last_press = @before_this_press
-  @before_this_press = @interest
-}
-
-pub fn cancel_press() { @under_press = none }
-
-// A press counts once, however many events report its end.
-pub fn finish_press() { toggle(@under_press.take() else return) }
-
-// A tap counts at once, so the first of a double tap has to be taken back.
-pub fn cancel_double_press() {
-  cancel_press()
-  @interest = @before_last_press
-}
+pub fn restore(take earlier: Interest) { @interest = earlier }
 
 pub fn show_team(team: Team?) { @shown_team = team }
 

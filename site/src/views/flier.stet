@@ -6,7 +6,7 @@ import ../rules/league { total_of }
 import ../rules/roster { Player, color, name }
 import ../spotlight
 import ./butterfly { Butterfly }
-import ./pointable { Pointable }
+import ./presses { Pointable }
 
 pub view Flier(player: Player) {
   live wings = wings_at(broadcast.morning, broadcast.now, player)

@@ -7,9 +7,9 @@ import ../rules/morning { time_of_day }
 import ../rules/roster { color }
 import ../rules/standings { ordinal }
 import ../spotlight
+import ./presses { Pointable }
 import ./scenery { Log, Reeds, River }
 import ./turtle { Turtle }
-import ./pointable { Pointable }
 
 const numbered_places: List<Int> = [5, 8, 11, 14, 17, 20]
 

@@ -1,6 +1,4 @@
 // The big screen.
-import browser
-import extra/zoomable { Zoom, Zoomable }
 import ../broadcast
 import ../rules/roster { name, profile }
 import ../spotlight
@@ -8,7 +6,7 @@ import ./boards { SeasonBoard, StandingsBoard, TeamsBoard }
 import ./butterfly { WingShapes }
 import ./finale { Crowns, Finale }
 import ./flier { Flier, Handle, Marker }
-import ./pointable { Pressable, lift }
+import ./presses { Pressable, ZoomFrame }
 import ./queue { Queue }
 import ./scenery { Backdrop }
 import ./wing_key { WingKey }
@@ -24,35 +22,17 @@ pub view Stage() {
     }
   }
 
-  if @window_width < 768 { <ZoomablePicture/> } else { <Picture/> }
-}
-
-// The frame has its own idea of a double tap, which isn't the browser's, and doesn't report one.
-// But nothing else changes the scale at the very moment that a finger or a button lifts.
-view ZoomablePicture() {
-  var zoom = Zoom()
-  var scale_before_lift = 1.0
-
-  task note_scale {
-    window.on_pointerup(_ => @scale_before_lift = @zoom.scale, capture: true)
-  }
-
-  <Zoomable
-    label="The big screen"
-    most={4.0}
-    zoom={edit @zoom}
-    // The frame keeps a lift from reaching the picture, so it's passed on from here.
-    on.pointerup={
-      if @zoom.scale == @scale_before_lift { lift(event) } else { spotlight.cancel_double_press() }
-    }
-  >
+  if @window_width < 768 {
+    <ZoomFrame label="The big screen"><Picture/></ZoomFrame>
+  } else {
     <Picture/>
-  </Zoomable>
+  }
 }
 
 view Picture() {
-  // Small butterflies go on top, where they can be seen. Moving an element can lose a click on it,
-  // so the pile is only sorted every ten minutes.
+  // Small butterflies go on top, where they can be seen. The pile goes by the waits at the last
+  // tenth minute, and keeps that order until the next. Sorting it moves elements, but that can't
+  // lose a click, since Pressable sees each press through.
   live sorted_at = broadcast.minute / 10 * 10
   live pile = spotlight.drawn_players.sorted_by(
     player => -broadcast.morning.frames[@sorted_at].tallies[player].waited

@@ -1,5 +1,5 @@
 // The turtle, who cranes her neck at the right of the riverbank.
-import ./pointable { Pointable }
+import ./presses { Pointable }
 
 const shell = "M 862 652 C 880 470 1040 336 1240 336 C 1440 336 1590 470 1610 652"
   + " C 1400 700 1060 700 862 652 Z"
