@@ -1,11 +1,11 @@
 // The prizes that are given out at full time.
-import ./commentary { minutes, points }
 import ./league { leading_clubs, top_scorers, total_of }
 import ./line { overtaken_by }
 import ./morning { Morning }
 import ./roster { Player, Team, name, profile }
 import ./season { Season }
 import ./standings { leaders, standings, team_standings }
+import ./wording { minutes, points }
 
 // A player, or a whole team.
 pub data Winner { key name: Text, team: Team }

@@ -4,7 +4,7 @@ import ./morning { Frame, Morning }
 import ./plays { Play, plays_in }
 import ./roster { Player, name, turtle_name }
 import ./season { Season }
-import ./standings { ordinal }
+import ./wording { minutes, ordinal, party, points, roll_call }
 
 // The facts are all in the call. A quip is opinion, and has to suit any play of its kind.
 pub data Remark { key number: Int, minute: Int, subject: Player?, call: Text, quip: Text }
@@ -47,28 +47,6 @@ fn subject(play: Play) -> Player? {
     :join(player, _) | :cut_in(player, _) | :overtake(player, _) => player
     :final_whistle(champions) => if champions.size == 1 { champions[0] } else { none }
   }
-}
-
-pub fn minutes(count: Int) -> Text { count.with_noun("minute", "minutes") }
-
-pub fn points(count: Int) -> Text { count.with_noun("point", "points") }
-
-// Names the first of some players, and counts the rest.
-pub fn party(players: [Player]) -> Text {
-  first = name(players[0])
-  if players.size == 1 { return first }
-  "{first} and {(players.size - 1).with_noun("other", "others")}"
-}
-
-// What goes before an item of a list, to make "A, B and C".
-pub fn separator_before(index: Int, count: Int) -> Str {
-  if index == 0 { "" } else if index == count - 1 { " and " } else { ", " }
-}
-
-fn roll_call(names: [Str]) -> Text {
-  var called = ""
-  for i, each in names { called.add("{separator_before(i, names.size)}{each}") }
-  called
 }
 
 fn title_call(season: Season) -> Text {

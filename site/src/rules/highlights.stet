@@ -1,8 +1,8 @@
 // Picks each player's big moment.
-import ./commentary { party }
 import ./line { overtaken_by, overtakers_of }
 import ./morning { Frame, Morning }
 import ./roster { Player, name }
+import ./wording { party }
 
 pub type Feat = passed(List<Player>) | was_passed(List<Player>) | drank | stood
 

@@ -2,7 +2,7 @@ import ./line { Line }
 import ./morning { Eye, Morning, Tally }
 import ./roster { Player, everyone, profile }
 import ./simulation { simulate_morning }
-import ./standings { ordinal }
+import ./wording { ordinal }
 
 // The players whom the tests pick out.
 pub const zip = 0

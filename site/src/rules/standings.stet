@@ -1,6 +1,7 @@
 // Who's winning, as of one frame.
 import ./morning { Frame, Tally }
 import ./roster { Player, Team, everyone, field_size, profile }
+import ./wording { ordinal }
 
 // Drinking decides. Between equal drinkers, the longer wait wins as a consolation.
 pub spec fn is_no_worse(tally: Tally, other: Tally) -> Bool {
@@ -108,16 +109,4 @@ pub proof fn only_equal_teams_share_a_rank(squads: [Squad], one: Size, other: Si
   require one < squads.size and other < squads.size
   claim (team_rank(squads, one).number == team_rank(squads, other).number)
     == (squads[one].total == squads[other].total)
-}
-
-pub fn ordinal(number: Int) -> Text {
-  suffix = match number % 10 {
-    _ if 11 <= number % 100 <= 13 => "th"
-    1 => "st"
-    2 => "nd"
-    3 => "rd"
-    else => "th"
-  }
-
-  "{number}{suffix}"
 }

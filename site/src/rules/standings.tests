@@ -13,6 +13,3 @@ test "a team's total is that of its own players" {
     == [(:bandits, 9, 3), (:saints, 7, 2), (:rovers, 1, 0), (:chancers, 0, 0), (:nudgers, 0, 0)]
   expect squads[1].players == [prudence, godot, 9, 10, 11, 13, 14, 15]
 }
-
-expect [1, 2, 3, 4, 11, 12, 13, 21, 32].map(ordinal).join(" ")
-  == "1st 2nd 3rd 4th 11th 12th 13th 21st 32nd"

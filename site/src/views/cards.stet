@@ -3,12 +3,12 @@ import icons { Icon }
 import ../broadcast
 import ../chart/riverbank { whereabouts }
 import ../chart/wings { wings_at }
-import ../rules/commentary { points }
 import ../rules/highlights { big_moment }
 import ../rules/league { season_rank, total_of }
 import ../rules/morning { time_of_day }
 import ../rules/roster { Player, name, profile, turtle_name }
-import ../rules/standings { ordinal, rank_of }
+import ../rules/standings { rank_of }
+import ../rules/wording { ordinal, points }
 import ../spotlight { Subject }
 import ./butterfly { Butterfly }
 import ./replay { Replay }

@@ -2,9 +2,9 @@
 import ../broadcast
 import ../chart/lap { infield, orbits }
 import ../rules/awards { Award, awards, season_honors }
-import ../rules/commentary { separator_before }
 import ../rules/roster { color }
 import ../rules/standings { leaders }
+import ../rules/wording { separator_before }
 import ./boards { Heading }
 import ./scenery { Log }
 import ./turtle { Turtle }

@@ -5,7 +5,7 @@ import ../chart/ribbons { Ribbon, band_across, first_minute_in_view, lane_point,
 import ../chart/riverbank { place_spot }
 import ../rules/morning { time_of_day }
 import ../rules/roster { color }
-import ../rules/standings { ordinal }
+import ../rules/wording { ordinal }
 import ../spotlight
 import ./presses { Pointable }
 import ./scenery { Log, Reeds, River }

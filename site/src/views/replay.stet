@@ -8,7 +8,7 @@ import ../chart/wings { wings_at }
 import ../rules/highlights { Highlight }
 import ../rules/morning { time_of_day }
 import ../rules/roster { color, name }
-import ../rules/standings { ordinal }
+import ../rules/wording { ordinal }
 import ../spotlight
 import ./butterfly { Butterfly }
 
