@@ -1,34 +1,34 @@
 // Puts the plays into words.
 import ./league { leading_clubs }
-import ./morning { Frame, Morning }
+import ./morning { Frame, Morning, full_time }
 import ./plays { Play, plays_in }
 import ./roster { Player, name, turtle_name }
 import ./season { Season }
 import ./wording { minutes, ordinal, party, points, roll_call }
 
 // The facts are all in the call. A quip is opinion, and has to suit any play of its kind.
-pub data Remark { key number: Int, minute: Int, subject: Player?, call: Text, quip: Text }
+pub data Remark { key id: Int, minute: Int, subject: Player?, call: Text, quip: Text }
 
 // `finished` is the season that ends with this morning, if one does.
 pub fn commentary(morning: Morning, finished: Season? = none) -> List<Remark> {
+  var remarks = play_by_play(morning)
+  if finished is some(season) {
+    // The morning's own result keeps the last word.
+    remarks.insert(remarks.size - 1, season_remark(season, remarks.size))
+  }
+
+  remarks
+}
+
+fn play_by_play(morning: Morning) -> List<Remark> {
   var remarks = List<Remark>()
   for minute, frame in morning.frames {
     for play in plays_in(morning, minute) {
-      if play is :final_whistle(_) and finished is some(season) {
-        remarks.push(Remark {
-          number: remarks.size,
-          minute,
-          subject: none,
-          call: title_call(season),
-          quip: "Open-top log parade!",
-        })
-      }
-
       // The pundit gets through all of his material before he repeats any.
       stock = quips(play)
       quip = stock[remarks.count(remark => stock.has(remark.quip)) % stock.size]
       remarks.push(Remark {
-        number: remarks.size,
+        id: remarks.size,
         minute,
         subject: subject(play),
         call: call(play, frame),
@@ -40,12 +40,13 @@ pub fn commentary(morning: Morning, finished: Season? = none) -> List<Remark> {
   remarks
 }
 
-fn subject(play: Play) -> Player? {
-  match play {
-    :lineup | :blink(_) => none
-    :finish(player) | :sip(player) | :vigil(player) => player
-    :join(player, _) | :cut_in(player, _) | :overtake(player, _) => player
-    :final_whistle(champions) => if champions.size == 1 { champions[0] } else { none }
+fn season_remark(season: Season, id: Int) -> Remark {
+  Remark {
+    id,
+    minute: full_time,
+    subject: none,
+    call: title_call(season),
+    quip: "Open-top log parade!",
   }
 }
 
@@ -54,6 +55,15 @@ fn title_call(season: Season) -> Text {
   (names, won) = (roll_call(champions.map(club => club.team.title)), points(champions[0].total))
   if champions.size == 1 { return "{names} win season {season.number}, with {won}." }
   "{names} share season {season.number}, with {won} each."
+}
+
+fn subject(play: Play) -> Player? {
+  match play {
+    :lineup | :blink(_) => none
+    :finish(player) | :sip(player) | :vigil(player) => player
+    :join(player, _) | :cut_in(player, _) | :overtake(player, _) => player
+    :final_whistle(champions) => if champions.size == 1 { champions[0] } else { none }
+  }
 }
 
 fn call(play: Play, frame: Frame) -> Text {

@@ -1,4 +1,3 @@
-import ./morning { full_time }
 import ./roster { everyone }
 import ./samples {
   Regular, Scene, counted_blinks, counted_champions, counted_tally, is_drinking, left_behind,

@@ -38,6 +38,7 @@ test "a season's champions are called at its last full time, and not a minute so
   title = "Azure Saints win season 1, with 62 points."
   tab = paused_at(180, morning: 5)
   expect tab.texts(css(".ticker .call"))[1] == title
+  expect tab.texts(css(".ticker q"))[1] == "Open-top log parade!"
   expect tab.texts(css(".ticker .call"))[0].starts_with("Full time!")
   tab.type("Time of morning", "179")
   expect not tab.texts(css(".call")).has(title)
