@@ -239,7 +239,7 @@ fn Audit.season_honors(self) -> List<Text> {
 fn Audit.expect_prizes(self, tab: BrowserTab) {
   expect @minute == 180
   prizes = awards(@morning).map(prize => {
-    names = prize.winners.map(winner => winner.name)
+    names = prize.winners.map(winner => winner.name())
     dot = if names.size % 2 == 1 { " ·" } else { "" }
     "{prize.title} | {listed(names)}{dot} {prize.citation}"
   })

@@ -2,13 +2,26 @@
 import ./league { leading_clubs, top_scorers, total_of }
 import ./line { overtaken_by }
 import ./morning { Morning }
-import ./roster { Player, Team, name, profile }
+import ./roster { Player, Team, color, name }
 import ./season { Season }
 import ./standings { leaders, standings, team_standings }
 import ./wording { minutes, points }
 
-// A player, or a whole team.
-pub data Winner { key name: Text, team: Team }
+pub type Winner = player(Player) | team(Team)
+
+pub fn Winner.name(self) -> Text {
+  match self {
+    :player(player) => name(player)
+    :team(team) => team.title
+  }
+}
+
+pub fn Winner.color(self) -> Literal {
+  match self {
+    :player(player) => color(player)
+    :team(team) => team.color
+  }
+}
 
 pub data Award { key title: Text, winners: List<Winner>, citation: Text }
 
@@ -25,18 +38,22 @@ pub fn awards(morning: Morning) -> List<Award> {
   [
     award(
       "The Golden Tear",
-      champions.map(winner),
+      champions.map(player => Winner.player(player)),
       "drank for {minutes(last.tallies[champions[0]].drank)}",
     ),
-    award("Patience of a Saint", [winner(saint)], "waited {minutes(last.tallies[saint].waited)}"),
+    award(
+      "Patience of a Saint",
+      [Winner.player(saint)],
+      "waited {minutes(last.tallies[saint].waited)}",
+    ),
     award(
       "Sharpest Elbows",
-      [winner(pushiest)],
+      [Winner.player(pushiest)],
       overtakes(morning, pushiest).with_noun("deliberate overtake", "deliberate overtakes"),
     ),
     award(
       "The Salt Cellar",
-      best_squads.map(squad => winning_team(squad.team)),
+      best_squads.map(squad => Winner.team(squad.team)),
       "drank for {minutes(squads[0].total.drank)}",
     ),
   ]
@@ -47,16 +64,16 @@ pub fn season_honors(finished: Season) -> List<Award> {
   [
     award(
       "Season {finished.number} champions",
-      champions.map(club => winning_team(club.team)),
+      champions.map(club => Winner.team(club.team)),
       points(champions[0].total),
     ),
-    award("Player of the Season", stars.map(winner), points(total_of(finished, stars[0]))),
+    award(
+      "Player of the Season",
+      stars.map(player => Winner.player(player)),
+      points(total_of(finished, stars[0])),
+    ),
   ]
 }
-
-fn winning_team(team: Team) -> Winner { Winner { name: team.title, team } }
-
-fn winner(player: Player) -> Winner { Winner { name: name(player), team: profile(player).team } }
 
 fn award(title: Str, winners: [Winner], feat: Str) -> Award {
   Award { title, winners, citation: if winners.size > 1 { "{feat} each" } else { feat } }

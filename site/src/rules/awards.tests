@@ -1,11 +1,11 @@
-import ./roster { everyone }
+import ./roster { everyone, profile }
 import ./samples {
   Scene, counted_champions, counted_tally, left_behind, odd_morning, short_morning,
 }
 import ./season { Matchday }
 import ./simulation { simulate_morning }
 
-fn names_on(prize: Award) -> Text { prize.winners.map(each => each.name).join(", ") }
+fn names_on(prize: Award) -> Text { prize.winners.map(each => each.name()).join(", ") }
 
 test "the short morning's prizes are those worked out by hand" {
   expect awards(short_morning()).map(prize => "{prize.title}: {names_on(prize)}, {prize.citation}")
@@ -37,15 +37,17 @@ fn expect_fair_prizes(morning: Morning) {
   })
 
   best = Team.all.filter(team => totals.all(total => total <= totals[Int(team)]))
-  expect cellar.winners == best.map(team => Winner { name: team.title, team })
+  expect cellar.winners == best.map(team => Winner.team(team))
+  expect cellar.winners.map(each => (each.name(), each.color()))
+    == best.map(team => (Text(team.title), team.color))
   expect figure_in(cellar) == totals[Int(best[0])].0
 }
 
 fn expect_won_by_most(prize: Award, scores: [Int]) {
   for named in prize.winners {
-    player = everyone().first_where(each => name(each) == named.name) else panic("nobody won")
+    player = everyone().first_where(each => name(each) == named.name()) else panic("nobody won")
     expect scores.max() == scores[player] and scores.max() == figure_in(prize)
-    expect named.team == profile(player).team
+    expect named == :player(player) and named.color() == profile(player).team.color
   }
 }
 

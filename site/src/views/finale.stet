@@ -68,10 +68,10 @@ view Prize(prize: Award, top: Int) {
   <g class="award" transform="translate(0 {top + 20})">
     <text class="prize">{prize.title}</text>
     <text>
-      for i, winner in prize.winners {
+      for i, winner in prize.winners key winner {
         {separator_before(i, @count)}
-        <Phrase is_new_line={starts_line(prize, i)} class="winner" fill={winner.team.color}>
-          {winner.name}
+        <Phrase is_new_line={starts_line(prize, i)} class="winner" fill={winner.color()}>
+          {winner.name()}
         </Phrase>
       }
       if starts_line(prize, @count) { " " } else { " · " }
@@ -92,8 +92,10 @@ view Phrase(is_new_line: Bool, children: view(), ...tspan) {
 
 // The names and then the citation go two to a line, but a column is too narrow for two teams.
 fn starts_line(prize: Award, phrase: Int) -> Bool {
-  is_for_teams = prize.winners[0].name == prize.winners[0].team.title
-  if is_for_teams { phrase < prize.winners.size } else { phrase % 2 == 0 }
+  match prize.winners[0] {
+    :player(_) => phrase % 2 == 0
+    :team(_) => phrase < prize.winners.size
+  }
 }
 
 fn height_of(prize: Award) -> Int {
