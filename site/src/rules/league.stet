@@ -1,18 +1,9 @@
 // Who's winning the season.
+import ./rank { Rank, rank_among }
 import ./roster { Player, Team, everyone, field_size, profile }
 import ./season { Round, Season }
-import ./standings { Rank }
 
 pub fn total_of(season: Season, player: Player) -> Int { season.rounds.sum(round => round[player]) }
-
-fn rank_by_points(totals: [Int], own: Size) -> Rank {
-  require own < totals.size
-  claim result.is_shared
-    == any other in 0..totals.size { other != own and totals[other] == totals[own] }
-
-  ahead = totals.count(other => other > totals[own])
-  Rank { number: ahead + 1, is_shared: totals.count(other => other == totals[own]) > 1 }
-}
 
 pub fn season_rank(season: Season, player: Player) -> Rank {
   spec own = total_of(season, player)
@@ -21,7 +12,7 @@ pub fn season_rank(season: Season, player: Player) -> Rank {
 
   totals = everyone().map(other => total_of(season, other))
   prove every other: Player { totals[other] == total_of(season, other) }
-  rank_by_points(totals, player)
+  rank_among(totals, totals[player], total => total)
 }
 
 // Nobody is ranked below an equal, or level with someone who has more or fewer points.
@@ -86,7 +77,7 @@ pub fn club_rank(clubs: [Club], row: Size) -> Rank {
   claim result.is_shared
     == any other in 0..clubs.size { other != row and clubs[other].total == own }
 
-  rank_by_points(clubs.map(each => each.total), row)
+  rank_among(clubs, clubs[row], each => each.total)
 }
 
 // The teams with nobody ahead of them, in the roster's order.

@@ -1,8 +1,9 @@
 // The league's points. A season is five mornings, and each one is scored from its own record.
 import ./morning { Frame, Morning, full_time }
+import ./rank { rank_among }
 import ./roster { Player, everyone, field_size, profile }
 import ./simulation { simulate_morning }
-import ./standings { is_no_worse, rank_among }
+import ./standings { is_no_worse, score }
 
 pub const rounds_in_a_season = 5
 pub const last_morning = 100000
@@ -30,7 +31,7 @@ pub fn points_in(frame: Frame, player: Player) -> Int {
 
   if frame.tallies[player].drank == 0 { return 0 }
   rivals = everyone().filter(other => profile(other).style == profile(player).style)
-  match rank_among(frame.tallies[player], rivals.map(rival => frame.tallies[rival])).number {
+  match rank_among(rivals, player, each => score(frame.tallies[each])).number {
     1 => 5
     2 => 3
     3 => 1

@@ -1,12 +1,15 @@
 // Who's winning, as of one frame.
 import ./morning { Frame, Tally }
+import ./rank { Rank, rank_among }
 import ./roster { Player, Team, everyone, field_size, profile }
-import ./wording { ordinal }
 
 // Drinking decides. Between equal drinkers, the longer wait wins as a consolation.
 pub spec fn is_no_worse(tally: Tally, other: Tally) -> Bool {
   tally.drank > other.drank or (tally.drank == other.drank and tally.waited >= other.waited)
 }
+
+// What a tally is ranked by.
+pub fn score(tally: Tally) -> (Int, Int) { (tally.drank, tally.waited) }
 
 // Players with the same tally stay in the roster's order.
 pub fn standings(frame: Frame) -> List<Player> {
@@ -18,29 +21,12 @@ pub fn standings(frame: Frame) -> List<Player> {
   everyone().sorted_by(player => (-frame.tallies[player].drank, -frame.tallies[player].waited))
 }
 
-// The number is one more than the number ahead, so it isn't a place in the standings' list.
-pub data Rank { number: Int, is_shared: Bool }
-
-// `field` includes the tally that's being ranked.
-pub fn rank_among(tally: Tally, field: [Tally]) -> Rank {
-  ahead = field.count(other => (other.drank, other.waited) > (tally.drank, tally.waited))
-  Rank { number: ahead + 1, is_shared: field.count(other => other == tally) > 1 }
-}
-
-pub fn Rank.in_figures(self) -> Text {
-  if @is_shared { "={@number}" } else { "{@number}" }
-}
-
-pub fn Rank.in_words(self) -> Text {
-  if @is_shared { "joint {ordinal(@number)}" } else { ordinal(@number) }
-}
-
 pub fn rank_of(frame: Frame, player: Player) -> Rank {
   spec own = frame.tallies[player]
   claim result.number == 1 + frame.tallies.count(other => not is_no_worse(own, other))
   claim result.is_shared == any other: Player { other != player and frame.tallies[other] == own }
 
-  rank_among(frame.tallies[player], frame.tallies)
+  rank_among(frame.tallies, frame.tallies[player], score)
 }
 
 // Everyone who has nobody ahead of them, in the roster's order.
@@ -102,7 +88,7 @@ pub fn team_rank(squads: [Squad], row: Size) -> Rank {
   claim result.is_shared
     == any other in 0..squads.size { other != row and squads[other].total == own }
 
-  rank_among(squads[row].total, squads.map(each => each.total))
+  rank_among(squads, squads[row], each => score(each.total))
 }
 
 pub proof fn only_equal_teams_share_a_rank(squads: [Squad], one: Size, other: Size) {

@@ -3,9 +3,10 @@ import ../broadcast
 import ../chart/formations { standings_spot, team_row_top }
 import ../rules/league { club_rank, league_table }
 import ../rules/morning { full_time }
+import ../rules/rank { Rank }
 import ../rules/roster { Player, Team }
 import ../rules/season { rounds_in_a_season }
-import ../rules/standings { Rank, rank_of, standings, team_rank, team_standings }
+import ../rules/standings { rank_of, standings, team_rank, team_standings }
 
 pub view StandingsBoard() {
   <Heading title="Standings" rule="Most minutes drunk wins, then most waited."/>
