@@ -33,9 +33,9 @@ pub fn spots(
   match formation {
     :queue => riverbank_spots(morning, now)
     :standings => standings_spots(morning.frames[now.minute])
-    :teams => row_spots(team_standings(morning.frames[now.minute]).map(squad => squad.players))
+    :teams => row_spots(team_standings(morning.frames[now.minute]).map(row => row.players))
     :lap => orbits(morning.frames[now.minute]).map(orbit => orbit.spot_at(lap_seconds))
-    :season => row_spots(league_table(season).map(club => club.players))
+    :season => row_spots(league_table(season).map(row => row.players))
   }
 }
 

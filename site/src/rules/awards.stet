@@ -1,5 +1,5 @@
 // The prizes that are given out at full time.
-import ./league { leading_clubs, top_scorers, total_of }
+import ./league { league_leaders, top_scorers, total_of }
 import ./line { overtaken_by }
 import ./morning { Morning }
 import ./roster { Player, Team, color, name }
@@ -33,8 +33,8 @@ pub fn awards(morning: Morning) -> List<Award> {
   // A tie for patience goes to whoever is lower in the standings, since they need it more.
   saint = ranked.reversed().sorted_by(player => -last.tallies[player].waited)[0]
   pushiest = ranked.sorted_by(player => -overtakes(morning, player))[0]
-  squads = team_standings(last)
-  best_squads = squads.filter(squad => squad.total == squads[0].total)
+  teams = team_standings(last)
+  best_teams = teams.filter(row => row.total == teams[0].total)
   [
     award(
       "The Golden Tear",
@@ -53,18 +53,18 @@ pub fn awards(morning: Morning) -> List<Award> {
     ),
     award(
       "The Salt Cellar",
-      best_squads.map(squad => Winner.team(squad.team)),
-      "drank for {minutes(squads[0].total.drank)}",
+      best_teams.map(row => Winner.team(row.team)),
+      "drank for {minutes(teams[0].total.drank)}",
     ),
   ]
 }
 
 pub fn season_honors(finished: Season) -> List<Award> {
-  (champions, stars) = (leading_clubs(finished), top_scorers(finished))
+  (champions, stars) = (league_leaders(finished), top_scorers(finished))
   [
     award(
       "Season {finished.number} champions",
-      champions.map(club => Winner.team(club.team)),
+      champions.map(row => Winner.team(row.team)),
       points(champions[0].total),
     ),
     award(

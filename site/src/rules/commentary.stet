@@ -1,5 +1,5 @@
 // Puts the plays into words.
-import ./league { leading_clubs }
+import ./league { league_leaders }
 import ./morning { Frame, Morning, full_time }
 import ./plays { Play, plays_in }
 import ./roster { Player, name, turtle_name }
@@ -51,8 +51,8 @@ fn season_remark(season: Season, id: Int) -> Remark {
 }
 
 fn title_call(season: Season) -> Text {
-  champions = leading_clubs(season)
-  (names, won) = (roll_call(champions.map(club => club.team.title)), points(champions[0].total))
+  champions = league_leaders(season)
+  (names, won) = (roll_call(champions.map(row => row.team.title)), points(champions[0].total))
   if champions.size == 1 { return "{names} win season {season.number}, with {won}." }
   "{names} share season {season.number}, with {won} each."
 }

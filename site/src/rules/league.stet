@@ -21,19 +21,19 @@ pub proof fn only_equals_share_a_season_rank(season: Season, one: Player, other:
     == (total_of(season, one) == total_of(season, other))
 }
 
-// A team's row in the league table. `rounds` has its points in each round so far.
-pub data Club { key team: Team, players: List<Player>, rounds: List<Int>, total: Int }
+// A team's points for the season. `rounds` has its points in each round so far.
+pub data LeagueTableRow { key team: Team, players: List<Player>, rounds: List<Int>, total: Int }
 
-// A club has each of its team's players once, best first, and its points are theirs.
-spec fn adds_up(side: Club, season: Season) -> Bool {
-  members = everyone().filter(player => profile(player).team == side.team)
-  is_permutation(side.players, members)
-    and (every i in 1..side.players.size {
-      total_of(season, side.players[i - 1]) >= total_of(season, side.players[i])
+// A row has each of its team's players once, best first, and its points are theirs.
+spec fn adds_up(row: LeagueTableRow, season: Season) -> Bool {
+  members = everyone().filter(player => profile(player).team == row.team)
+  is_permutation(row.players, members)
+    and (every i in 1..row.players.size {
+      total_of(season, row.players[i - 1]) >= total_of(season, row.players[i])
     })
-    and side.rounds == season.rounds.map(round => members.sum(player => round[player]))
-    and side.total == side.rounds.sum()
-    and side.total == side.players.sum(player => total_of(season, player))
+    and row.rounds == season.rounds.map(round => members.sum(player => round[player]))
+    and row.total == row.rounds.sum()
+    and row.total == row.players.sum(player => total_of(season, player))
 }
 
 // Points add up the same way by round as by player.
@@ -44,12 +44,12 @@ proof fn sums_agree(rounds: [Round], players: [Player]) {
   if rounds.size > 0 { sums_agree(rounds[1..], players) }
 }
 
-fn club(season: Season, team: Team) -> Club {
+fn league_table_row(season: Season, team: Team) -> LeagueTableRow {
   claim result.team == team and adds_up(result, season)
 
   members = everyone().filter(player => profile(player).team == team)
   proof sums_agree(season.rounds, members)
-  Club {
+  LeagueTableRow {
     team,
     players: members.sorted_by(player => -total_of(season, player)),
     rounds: season.rounds.map(round => members.sum(player => round[player])),
@@ -58,7 +58,7 @@ fn club(season: Season, team: Team) -> Club {
 }
 
 // Teams with the same total stay in the roster's order, and so do players.
-pub fn league_table(season: Season) -> List<Club> {
+pub fn league_table(season: Season) -> List<LeagueTableRow> {
   claim every i in 1..result.size { result[i - 1].total >= result[i].total }
   claim result.size == Team.all.size and every team: Team {
     any each in result { each.team == team }
@@ -66,25 +66,24 @@ pub fn league_table(season: Season) -> List<Club> {
 
   claim every each in result { adds_up(each, season) }
 
-  Team.all.map(team => club(season, team)).sorted_by(each => -each.total)
+  Team.all.map(team => league_table_row(season, team)).sorted_by(each => -each.total)
 }
 
-pub fn club_rank(clubs: [Club], row: Size) -> Rank {
-  require row < clubs.size
+pub fn league_rank(rows: [LeagueTableRow], at: Size) -> Rank {
+  require at < rows.size
 
-  spec own = clubs[row].total
-  claim result.number == 1 + clubs.count(other => other.total > own)
-  claim result.is_shared
-    == any other in 0..clubs.size { other != row and clubs[other].total == own }
+  spec own = rows[at].total
+  claim result.number == 1 + rows.count(other => other.total > own)
+  claim result.is_shared == any other in 0..rows.size { other != at and rows[other].total == own }
 
-  rank_among(clubs, clubs[row], each => each.total)
+  rank_among(rows, rows[at], each => each.total)
 }
 
 // The teams with nobody ahead of them, in the roster's order.
-pub fn leading_clubs(season: Season) -> List<Club> {
-  spec clubs = league_table(season)
+pub fn league_leaders(season: Season) -> List<LeagueTableRow> {
+  spec rows = league_table(season)
   claim result.size > 0
-  claim result == clubs.filter(each => clubs.all(other => other.total <= each.total))
+  claim result == rows.filter(each => rows.all(other => other.total <= each.total))
 
   ranked = league_table(season)
   ranked.filter(each => each.total == ranked[0].total)

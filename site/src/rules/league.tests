@@ -3,10 +3,10 @@ import ./samples { godot }
 import ./season { Matchday }
 
 fn table_at(number: Int, minute: Int) -> Text {
-  clubs = league_table(Matchday(number).season_at(minute))
+  rows = league_table(Matchday(number).season_at(minute))
   List
-    .filled_by(clubs.size, row => {
-      "{club_rank(clubs, row).in_figures()} {clubs[row].team.name} {clubs[row].total}"
+    .filled_by(rows.size, at => {
+      "{league_rank(rows, at).in_figures()} {rows[at].team.name} {rows[at].total}"
     })
     .join(", ")
 }

@@ -83,6 +83,8 @@ pub fn Matchday.new(number: MorningNumber) -> Matchday {
   Matchday { number, morning: simulate_morning(number), earlier_rounds }
 }
 
+// The claims here and on `finished_season` write out the rules' 5 rounds and 180 minutes. If they
+// used the code's constants, a slip in one of those would change them too, and still be proved.
 pub fn Matchday.season_at(self, minute: Int) -> Season {
   // The rounds are the season's own mornings, once each, up to this one and no further.
   spec opening = 5 * result.number - 4

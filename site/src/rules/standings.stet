@@ -48,24 +48,25 @@ pub proof fn only_equals_share_a_rank(frame: Frame, one: Player, other: Player) 
     == (frame.tallies[one] == frame.tallies[other])
 }
 
-pub data Squad { key team: Team, players: List<Player>, total: Tally }
+// A team's figures for this morning.
+pub data TeamStandingsRow { key team: Team, players: List<Player>, total: Tally }
 
-// A squad has each of its team's players once and nobody else, and its total is theirs.
-spec fn adds_up(side: Squad, frame: Frame) -> Bool {
-  is_permutation(side.players, everyone().filter(player => profile(player).team == side.team))
-    and side.total.waited == side.players.sum(player => frame.tallies[player].waited)
-    and side.total.drank == side.players.sum(player => frame.tallies[player].drank)
+// A row has each of its team's players once and nobody else, and its total is theirs.
+spec fn adds_up(row: TeamStandingsRow, frame: Frame) -> Bool {
+  is_permutation(row.players, everyone().filter(player => profile(player).team == row.team))
+    and row.total.waited == row.players.sum(player => frame.tallies[player].waited)
+    and row.total.drank == row.players.sum(player => frame.tallies[player].drank)
 }
 
-fn squad(frame: Frame, team: Team) -> Squad {
+fn team_standings_row(frame: Frame, team: Team) -> TeamStandingsRow {
   players = standings(frame).filter(player => profile(player).team == team)
   waited = players.sum(player => frame.tallies[player].waited)
   drank = players.sum(player => frame.tallies[player].drank)
-  Squad { team, players, total: Tally { waited, drank } }
+  TeamStandingsRow { team, players, total: Tally { waited, drank } }
 }
 
 // Teams are ranked as players are, and each lists its best player first.
-pub fn team_standings(frame: Frame) -> List<Squad> {
+pub fn team_standings(frame: Frame) -> List<TeamStandingsRow> {
   claim every i in 1..result.size { is_no_worse(result[i - 1].total, result[i].total) }
   claim result.size == Team.all.size and every team: Team {
     any each in result { each.team == team }
@@ -76,23 +77,22 @@ pub fn team_standings(frame: Frame) -> List<Squad> {
     each.players == standings(frame).filter(player => profile(player).team == each.team)
   }
 
-  squads = Team.all.map(team => squad(frame, team))
-  squads.sorted_by(each => (-each.total.drank, -each.total.waited))
+  rows = Team.all.map(team => team_standings_row(frame, team))
+  rows.sorted_by(each => (-each.total.drank, -each.total.waited))
 }
 
-pub fn team_rank(squads: [Squad], row: Size) -> Rank {
-  require row < squads.size
+pub fn team_rank(rows: [TeamStandingsRow], at: Size) -> Rank {
+  require at < rows.size
 
-  spec own = squads[row].total
-  claim result.number == 1 + squads.count(other => not is_no_worse(own, other.total))
-  claim result.is_shared
-    == any other in 0..squads.size { other != row and squads[other].total == own }
+  spec own = rows[at].total
+  claim result.number == 1 + rows.count(other => not is_no_worse(own, other.total))
+  claim result.is_shared == any other in 0..rows.size { other != at and rows[other].total == own }
 
-  rank_among(squads, squads[row], each => score(each.total))
+  rank_among(rows, rows[at], each => score(each.total))
 }
 
-pub proof fn only_equal_teams_share_a_rank(squads: [Squad], one: Size, other: Size) {
-  require one < squads.size and other < squads.size
-  claim (team_rank(squads, one).number == team_rank(squads, other).number)
-    == (squads[one].total == squads[other].total)
+pub proof fn only_equal_teams_share_a_rank(rows: [TeamStandingsRow], one: Size, other: Size) {
+  require one < rows.size and other < rows.size
+  claim (team_rank(rows, one).number == team_rank(rows, other).number)
+    == (rows[one].total == rows[other].total)
 }

@@ -8,8 +8,8 @@ test "drinking decides, then waiting, and equals share a rank in the roster's or
 }
 
 test "a team's total is that of its own players" {
-  squads = team_standings(short_morning().frames[7])
-  expect squads.map(each => (each.team, each.total.waited, each.total.drank))
+  rows = team_standings(short_morning().frames[7])
+  expect rows.map(each => (each.team, each.total.waited, each.total.drank))
     == [(:bandits, 9, 3), (:saints, 7, 2), (:rovers, 1, 0), (:chancers, 0, 0), (:nudgers, 0, 0)]
-  expect squads[1].players == [prudence, godot, 9, 10, 11, 13, 14, 15]
+  expect rows[1].players == [prudence, godot, 9, 10, 11, 13, 14, 15]
 }

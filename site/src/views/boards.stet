@@ -1,7 +1,7 @@
 // The boards behind the butterflies in the standings, the teams and the season.
 import ../broadcast
 import ../chart/formations { standings_spot, team_row_top }
-import ../rules/league { club_rank, league_table }
+import ../rules/league { league_rank, league_table }
 import ../rules/morning { full_time }
 import ../rules/rank { Rank }
 import ../rules/roster { Player, Team }
@@ -45,7 +45,7 @@ view RankPlate(position: Int, player: Player) {
 }
 
 pub view TeamsBoard() {
-  live squads = team_standings(broadcast.frame)
+  live table = team_standings(broadcast.frame)
 
   <Heading
     title="Species teams"
@@ -54,9 +54,9 @@ pub view TeamsBoard() {
 
   // The rows keep their order in the page, so that a transition can slide them past each other.
   for team in Team.all {
-    row = @squads.find_where(squad => squad.team == team) else continue
-    total = @squads[row].total
-    <TeamRow team={team} row={row} rank={team_rank(@squads, row)}>
+    row = @table.find_where(each => each.team == team) else continue
+    total = @table[row].total
+    <TeamRow team={team} row={row} rank={team_rank(@table, row)}>
       <text class="species" x="108" y="66">{team.species}</text>
       <text class="total" x="108" y="100">"drank {total.drank} · waited {total.waited}"</text>
     </TeamRow>
@@ -64,7 +64,7 @@ pub view TeamsBoard() {
 }
 
 pub view SeasonBoard() {
-  live clubs = league_table(broadcast.season)
+  live table = league_table(broadcast.season)
   live caveat = if broadcast.minute < full_time { ", as it stands" } else { "" }
 
   <Heading
@@ -72,20 +72,20 @@ pub view SeasonBoard() {
     rule="Each morning, the best three drinkers of each style earn 5, 3 and 1 points. A longer wait breaks a tie, and equals earn alike."
   />
   for team in Team.all {
-    row = @clubs.find_where(club => club.team == team) else continue
-    <TeamRow team={team} row={row} rank={club_rank(@clubs, row)}>
+    row = @table.find_where(each => each.team == team) else continue
+    <TeamRow team={team} row={row} rank={league_rank(@table, row)}>
       for i in 0..rounds_in_a_season {
         <g class="round" transform="translate({122 + 36 * i} 70)">
           <text class="label">"R{i + 1}"</text>
           <rect x="-16" y="8" width="32" height="32" rx="5"/>
           <text class="points" y="32">
-            if @clubs[row].rounds.get(i) is some(points) { {points} }
+            if @table[row].rounds.get(i) is some(points) { {points} }
           </text>
         </g>
       }
       <g class="season-total" transform="translate(318 70)">
         <text class="label">"Total"</text>
-        <text class="points" y="38">{@clubs[row].total}</text>
+        <text class="points" y="38">{@table[row].total}</text>
       </g>
     </TeamRow>
   }
