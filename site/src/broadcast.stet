@@ -24,9 +24,9 @@ pub var lap_seconds = 0.0
 pub var holder: Int? = none  // The id of the mouse or finger that's holding the slider.
 var flights = List.filled(field_size, Flight())
 
-// The viewer's place in the morning. The lap of honor shows full time, and leaves this where it is.
-var place = Playhead { minute: first_minute_on_air }
-pub live now = if @formation == :lap { Playhead { minute: full_time } } else { @place }
+// How far the viewer has got. The lap of honor shows full time, and leaves this where it is.
+var time_reached = Playhead { minute: first_minute_on_air }
+pub live now = if @formation == :lap { Playhead { minute: full_time } } else { @time_reached }
 
 pub live matchday = Matchday(@morning_number)
 pub live morning = @matchday.morning
@@ -50,7 +50,7 @@ pub fn prefers_stillness() -> Bool { Window.matches_media("(prefers-reduced-moti
 
 fn morning_in_address() -> MorningNumber? { parse_morning(router.query("morning") else "1") }
 
-pub fn switch_to(chosen: Formation) { cut_to(chosen, @place) }
+pub fn switch_to(chosen: Formation) { cut_to(chosen, @time_reached) }
 
 // In play the minute is shown from its start, since from its end the clock would move on at once.
 pub fn seek(to: Int) {
@@ -64,7 +64,7 @@ pub fn seek(to: Int) {
 fn cut_to(take chosen: Formation, take time: Playhead) {
   old_spots = copy @formation_spots
   @formation = chosen
-  @place = time
+  @time_reached = time
   take_off_from(old_spots)
 }
 
@@ -122,7 +122,7 @@ fn advance(seconds: F64) {
 
 fn play(seconds: F64) {
   old_spots = copy @formation_spots
-  @place = @tape.advanced(@place, seconds * beats_per_second * F64(@speed))
+  @time_reached = @tape.advanced(@time_reached, seconds * beats_per_second * F64(@speed))
 
   // Spots on the riverbank glide with the ribbons, but those on a board jump when a rank changes.
   if @formation.is_board() { take_off_from(old_spots) }

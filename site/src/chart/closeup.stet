@@ -24,14 +24,14 @@ pub fn Closeup.new(morning: Morning, moment: Highlight) -> Closeup {
   rival = moment.rival()
   (rival_from, rival_to) = move_in(morning, moment, rival else moment.hero)
   places = [moment.from, moment.to, rival_from, rival_to].sorted()
-  lens = Lens { first: places[0], last: places[3] }
+  lanes = LanesInView { first: places[0], last: places[3] }
   extras = morning.frames[moment.minute].line.players.filter(
     player => player != moment.hero and rival != player
   )
   Closeup {
-    hero: lens.film(morning, moment, moment.hero),
-    rival: rival.map(player => lens.film(morning, moment, player)),
-    extras: extras.map(player => lens.film(morning, moment, player)),
+    hero: lanes.film(morning, moment, moment.hero),
+    rival: rival.map(player => lanes.film(morning, moment, player)),
+    extras: extras.map(player => lanes.film(morning, moment, player)),
     crossing: if rival is none {
       0.5
     } else {
@@ -50,15 +50,15 @@ fn when_level(gap_before: Int, gap_after: Int) -> F64 {
   0.5 - ((1.0 - 2.0 * share).asin() / 3.0).sin()
 }
 
-// The places that have to be in the picture.
-data Lens { first: Int, last: Int }
+// The first and the last of the places whose lanes have to be in the picture.
+data LanesInView { first: Int, last: Int }
 
-fn Lens.height_of(self, place: Int) -> F64 {
+fn LanesInView.height_of(self, place: Int) -> F64 {
   lane_height = 176.0 / F64(max(@last - @first, 2))
   156.0 + lane_height * (F64(place) - F64(@first + @last) / 2.0)
 }
 
-fn Lens.film(self, morning: Morning, moment: Highlight, player: Player) -> Run {
+fn LanesInView.film(self, morning: Morning, moment: Highlight, player: Player) -> Run {
   (from, to) = move_in(morning, moment, player)
   (start, end) = (Point(start_x, @height_of(from)), Point(finish_x, @height_of(to)))
   handle = Point((finish_x - start_x) / 3.0, 0.0)

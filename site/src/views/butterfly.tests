@@ -91,7 +91,7 @@ test "the key's right wing and the faint outlines measure what the key says" {
   expect outlines.count(box => (pixels_in(box) / scale).is_near(10.0, 0.1)) == 80
 }
 
-test "every card shows its wings through the same lens" {
+test "every card shows its wings at the same magnification" {
   set_time_limit(180s)
   morning = simulate_morning(1)
   portrait = "#card header svg > g"

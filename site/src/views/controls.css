@@ -9,7 +9,7 @@
 .timeline { display: grid; flex: 1 1 15rem }
 .timeline input { width: 100%; height: 20px; min-height: 0; margin: 0 }
 
-/* The margin is half a thumb, which lines the strip up with the slider. */
+/* The margin is half a thumb, which lines the possession bar up with the slider. */
 .timeline svg {
   width: calc(100% - 16px);
   height: 11px;

@@ -32,7 +32,7 @@ pub view Controls() {
       <Icon name={if broadcast.is_playing { icons.pause } else { icons.play }}/>
     </button>
     <div class="timeline">
-      <Possession/>
+      <PossessionBar/>
       <input
         type="range"
         aria-label="Time of morning"
@@ -102,8 +102,8 @@ view Mornings() {
   </div>
 }
 
-// A strip above the slider, which shows whose team has had the eye, and marks each blink.
-view Possession() {
+// The bar above the slider, which shows whose team has had the eye, and marks each blink.
+view PossessionBar() {
   <svg viewBox="0 0 {full_time} 10" preserveAspectRatio="none" aria-hidden="true">
     for frame in broadcast.morning.frames[..broadcast.minute + 1] key frame.minute {
       drinker = frame.drinker() else continue

@@ -27,7 +27,7 @@ test "the lap of honor names the last to drink in their team's color, even if th
   Audit(number, 180).expect_agreement(tab)
 }
 
-test "the score bug and the strip over the slider agree with the morning" {
+test "the score bug and the bar over the slider agree with the morning" {
   frame = simulate_morning(1).frames[60]
   drinker = frame.line.players[0]
   tab = paused_at(60)

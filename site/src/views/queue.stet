@@ -20,7 +20,7 @@ pub view Queue() {
   <Turtle is_blinking={broadcast.frame.eye == :shut}/>
   <g class="chart">
     <TimeAxis/>
-    <Streamers/>
+    <Ribbons/>
     <Captions/>
     if broadcast.frame.drinker() is some(drinker) and spotlight.drawn_players.has(drinker) {
       head = broadcast.positions[drinker] + Point(0.0, -8.0)
@@ -30,23 +30,23 @@ pub view Queue() {
 }
 
 // A marked player's ribbon is lifted out of the tangle.
-view Streamers() {
+view Ribbons() {
   live all = ribbons(broadcast.morning, broadcast.tape, broadcast.now)
     .filter(ribbon => spotlight.drawn_players.has(ribbon.player))
 
   <g class="ribbons" class.dimmed={@all.any(ribbon => spotlight.marked_players.has(ribbon.player))}>
     for ribbon in @all if not spotlight.marked_players.has(ribbon.player) {
-      <Streamer ribbon={ribbon}/>
+      <PlayerRibbon ribbon={ribbon}/>
     }
   </g>
   <g class="lit">
     for ribbon in @all if spotlight.marked_players.has(ribbon.player) {
-      <Streamer ribbon={ribbon}/>
+      <PlayerRibbon ribbon={ribbon}/>
     }
   </g>
 }
 
-view Streamer(ribbon: Ribbon) {
+view PlayerRibbon(ribbon: Ribbon) {
   live path = ribbon.path()
 
   <Pointable subject={:butterfly(ribbon.player)} style.color={color(ribbon.player)}>
