@@ -111,20 +111,6 @@ dl.shortcuts dd { margin-right: 14px }
 .big-screen .zoomable { display: contents }
 .big-screen .zoomable .zoomable-buttons { position: static; order: 1; padding: 6px 12px 6px 0 }
 
-.team-choice { display: flex; gap: 8px; align-items: center; justify-self: start; margin: 4px 12px 8px }
-.team-choice select { width: auto }
-
-/* A wide screen has no height to spare for the choice, but has room for it after the mornings. */
-@container big-screen (width >= 46rem) {
-  .desk { display: grid; grid-template-columns: 100% }
-  .team-choice, .controls { grid-area: 2 / 1 }
-  .team-choice { place-self: end; z-index: 1 }
-  .mornings { padding-inline-end: 17rem }
-
-  /* Controls are larger on a touch screen. */
-  @media (pointer: coarse) { .mornings svg { display: none } }
-}
-
 @media (width < 62rem) {
   .broadcast { grid-template-columns: minmax(0, 1fr); padding-inline: 8px }
 }

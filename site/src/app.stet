@@ -3,15 +3,14 @@ import widgets/tabs
 import ./broadcast
 import ./chart/formations { Formation }
 import ./remote
-import ./views/booth { Ticker, Transcript }
+import ./views/booth { Transcript }
 import ./views/box_score { BoxScore }
 import ./views/cards { Card }
-import ./views/controls { Controls }
+import ./views/controls { Desk }
 import ./views/finder { Finder }
 import ./views/masthead { Masthead }
 import ./views/stage { Stage }
 import ./views/strip { Strip }
-import ./views/team_choice { TeamChoice }
 import ./views/wing_key { KeyInWords }
 
 view Page() {
@@ -51,6 +50,6 @@ view BigScreen() {
       <p>"Point at anyone for a card. Click to follow."</p>
     </div>
     <tabs.Panel id="formations"><Stage/><Strip/><KeyInWords/></tabs.Panel>
-    <div class="desk"><TeamChoice/><Ticker/><Controls/></div>
+    <Desk/>
   </section>
 }

@@ -24,6 +24,25 @@
 .mornings p { margin: 0; font-size: 0.9rem; color: var(--gold) }
 .mornings p:not(:empty) { padding-block: 4px }
 
+/* A wide screen has no height to spare for Show team, but has room for it after the mornings. It
+   isn't one of the controls, since elsewhere it goes above the ticker. So it lies over their corner,
+   in the same cell of the desk, and the mornings' row stops short of it. */
+@container big-screen (width >= 46rem) {
+  .desk {
+    /* Show team is widest on a touch screen, at about 16.4rem, and the rest is a gap. */
+    --room-for-show-team: 17rem;
+    display: grid;
+    grid-template-columns: 100%;
+  }
+
+  .controls, .desk > :global(.team-choice) { grid-area: 2 / 1 }
+  .desk > :global(.team-choice) { place-self: end; z-index: 1 }
+  .mornings { padding-inline-end: var(--room-for-show-team) }
+
+  /* Controls are larger on a touch screen, so there the row has no room for icons. */
+  @media (pointer: coarse) { .mornings :global(svg) { display: none } }
+}
+
 @media (width < 48rem) { .controls button:not(.icon) :global(svg) { display: none } }
 
 /* A phone has three full rows: the time, the pace and the mornings. */

@@ -1,12 +1,18 @@
-// The playback controls under the big screen.
+// The playback controls, and the desk under the big screen that they're part of.
 import browser
 import icons { Icon }
 import ../broadcast
 import ../rules/morning { full_time, time_of_day }
 import ../rules/roster { color }
 import ../rules/season { MorningNumber, last_morning, no_such_morning, parse_morning }
+import ./booth { Ticker }
+import ./team_choice { TeamChoice }
 
-pub view Controls() {
+pub view Desk() {
+  <div class="desk"><TeamChoice/><Ticker/><Controls/></div>
+}
+
+view Controls() {
   // The slider isn't always told that it's been let go, so the whole window is watched.
   task watch_for_letting_go {
     window.on_pointermove(pointer => let_go_if_up(pointer), capture: true)
