@@ -116,11 +116,14 @@ dl.shortcuts dd { margin-right: 14px }
 }
 
 @media (48rem <= width < 62rem) {
-  /* Here it's the picture and the card's strip that have to fit a short window together. */
+  /* Here it's the picture and the card's strip that have to fit a short window together. The
+     picture is 1280 by 760, as in src/chart/picture.stet. */
   .broadcast { max-width: max(56rem, (100dvh - 160px) * 1280 / 760 + 18px) }
   .sidebar { width: 28rem; margin-inline: auto }
 }
 
+/* This is a phone's layout. Its 48rem, here and in the views' style sheets, has to match the
+   phone_breakpoint in src/views/stage.stet, below which the picture zooms. */
 @media (width < 48rem) {
   .channels [role="tablist"] { gap: 0 14px }
   .channels [role="tab"] { font-size: 0.85rem }

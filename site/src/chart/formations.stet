@@ -1,10 +1,11 @@
-// Where each formation puts the butterflies, on a screen of 1280 by 760.
+// Where each formation puts the butterflies in the picture.
 import ../rules/league { league_table }
 import ../rules/morning { Frame, Morning }
 import ../rules/roster { Player, field_size }
 import ../rules/season { Season }
 import ../rules/standings { standings, team_standings }
 import ./lap { orbits }
+import ./picture { picture_height, picture_width }
 import ./playhead { Playhead }
 import ./point { Point }
 import ./riverbank { riverbank_spots }
@@ -39,9 +40,14 @@ pub fn spots(
   }
 }
 
+const edge_margin = 16.0
+
 // A wide swerve could otherwise take a butterfly out of sight.
 pub fn kept_on_screen(point: Point) -> Point {
-  Point(point.x.clamp(16.0, 1264.0), point.y.clamp(16.0, 744.0))
+  Point(
+    point.x.clamp(edge_margin, F64(picture_width) - edge_margin),
+    point.y.clamp(edge_margin, F64(picture_height) - edge_margin),
+  )
 }
 
 fn standings_spots(frame: Frame) -> List<Point> {

@@ -2,10 +2,11 @@
 // room that theirs will need.
 import ../rules/morning { Morning }
 import ../rules/roster { everyone, field_size }
+import ./picture { picture_width }
 import ./point { Point }
 import ./wings { wing_scale }
 
-const right_edge = 1272.0
+const right_edge = F64(picture_width) - 8.0
 const lowest_floor = 688.0
 
 // The body and its antennae stand this far above a perch.

@@ -4,13 +4,17 @@ import ../rules/commentary { Remark, commentary }
 import ../rules/morning { time_of_day }
 import ../rules/roster { color }
 
+// A remark with more characters than this may not fit the ticker on a small phone, so booth.css
+// writes it smaller there.
+const longest_short_remark = 80
+
 live script = commentary(broadcast.morning, finished: broadcast.matchday.finished_season())
 live newest_first = @script.filter(remark => remark.minute <= broadcast.minute).reversed()
 
 pub view Ticker() {
   <ol class="ticker" aria-label="Latest commentary">
     for remark in @newest_first[..min(2, @newest_first.size)] {
-      <li class.long={remark.call.size + remark.quip.size > 80}>
+      <li class.long={remark.call.size + remark.quip.size > longest_short_remark}>
         <time>{time_of_day(remark.minute)}</time><Words remark={remark}/>
       </li>
     }

@@ -1,6 +1,7 @@
 // One butterfly on the big screen. It's the same element in every formation.
 import ../broadcast
 import ../chart/flight { hovering_pose, still_pose }
+import ../chart/picture { picture_width }
 import ../chart/wings { wings_at }
 import ../rules/league { total_of }
 import ../rules/roster { Player, color, name }
@@ -49,11 +50,14 @@ pub view Handle(player: Player) {
   </Pointable>
 }
 
+// Any nearer to an edge than this, and a name tag would be cut off.
+const tag_margin = 70.0
+
 // A ring and a name tag, which go wherever the player does.
 pub view Marker(player: Player) {
   live spot = broadcast.positions[player]
-  live tag_x = @spot.x.clamp(70.0, 1210.0) - @spot.x
-  live tag_y = if @spot.y < 70.0 { 50.0 } else { -50.0 }
+  live tag_x = @spot.x.clamp(tag_margin, F64(picture_width) - tag_margin) - @spot.x
+  live tag_y = if @spot.y < tag_margin { 50.0 } else { -50.0 }
 
   <g class="marker" transform="translate({@spot.svg()})">
     <circle r="33"/>

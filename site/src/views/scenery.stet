@@ -1,5 +1,8 @@
 // The parts of the riverbank that never move.
+import ../chart/picture { picture_height, picture_width }
 import ../chart/riverbank { reed_count, reed_x }
+
+const waterline = 668
 
 pub view Backdrop() {
   <defs>
@@ -9,15 +12,15 @@ pub view Backdrop() {
       <stop offset="1" stop-color="#081b27"/>
     </radialGradient>
   </defs>
-  <rect width="1280" height="760" fill="url(#sunrise)"/>
+  <rect width={picture_width} height={picture_height} fill="url(#sunrise)"/>
 }
 
 pub view River() {
   <path
     class="far-bank"
-    d="M 0 560 q 50 -70 110 -30 q 50 -80 130 -20 q 70 -50 120 10 q 60 -60 130 -10 q 50 -70 120 -30 q 70 -70 140 -10 q 80 -60 160 0 H 1280 V 760 H 0 Z"
+    d="M 0 560 q 50 -70 110 -30 q 50 -80 130 -20 q 70 -50 120 10 q 60 -60 130 -10 q 50 -70 120 -30 q 70 -70 140 -10 q 80 -60 160 0 H {picture_width} V {picture_height} H 0 Z"
   />
-  <rect class="river" y="668" width="1280" height="92"/>
+  <rect class="river" y={waterline} width={picture_width} height={picture_height - waterline}/>
   <path class="ripples" d="M 60 700 h 120 M 400 736 h 120 M 330 690 h 70 M 470 716 h 60"/>
 }
 

@@ -1,5 +1,6 @@
 // The big screen.
 import ../broadcast
+import ../chart/picture { picture_height, picture_width }
 import ../rules/roster { name, profile }
 import ../spotlight
 import ./boards { SeasonBoard, StandingsBoard, TeamsBoard }
@@ -10,6 +11,9 @@ import ./presses { Pressable, ZoomFrame }
 import ./queue { Queue }
 import ./scenery { Backdrop }
 import ./wing_key { WingKey }
+
+// In pixels. This has to match the 48rem at which the style sheets change to a phone's layout.
+const phone_breakpoint = 768
 
 // On a phone the butterflies are smaller than a fingertip, so there the picture can be zoomed.
 pub view Stage() {
@@ -22,7 +26,7 @@ pub view Stage() {
     }
   }
 
-  if @window_width < 768 {
+  if @window_width < phone_breakpoint {
     <ZoomFrame label="The big screen"><Picture/></ZoomFrame>
   } else {
     <Picture/>
@@ -40,7 +44,7 @@ view Picture() {
 
   <svg
     class="stage"
-    viewBox="0 0 1280 760"
+    viewBox="0 0 {picture_width} {picture_height}"
     role="img"
     aria-label="{broadcast.formation.title}: {who_is_drawn()}, whose figures are in the box score"
     on.pointerleave={spotlight.look_away()}

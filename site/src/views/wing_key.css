@@ -17,5 +17,6 @@ text { font: 500 19px var(--narrow-fonts), sans-serif; fill: var(--chalk) }
 
 b { text-transform: uppercase; color: var(--gold) }
 
-/* From this width up, the key's own words are at least 12 pixels high. */
+/* From this width up, the key's own words are at least 12 pixels high, since they're 19 high in a
+   picture that's 1280 wide. */
 @container big-screen (width >= 809px) { .key-in-words { display: none } }
