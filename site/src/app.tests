@@ -1,10 +1,10 @@
 // Playback: playing, pausing, skipping and sliding through a morning.
 import random
-import test_tabs { becomes_true, css, open_blank_tab, wait }
+import test_tabs { becomes_true, css, open_blank_tab, open_tab, wait }
 import ./rules/morning { time_of_day }
 import ./rules/samples { counted_blinks }
 import ./rules/simulation { simulate_morning }
-import ./viewer { formation_of, paused_at, text_of, tune_in }
+import ./viewer { focus_of, follow_by_name, formation_of, paused_at, text_of, tune_in }
 
 with test_tabs
 
@@ -16,6 +16,27 @@ test "the broadcast is under way when the page opens, and Pause holds it" {
   tab.click("Pause")
   wait(5s)
   expect text_of(tab, ".clock *") == "Paused | 7:52"
+}
+
+test "the example in README.md goes as it says" {
+  set_time_limit(120s)
+  tab = open_tab("/?morning=1")
+  tab.set_frame_rate(5)
+  expect text_of(tab, ".clock *") == "Live | 7:49"
+  tab.click("Pause")
+  tab.type("Time of morning", "0")
+  expect text_of(tab, ".clock *") == "Paused | 7:00"
+  tab.click("Next blink")
+  expect text_of(tab, ".clock *") == "Live | 7:18" and tab.count(css(".stage .shut")) == 1
+  expect tab.texts(css(".ticker .call"))[0]
+    == "Dolores BLINKS! That's number 1, and the line is in the air!"
+  follow_by_name(tab, "Godot")
+  expect focus_of(tab) == "Godot | Godot | Unfollow"
+    and text_of(tab, ".slate b").starts_with("Slow replay")
+  tab.click("Lap of honor")
+  expect text_of(tab, ".clock dt") == "Full time"
+  expect tab.texts(css(".award text"))[..2]
+    == ["The Golden Tear", "Lucy Fur · drank for 17 minutes"]
 }
 
 test "a higher speed covers more of the morning" {
